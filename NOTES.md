@@ -1,0 +1,22 @@
+# Notes
+
+## Open questions about the spec
+- Is a pattern that strays out of its boat's area wrong, or only unwise? Here it's refused, since
+  otherwise an assignment would mean nothing. So is one that can't be finished within the round.
+- Does "too little fuel to get home" include a reserve? Here it doesn't: a boat may arrive dry.
+- Does a round wait for every skipper? Here the coordinator closes it, whenever they like, so one
+  absent volunteer can't stall the crew. There are no deadlines.
+- May the coordinator know the seed? Here they may choose one, so that two crews can try the same
+  search. They could then have played it before, so the crew is told that it was chosen.
+
+## Rules that must always hold
+1. The dinghy drifts where the seed says. Nothing that we do moves it toward us or away.
+2. The chart uses only the reports and sweeps that we know about. Nobody, not even the coordinator,
+   is shown the real dinghy until the exercise is over.
+3. No boat is ever left without the fuel to get home, and a pattern that leaves enough isn't refused
+   for fuel.
+4. The chart's odds are honest. They add up to 100%, and an empty sweep counts only against the
+   places that it could have seen, without ever ruling one out.
+5. Only our crew sees our exercise. Only the coordinator assigns areas and closes rounds, and only
+   a boat's skipper gives it orders.
+6. A round is played once, and what happened in it is never rewritten.
