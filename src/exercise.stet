@@ -1,0 +1,8 @@
+// An exercise, as its crew knows it.
+
+pub type Name = Text where 1 <= it.char_count() <= 80
+
+// A member. Names can't be changed, so it's safe to keep a copy.
+pub data Person { id: Text, name: Text }
+
+pub data Exercise { title: Name, coordinator: Person }

@@ -1,0 +1,51 @@
+// These tests run the real server on a simulated network, disk and clock.
+import server/access_test { Customer }
+import server/request_search
+import server/scenarios { TestClient, anonymous, as_user, day, kill, start, wait }
+
+fn with_server(scenario: fn()) { scenarios.run(main, scenario) }
+
+fn sign_up(name: Str) -> TestClient {
+  as_user(name).with_login(anonymous().post("/join", "name={name}&password={name}+password", :form))
+}
+
+fn log_in(name: Str) -> TestClient {
+  as_user(name)
+    .with_login(anonymous().post("/login", "name={name}&password={name}+password", :form))
+}
+
+test "an exercise is started once for each idempotency key, even after a crash" with scenarios {
+  with_server(() => {
+    ann = sign_up("ann").with_header("idempotency-key", "k")
+    first = ann.post("/exercises", `{"title":"Tuesday"}`)
+    expect first.status() == 201 and first.text_at("coordinator") == "ann"
+
+    kill()
+    start([])
+    expect ann.post("/exercises", `{"title":"Tuesday"}`).text_at("id") == first.text_at("id")
+  })
+}
+
+// One crew. The next two tests find each route by themselves.
+fn set_up_crew(name: Str) -> Customer {
+  (coordinator, spare) = (sign_up(name), log_in(name))
+  Customer { people: [coordinator], leavers: [(spare, spare.new_request("POST", "/logout", ""))] }
+}
+
+test "each route keeps crews apart" with scenarios {
+  set_time_limit(5m)
+  access_test.run(with_server, set_up_crew)
+}
+
+test "no sequence of requests breaks a rule" (seed: request_search.Seed) with scenarios {
+  request_search.run(with_server, seed, set_up_crew)
+}
+
+test "an old session needs the password to delete the account" with scenarios {
+  with_server(() => {
+    ann = sign_up("ann")
+    wait(day)
+    expect ann.delete("/me").status() == 403
+    expect ann.call("DELETE", "/me", `{"password":"ann password"}`).status() == 204
+  })
+}
