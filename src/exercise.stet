@@ -6,3 +6,5 @@ pub type Name = Text where 1 <= it.char_count() <= 80
 pub data Person { id: Text, name: Text }
 
 pub data Exercise { title: Name, coordinator: Person }
+
+pub fn Exercise.has_in_crew(self, member_id: Str) -> Bool { @coordinator.id == member_id }

@@ -2,6 +2,7 @@
 import server/access_test { Customer }
 import server/request_search
 import server/scenarios { TestClient, anonymous, as_user, day, kill, start, wait }
+import server/two_worlds
 
 fn with_server(scenario: fn()) { scenarios.run(main, scenario) }
 
@@ -23,6 +24,48 @@ test "an exercise is started once for each idempotency key, even after a crash" 
     kill()
     start([])
     expect ann.post("/exercises", `{"title":"Tuesday"}`).text_at("id") == first.text_at("id")
+  })
+}
+
+// Returns the new exercise's path.
+fn start_exercise(coordinator: TestClient) -> Text {
+  reply = coordinator.post("/exercises", `{"title":"Tuesday"}`)
+  "/exercises/{reply.text_at("id")}"
+}
+
+test "an exercise can be read and deleted, but not by a stranger" with scenarios {
+  with_server(() => {
+    (ann, bo) = (sign_up("ann"), sign_up("bo"))
+    path = start_exercise(ann)
+    expect bo.get(path).status() == 404 and bo.delete(path).status() == 404
+    expect ann.get(path).text_at("title") == "Tuesday"
+    expect ann.delete(path).status() == 204
+    expect ann.get(path).status() == 404
+  })
+}
+
+test "exercises are listed in pages, newest first" with scenarios {
+  with_server(() => {
+    ann = sign_up("ann")
+    for number in 1..=51 {
+      _ = ann.post("/exercises", "\{\"title\":\"Night {number}\"}")
+    }
+
+    first = ann.get("/exercises")
+    expect first.int_at("exercises.size") == 50 and first.text_at("exercises.0.title") == "Night 51"
+    second = ann.get("/exercises?from={first.text_at("next")}")
+    expect second.int_at("exercises.size") == 1 and second.text_at("exercises.0.title") == "Night 1"
+  })
+}
+
+test "nobody else can tell that Ann has an exercise" with scenarios {
+  two_worlds.run(with_server, worlds => {
+    (ann, bo) = (sign_up("ann"), sign_up("bo"))
+    _ = worlds.secretly(
+      owner: ann,
+      outsiders: [bo, anonymous()],
+      () => ann.post("/exercises", `{"title":"Tuesday"}`),
+    )
   })
 }
 

@@ -5,9 +5,14 @@ import server/http { Created, Reply, Request, Response, SignedIn }
 import server/verbs { Verbs }
 import ./exercise { Exercise, Name, Person }
 import ./state { database }
-import ./views
+import ./views { ExercisePage, ExerciseView }
 
-pub fn add_routes(edit router: http.Router<Text>) { router.write("POST /exercises", create) }
+pub fn add_routes(edit router: http.Router<Text>) {
+  router.write("POST /exercises", create)
+  router.read("GET /exercises", list)
+  router.read("GET /exercises/:id", show)
+  router.write("DELETE /exercises/:id", delete)
+}
 
 data NewExercise is Json { title: Name }
 
@@ -18,5 +23,22 @@ fn create(caller: SignedIn<Text>, request: Request, new: NewExercise) -> Respons
     exercise = Exercise { title: new.title, coordinator }
     state.add_exercise(id, exercise)
     Created(views.exercise(id, exercise)).respond()
+  })
+}
+
+data Cursor is http.Query { from: Text = "" }
+
+fn list(caller: SignedIn<Text>, request: Request, cursor: Cursor) -> ExercisePage {
+  database.read(request, state => views.exercise_page(state.exercises_for(caller.id, cursor.from)))
+}
+
+fn show(caller: SignedIn<Text>, request: Request, id: Str) -> ExerciseView {
+  database.read(request, state => views.exercise(id, state.exercise_for(caller.id, id)))
+}
+
+fn delete(caller: SignedIn<Text>, request: Request, id: Str) -> Response {
+  database.write(request, caller, (state, tx) => {
+    state.delete_exercise(tx, id)
+    http.empty(204)
   })
 }
