@@ -44,6 +44,20 @@ test "an exercise can be read and deleted, but not by a stranger" with scenarios
   })
 }
 
+test "a chosen seed repeats a briefing, and the crew is told that it was chosen" with scenarios {
+  with_server(() => {
+    ann = sign_up("ann")
+    chosen = [0, 1].map(_ => ann.post("/exercises", `{"title":"Tuesday","seed":"gull"}`))
+    expect chosen[0].json_at("briefing") == chosen[1].json_at("briefing")
+    expect chosen[0].json_at("is_seed_chosen") == "true"
+    expect chosen[0].text_at("briefing.forecast.17.time") == "17:00"
+
+    drawn = [0, 1].map(_ => ann.post("/exercises", `{"title":"Tuesday"}`))
+    expect drawn[0].json_at("briefing") != drawn[1].json_at("briefing")
+    expect drawn[0].json_at("is_seed_chosen") == "false"
+  })
+}
+
 test "exercises are listed in pages, newest first" with scenarios {
   with_server(() => {
     ann = sign_up("ann")

@@ -3,7 +3,9 @@ import error
 import json { Json }
 import server/http { Created, Reply, Request, Response, SignedIn }
 import server/verbs { Verbs }
+import ./briefing
 import ./exercise { Exercise, Name, Person }
+import ./seed { Seed }
 import ./state { database }
 import ./views { ExercisePage, ExerciseView }
 
@@ -14,13 +16,19 @@ pub fn add_routes(edit router: http.Router<Text>) {
   router.write("DELETE /exercises/:id", delete)
 }
 
-data NewExercise is Json { title: Name }
+data NewExercise is Json { title: Name, seed: Seed? }
 
 fn create(caller: SignedIn<Text>, request: Request, new: NewExercise) -> Response {
   database.write(request, caller, (state, tx) => {
     id = tx.new_id()
     coordinator = Person { id: tx.user_id, name: error.found(tx.members.get(tx.user_id)).name }
-    exercise = Exercise { title: new.title, coordinator }
+    exercise = Exercise {
+      title: new.title,
+      coordinator,
+      is_seed_chosen: new.seed is not none,
+      briefing: briefing.invent(new.seed else seed.unguessable()),
+    }
+
     state.add_exercise(id, exercise)
     Created(views.exercise(id, exercise)).respond()
   })

@@ -1,9 +1,15 @@
 // These tests break each rule in `State.rules` on purpose. The routes never do, so nothing else
 // would notice if a rule were weakened or removed.
+import ./briefing
 import ./exercise { Person }
 
 fn exercise_of(name: Str) -> Exercise {
-  Exercise { title: "Tuesday", coordinator: Person { id: name, name } }
+  Exercise {
+    title: "Tuesday",
+    coordinator: Person { id: name, name },
+    is_seed_chosen: true,
+    briefing: briefing.invent("tuesday"),
+  }
 }
 
 // Returns whether the rules let `user_id` make this edit, where Ann coordinates exercise "0".

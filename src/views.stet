@@ -2,12 +2,27 @@
 // isn't sent by accident.
 import json { Json }
 import server/store
+import ./briefing { Briefing, Hour, Knots, LastSeen, Visibility }
+import ./day { time_text }
 import ./exercise { Exercise }
+import ./sea { Point }
 
-pub data ExerciseView is Json { id: Text, title: Text, coordinator: Text }
+pub data ExerciseView is Json {
+  id: Text,
+  title: Text,
+  coordinator: Text,
+  is_seed_chosen: Bool,
+  briefing: BriefingView,
+}
 
 pub fn exercise(id: Str, shown: Exercise) -> ExerciseView {
-  ExerciseView { id, title: shown.title, coordinator: shown.coordinator.name }
+  ExerciseView {
+    id,
+    title: shown.title,
+    coordinator: shown.coordinator.name,
+    is_seed_chosen: shown.is_seed_chosen,
+    briefing: briefing_view(shown.briefing),
+  }
 }
 
 data Summary { id: Text, title: Text, coordinator: Text }
@@ -19,4 +34,25 @@ pub fn exercise_page(page: store.Page<(Text, Exercise)>) -> ExercisePage {
   })
 
   ExercisePage { exercises, next: page.next }
+}
+
+data LastSeenView { near: Point, radius: Int, earliest: Text, latest: Text }
+data HourView { time: Text, wind_from: Int, wind_knots: Knots, tide_toward: Int, tide_knots: Knots }
+data BriefingView { last_seen: LastSeenView, visibility: Visibility, forecast: List<HourView> }
+
+fn briefing_view(shown: Briefing) -> BriefingView {
+  LastSeen { near, radius, earliest, latest } = shown.last_seen
+  last_seen = LastSeenView {
+    near,
+    radius,
+    earliest: time_text(earliest),
+    latest: time_text(latest),
+  }
+
+  forecast = List.filled_by(shown.forecast.size, hour => {
+    Hour { wind_from, wind_knots, tide_toward, tide_knots } = shown.forecast[hour]
+    HourView { time: time_text(hour * 60), wind_from, wind_knots, tide_toward, tide_knots }
+  })
+
+  BriefingView { last_seen, visibility: shown.visibility, forecast }
 }

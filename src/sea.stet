@@ -1,0 +1,40 @@
+// Places and distances, in whole metres. x runs east from the shore, and y runs north.
+import json { Json }
+import random { Rng }
+
+// The chart is a square with this side, and the shore is its western edge.
+pub const chart_size = 48_000
+
+// Any place. A dinghy may drift off the chart.
+pub data Point is Json { x: Int, y: Int }
+
+pub fn Point.plus(self, offset: Point) -> Point { Point { x: @x + offset.x, y: @y + offset.y } }
+
+pub fn Point.squared_distance(self, other: Point) -> Int {
+  (dx, dy) = (other.x - @x, other.y - @y)
+  dx * dx + dy * dy
+}
+
+pub fn Point.is_within(self, radius: Int, centre: Point) -> Bool {
+  @squared_distance(centre) <= radius * radius
+}
+
+// The offset of `metres` along a compass bearing, where 0 is north and 90 is east.
+pub fn offset(degrees: Int, metres: Int) -> Point {
+  angle = F64(degrees).to_radians()
+  Point { x: nearest(F64(metres) * angle.sin()), y: nearest(F64(metres) * angle.cos()) }
+}
+
+pub fn nearest(number: F64) -> Int { number.round().to_int() else panic("the number is finite") }
+
+// Every point of the circle is equally likely.
+pub fn somewhere_within(edit rng: Rng, radius: Int, centre: Point) -> Point {
+  loop {
+    point = centre.plus(Point { x: rng.between(-radius, radius), y: rng.between(-radius, radius) })
+    if point.is_within(radius, centre) { return point }
+  }
+}
+
+expect offset(0, 1000) == Point { x: 0, y: 1000 }
+expect offset(90, 1000) == Point { x: 1000, y: 0 }
+expect offset(225, 1000) == Point { x: -707, y: -707 }
