@@ -3,8 +3,7 @@ import error
 import json { Json }
 import server/http { Created, Reply, Request, Response, SignedIn }
 import server/verbs { Verbs }
-import ./briefing
-import ./exercise { Exercise, Name, Person }
+import ./exercise { Name, Person }
 import ./seed { Seed }
 import ./state { database }
 import ./views { ExercisePage, ExerciseView }
@@ -22,14 +21,7 @@ fn create(caller: SignedIn<Text>, request: Request, new: NewExercise) -> Respons
   database.write(request, caller, (state, tx) => {
     id = tx.new_id()
     coordinator = Person { id: tx.user_id, name: error.found(tx.members.get(tx.user_id)).name }
-    exercise = Exercise {
-      title: new.title,
-      coordinator,
-      is_seed_chosen: new.seed is not none,
-      briefing: briefing.invent(new.seed else seed.unguessable()),
-    }
-
-    state.add_exercise(id, exercise)
+    exercise = state.start_exercise(id, coordinator, new.title, new.seed)
     Created(views.exercise(id, exercise)).respond()
   })
 }

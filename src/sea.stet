@@ -10,6 +10,11 @@ pub data Point is Json { x: Int, y: Int }
 
 pub fn Point.plus(self, offset: Point) -> Point { Point { x: @x + offset.x, y: @y + offset.y } }
 
+// The point that's `part / whole` of the way to `other`.
+pub fn Point.toward(self, other: Point, part: Int, whole: Int) -> Point {
+  Point { x: @x + (other.x - @x) * part / whole, y: @y + (other.y - @y) * part / whole }
+}
+
 pub fn Point.squared_distance(self, other: Point) -> Int {
   (dx, dy) = (other.x - @x, other.y - @y)
   dx * dx + dy * dy

@@ -7,7 +7,7 @@ pub type Seed = Text where 1 <= it.char_count() <= 80
 
 pub fn unguessable() -> Seed { codec.hex(Random.bytes(16)) }
 
-pub type Purpose = briefing
+pub type Purpose = briefing | dinghy
 
 // Each purpose has its own generator. They're made by a hash, so that what the crew is shown from
 // one gives away nothing about the others.

@@ -3,7 +3,10 @@
 import error
 import server/saved_state { Tx }
 import server/store
-import ./exercise { Exercise }
+import ./briefing
+import ./exercise { Exercise, Name, Person }
+import ./seed { Seed }
+import ./truth { Truth }
 
 const max_exercises = 100
 const page_size = 50
@@ -19,6 +22,7 @@ ExerciseIndexes is store.Indexes<Text, Exercise> {
 
 pub type State {
   exercises: store.Table<Text, Exercise, store.InMemory, ExerciseIndexes> = store.Table(),
+  truths: store.Table<Text, Truth> = store.Table(),  // by exercise
 }
 
 pub State is store.Tables
@@ -51,21 +55,40 @@ pub fn State.exercises_for(self, member_id: Str, cursor: Str) -> store.Page<(Tex
     .page(cursor, page_size, (id, row) => (id, row))
 }
 
-pub fn State.add_exercise(edit self, id: Str, take exercise: Exercise) {
+pub fn State.start_exercise(
+  edit self,
+  id: Str,
+  coordinator: Person,
+  title: Name,
+  chosen: Seed?,
+) -> Exercise {
+  from = chosen else seed.unguessable()
+  exercise = Exercise {
+    title,
+    coordinator,
+    is_seed_chosen: chosen is not none,
+    briefing: briefing.invent(from),
+  }
+
   @exercises.insert(id, exercise)
+  @truths.insert(id, Truth(from))
+  exercise
 }
 
 pub fn State.delete_exercise(edit self, tx: Tx, id: Str) {
   _ = @coordinated_by(tx.user_id, id)
+  @erase(id)
+}
+
+fn State.erase(edit self, id: Str) {
+  State { exercises: _, truths: _ } = self  // A new table won't compile until it's listed here.
   @exercises.remove(id)
+  @truths.remove(id)
 }
 
 // Deletes the exercises that a removed member coordinated. The library calls it as that member.
 pub fn State.remove_member(edit self, edit tx: Tx, _member_id: Str) {
-  State { exercises: _ } = self  // A new table won't compile until it's listed here.
-  for id in @exercises.all_with_key(it => it.coordinator, tx.user_id).keys() {
-    @exercises.remove(id)
-  }
+  for id in @exercises.all_with_key(it => it.coordinator, tx.user_id).keys() { @erase(id) }
 }
 
 pub State is saved_state.Stored {
@@ -73,7 +96,7 @@ pub State is saved_state.Stored {
 
   // This runs after every change, whichever route made it. If a rule is broken, nothing is saved.
   fn rules(before: State, after: State, edit tx: Tx) {
-    State { exercises } = after  // A new table won't compile until it's listed here.
+    State { exercises, truths } = after  // A new table won't compile until it's listed here.
 
     by_coordinator = exercises.all_changes(before.exercises, (_, was, now) => {
       was?.coordinator == now?.coordinator
@@ -81,6 +104,15 @@ pub State is saved_state.Stored {
     })
 
     tx.guard_rule("only its coordinator starts or deletes an exercise", by_coordinator)
+
+    // The truth comes and goes with its exercise, so it can't be swapped in two changes either.
+    is_fixed = truths.all_changes(before.truths, (id, was, now) => {
+      was == now
+        or (was is none and not before.exercises.has(id))
+        or (now is none and not exercises.has(id))
+    })
+
+    tx.guard_rule("the dinghy's drift never changes", is_fixed)
 
     count = exercises.count_by(it => it.coordinator, tx.user_id)
     tx.guard_rule(

@@ -1,21 +1,16 @@
 // These tests break each rule in `State.rules` on purpose. The routes never do, so nothing else
 // would notice if a rule were weakened or removed.
-import ./briefing
-import ./exercise { Person }
 
-fn exercise_of(name: Str) -> Exercise {
-  Exercise {
-    title: "Tuesday",
-    coordinator: Person { id: name, name },
-    is_seed_chosen: true,
-    briefing: briefing.invent("tuesday"),
-  }
+fn person(name: Str) -> Person { Person { id: name, name } }
+
+fn State.start_as(edit self, name: Str, id: Str) {
+  _ = @start_exercise(id, person(name), "Tuesday", "gull")
 }
 
 // Returns whether the rules let `user_id` make this edit, where Ann coordinates exercise "0".
 fn is_allowed(user_id: Str, make_edit: fn(edit State)) -> Bool {
   var before = State {}
-  before.add_exercise("0", exercise_of("ann"))
+  before.start_as("ann", "0")
   var after = copy before, tx = saved_state.fake_tx(user_id, Moment.epoch())
   make_edit(edit after)
   saved_state.run_rules(before, after, edit tx)
@@ -23,16 +18,23 @@ fn is_allowed(user_id: Str, make_edit: fn(edit State)) -> Bool {
 }
 
 test "only its coordinator starts or deletes an exercise" {
-  expect is_allowed("ann", state => state.exercises.remove("0"))
-  expect not is_allowed("bo", state => state.exercises.remove("0"))
-  expect not is_allowed("bo", state => state.add_exercise("1", exercise_of("ann")))
-  expect not is_allowed(each("ann", "bo"), state => state.exercises.put("0", exercise_of("bo")))
+  expect is_allowed("ann", state => state.erase("0"))
+  expect not is_allowed("bo", state => state.erase("0"))
+  expect not is_allowed("bo", state => state.start_as("ann", "1"))
+  expect not is_allowed(each("ann", "bo"), state => {
+    _ = state.exercises.update("0", row => row.coordinator = person("bo"))
+  })
+}
+
+test "the dinghy's drift never changes" {
+  expect not is_allowed("ann", state => state.truths.put("0", Truth("tern")))
+  expect not is_allowed("ann", state => state.truths.remove("0"))
 }
 
 test "a member coordinates at most 100 exercises" {
   count = each(100, 101)
   is_saved = is_allowed("ann", state => {
-    for i in 1..count { state.add_exercise("{i}", exercise_of("ann")) }
+    for i in 1..count { state.start_as("ann", "{i}") }
   })
 
   expect is_saved == (count == 100)
@@ -40,7 +42,7 @@ test "a member coordinates at most 100 exercises" {
 
 test "a removed member's exercises are deleted, and nobody else's are" {
   var state = State {}, tx = saved_state.fake_tx("ann", Moment.epoch())
-  for name in ["ann", "bo"] { state.add_exercise(name, exercise_of(name)) }
+  for name in ["ann", "bo"] { state.start_as(name, name) }
   state.remove_member(edit tx, "ann")
-  expect state.exercises.all().keys() == ["bo"]
+  expect state.exercises.all().keys() == ["bo"] and state.truths.all().keys() == ["bo"]
 }

@@ -1,0 +1,50 @@
+import ./briefing { Hour }
+import ./seed { Seed }
+
+// The courses of dinghies that are last seen at (20000, 20000) at 01:00, in unchanging weather.
+fn courses_in(hour: Hour) -> List<Course> {
+  last_seen = LastSeen { near: Point { x: 20_000, y: 20_000 }, radius: 0, earliest: 60, latest: 60 }
+  drifter = Drifter(Briefing { last_seen, visibility: :good, forecast: List.filled(18, hour) })
+  var rng = random.new(1), courses = List<Course>()
+  for _ in 0..500 { courses.push(drifter.release(edit rng)) }
+  courses
+}
+
+fn mean_at(courses: [Course], minute: Int) -> Point {
+  Point {
+    x: courses.sum(course => course.at(minute).x) / courses.size,
+    y: courses.sum(course => course.at(minute).y) / courses.size,
+  }
+}
+
+test "a knot of tide carries a dinghy a mile an hour, the way that it sets" {
+  courses = courses_in(Hour { wind_from: 0, wind_knots: 0, tide_toward: 0, tide_knots: 1 })
+  expect mean_at(courses, 6 * 60).is_within(200, Point { x: 20_000, y: 20_000 + 5 * 1852 })
+}
+
+test "a west wind blows a dinghy east at about 3.5% of its speed, and off to either side" {
+  courses = courses_in(Hour { wind_from: 270, wind_knots: 20, tide_toward: 0, tide_knots: 0 })
+  expect mean_at(courses, 6 * 60).is_within(300, Point { x: 26_482, y: 20_000 })
+  expect courses.count(course => course.at(6 * 60).y > 21_000) > 150
+  expect courses.count(course => course.at(6 * 60).y < 19_000) > 150
+}
+
+test "a dinghy that's washed ashore stays there" {
+  courses = courses_in(Hour { wind_from: 90, wind_knots: 20, tide_toward: 270, tide_knots: 2 })
+  expect courses.all(
+    course => course.at(9 * 60).x == 0 and course.at(day.dusk) == course.at(9 * 60)
+  )
+}
+
+test "between steps, a dinghy moves in a straight line" {
+  course = Course { points: [Point { x: 0, y: 100 }, Point { x: 50, y: 0 }] }
+  expect course.at(4) == Point { x: 20, y: 60 }
+}
+
+test "a dinghy starts where it was last seen, and is never inland" (from: Seed, number: Int) {
+  known = briefing.invent(from)
+  var rng = random.new(number)
+  course = Drifter(known).release(edit rng)
+  expect course.at(known.last_seen.earliest).is_within(known.last_seen.radius, known.last_seen.near)
+  for minute in 0..=day.dusk { expect course.at(minute).x >= 0 }
+}
