@@ -58,6 +58,17 @@ test "a chosen seed repeats a briefing, and the crew is told that it was chosen"
   })
 }
 
+test "a new exercise has a chart for the launch, and none for later" with scenarios {
+  with_server(() => {
+    ann = sign_up("ann")
+    path = start_exercise(ann)
+    launch = ann.get("{path}/rounds/0")
+    expect launch.text_at("time") == "06:00" and launch.int_at("chart.cells.size") > 50
+    expect ann.get("{path}/rounds/1").status() == 404
+      and ann.get("{path}/rounds/-1").status() == 404
+  })
+}
+
 test "exercises are listed in pages, newest first" with scenarios {
   with_server(() => {
     ann = sign_up("ann")
@@ -72,15 +83,24 @@ test "exercises are listed in pages, newest first" with scenarios {
   })
 }
 
+// Logins are written out here. Made-up ones try each of the chart's numbers as a password, and
+// after the long wait that this earns, the two worlds draw different tokens.
 test "nobody else can tell that Ann has an exercise" with scenarios {
-  two_worlds.run(with_server, worlds => {
-    (ann, bo) = (sign_up("ann"), sign_up("bo"))
-    _ = worlds.secretly(
-      owner: ann,
-      outsiders: [bo, anonymous()],
-      () => ann.post("/exercises", `{"title":"Tuesday"}`),
-    )
-  })
+  set_time_limit(3m)
+  two_worlds.run(
+    with_server,
+    worlds => {
+      (ann, bo) = (sign_up("ann"), sign_up("bo"))
+      _ = worlds.secretly(
+        owner: ann,
+        outsiders: [bo, anonymous()],
+        () => ann.post("/exercises", `{"title":"Tuesday"}`),
+      )
+      expect bo.post("/login", "name=ann&password=a+wrong+guess", :form).status() == 401
+      expect bo.post("/login", "name=bo&password=bo+password", :form).status() == 200
+    },
+    except: ["POST /login"],
+  )
 }
 
 // One crew. The next two tests find each route by themselves.

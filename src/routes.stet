@@ -6,13 +6,14 @@ import server/verbs { Verbs }
 import ./exercise { Name, Person }
 import ./seed { Seed }
 import ./state { database }
-import ./views { ExercisePage, ExerciseView }
+import ./views { ExercisePage, ExerciseView, RoundView }
 
 pub fn add_routes(edit router: http.Router<Text>) {
   router.write("POST /exercises", create)
   router.read("GET /exercises", list)
   router.read("GET /exercises/:id", show)
   router.write("DELETE /exercises/:id", delete)
+  router.read("GET /exercises/:id/rounds/:round", show_round)
 }
 
 data NewExercise is Json { title: Name, seed: Seed? }
@@ -41,4 +42,9 @@ fn delete(caller: SignedIn<Text>, request: Request, id: Str) -> Response {
     state.delete_exercise(tx, id)
     http.empty(204)
   })
+}
+
+// Round 0 is how things stand at the launch.
+fn show_round(caller: SignedIn<Text>, request: Request, id: Str, round: Int) -> RoundView {
+  database.read(request, state => views.round(round, state.chart_for(caller.id, id, round)))
 }

@@ -4,6 +4,7 @@ import error
 import server/saved_state { Tx }
 import server/store
 import ./briefing
+import ./chart { Chart }
 import ./exercise { Exercise, Name, Person }
 import ./seed { Seed }
 import ./truth { Truth }
@@ -22,7 +23,8 @@ ExerciseIndexes is store.Indexes<Text, Exercise> {
 
 pub type State {
   exercises: store.Table<Text, Exercise, store.InMemory, ExerciseIndexes> = store.Table(),
-  truths: store.Table<Text, Truth> = store.Table(),  // by exercise
+  truths: store.Table<Text, Truth> = store.Table(),         // by exercise
+  charts: store.Table<(Text, Int), Chart> = store.Table(),  // by exercise and rounds played
 }
 
 pub State is store.Tables
@@ -45,6 +47,11 @@ fn State.coordinated_by(self, member_id: Str, id: Str) -> Exercise {
   }
 
   exercise
+}
+
+pub fn State.chart_for(self, member_id: Str, id: Str, round: Int) -> Chart {
+  _ = @exercise_for(member_id, id)
+  error.found(@charts.get((id, round)))
 }
 
 // One page of the exercises whose crew has this member, newest first.
@@ -72,6 +79,7 @@ pub fn State.start_exercise(
 
   @exercises.insert(id, exercise)
   @truths.insert(id, Truth(from))
+  @charts.insert((id, 0), chart.draw(exercise.briefing))
   exercise
 }
 
@@ -81,9 +89,11 @@ pub fn State.delete_exercise(edit self, tx: Tx, id: Str) {
 }
 
 fn State.erase(edit self, id: Str) {
-  State { exercises: _, truths: _ } = self  // A new table won't compile until it's listed here.
+  // A new table won't compile until it's listed here.
+  State { exercises: _, truths: _, charts: _ } = self
   @exercises.remove(id)
   @truths.remove(id)
+  _ = @charts.remove_range(:under(id))
 }
 
 // Deletes the exercises that a removed member coordinated. The library calls it as that member.
@@ -96,7 +106,8 @@ pub State is saved_state.Stored {
 
   // This runs after every change, whichever route made it. If a rule is broken, nothing is saved.
   fn rules(before: State, after: State, edit tx: Tx) {
-    State { exercises, truths } = after  // A new table won't compile until it's listed here.
+    // A new table won't compile until it's listed here.
+    State { exercises, truths, charts } = after
 
     by_coordinator = exercises.all_changes(before.exercises, (_, was, now) => {
       was?.coordinator == now?.coordinator
@@ -113,6 +124,12 @@ pub State is saved_state.Stored {
     })
 
     tx.guard_rule("the dinghy's drift never changes", is_fixed)
+
+    are_kept = charts.all_changes(before.charts, ((id, _), was, now) => {
+      was is none or was == now or (now is none and not exercises.has(id))
+    })
+
+    tx.guard_rule("a chart is never redrawn", are_kept)
 
     count = exercises.count_by(it => it.coordinator, tx.user_id)
     tx.guard_rule(

@@ -31,6 +31,11 @@ test "the dinghy's drift never changes" {
   expect not is_allowed("ann", state => state.truths.remove("0"))
 }
 
+test "a chart is never redrawn" {
+  expect not is_allowed("ann", state => _ = state.charts.update(("0", 0), row => row.cells.clear()))
+  expect not is_allowed("ann", state => state.charts.remove(("0", 0)))
+}
+
 test "a member coordinates at most 100 exercises" {
   count = each(100, 101)
   is_saved = is_allowed("ann", state => {
@@ -45,4 +50,5 @@ test "a removed member's exercises are deleted, and nobody else's are" {
   for name in ["ann", "bo"] { state.start_as(name, name) }
   state.remove_member(edit tx, "ann")
   expect state.exercises.all().keys() == ["bo"] and state.truths.all().keys() == ["bo"]
+  expect state.charts.all().keys() == [("bo", 0)]
 }

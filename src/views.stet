@@ -3,6 +3,7 @@
 import json { Json }
 import server/store
 import ./briefing { Briefing, Hour, Knots, LastSeen, Visibility }
+import ./chart { Chart }
 import ./day { time_text }
 import ./exercise { Exercise }
 import ./sea { Point }
@@ -55,4 +56,10 @@ fn briefing_view(shown: Briefing) -> BriefingView {
   })
 
   BriefingView { last_seen, visibility: shown.visibility, forecast }
+}
+
+pub data RoundView is Json { round: Int, time: Text, chart: Chart }
+
+pub fn round(number: Int, chances: Chart) -> RoundView {
+  RoundView { round: number, time: time_text(day.end_of_round(number)), chart: chances }
 }
