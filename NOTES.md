@@ -20,3 +20,9 @@
 5. Only our crew sees our exercise. Only the coordinator assigns areas and closes rounds, and only
    a boat's skipper gives it orders.
 6. A round is played once, and what happened in it is never rewritten.
+
+## Other rules
+- A coordinator may name any member as a skipper, including themselves, without asking. A member may
+  skipper several boats, and may step down from one at any time.
+- A boat is never removed, but may be left without a skipper.
+- Deleting an account deletes the exercises that it coordinates. Its boats in other exercises stay.

@@ -1,11 +1,35 @@
 // An exercise, as its crew knows it.
+import error
+import ./boat { Boat }
 import ./briefing { Briefing }
+import ./person { Name, Person }
 
-pub type Name = Text where 1 <= it.char_count() <= 80
+const max_boats = 8
 
-// A member. Names can't be changed, so it's safe to keep a copy.
-pub data Person { id: Text, name: Text }
+// Boats are numbered from 1, and are never removed.
+pub data Exercise {
+  title: Name,
+  coordinator: Person,
+  is_seed_chosen: Bool,
+  briefing: Briefing,
+  boats: List<Boat> = [],
+}
 
-pub data Exercise { title: Name, coordinator: Person, is_seed_chosen: Bool, briefing: Briefing }
+pub fn Exercise.has_in_crew(self, member_id: Str) -> Bool {
+  @coordinator.id == member_id or @boats.any(boat => boat.has_skipper(member_id))
+}
 
-pub fn Exercise.has_in_crew(self, member_id: Str) -> Bool { @coordinator.id == member_id }
+pub fn Exercise.boat(self, number: Int) -> edit Boat fails error.Error {
+  if not 1 <= number <= @boats.size { fail error.not_found("There's no such boat.") }
+  @boats[number - 1]
+}
+
+// Returns the boat's number.
+pub fn Exercise.add_boat(edit self, take added: Boat) -> Int {
+  if @boats.size >= max_boats {
+    fail error.conflict("An exercise has at most {max_boats} boats.", code: "too_many_boats")
+  }
+
+  @boats.push(added)
+  @boats.size
+}

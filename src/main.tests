@@ -1,7 +1,10 @@
 // These tests run the real server on a simulated network, disk and clock.
+import json
 import server/access_test { Customer }
 import server/request_search
-import server/scenarios { TestClient, anonymous, as_user, day, kill, start, wait }
+import server/scenarios {
+  Reply, TestClient, anonymous, as_user, becomes_true, day, kill, start, wait,
+}
 import server/two_worlds
 
 fn with_server(scenario: fn()) { scenarios.run(main, scenario) }
@@ -83,6 +86,59 @@ test "exercises are listed in pages, newest first" with scenarios {
   })
 }
 
+fn add_boat(coordinator: TestClient, path: Str, skipper: Str) -> Reply {
+  body = json.object().put("name", "Puffin").put("class", "inshore").put("skipper", skipper)
+  coordinator.post("{path}/boats", body.finish())
+}
+
+test "the coordinator adds up to eight boats, whose skippers then see the exercise" with scenarios {
+  with_server(() => {
+    (ann, bo) = (sign_up("ann"), sign_up("bo"))
+    path = start_exercise(ann)
+    expect add_boat(ann, path, "nobody").status() == 400
+    expect add_boat(bo, path, "bo").status() == 404
+    for number in 1..=8 { expect add_boat(ann, path, "bo").int_at("number") == number }
+    expect add_boat(ann, path, "bo").text_at("error") == "too_many_boats"
+
+    expect bo.get(path).json_at("boats.7.fuel_litres") == "240.000"
+    expect bo.get("/exercises").int_at("exercises.size") == 1
+    expect add_boat(bo, path, "bo").status() == 403 and bo.delete(path).status() == 403
+  })
+}
+
+test "a skipper who is replaced or steps down no longer sees the exercise" with scenarios {
+  with_server(() => {
+    (ann, bo, cy) = (sign_up("ann"), sign_up("bo"), sign_up("cy"))
+    path = start_exercise(ann)
+    for name in ["bo", "cy"] { _ = add_boat(ann, path, name) }
+    expect cy.put("{path}/boats/1/skipper", `{"skipper":"cy"}`).status() == 403
+    expect cy.delete("{path}/boats/1/skipper").status() == 403
+    expect ann.delete("{path}/boats/3/skipper").status() == 404
+
+    expect ann.put("{path}/boats/1/skipper", `{"skipper":"ann"}`).text_at("skipper") == "ann"
+    expect cy.delete("{path}/boats/2/skipper").status() == 204
+    for former in [bo, cy] {
+      expect former.get(path).status() == 404 and former.get("{path}/rounds/0").status() == 404
+      expect former.get("/exercises").int_at("exercises.size") == 0
+    }
+  })
+}
+
+test "a skipper's boat outlasts their account, and an exercise goes with its coordinator's"
+    with scenarios {
+  with_server(() => {
+    (ann, bo, cy) = (sign_up("ann"), sign_up("bo"), sign_up("cy"))
+    path = start_exercise(ann)
+    for name in ["bo", "cy"] { _ = add_boat(ann, path, name) }
+    expect bo.delete("/me").status() == 204
+    expect becomes_true(10s, () => not cy.get(path).contains(`"skipper":"bo"`))
+    expect cy.get(path).int_at("boats.size") == 2
+
+    expect ann.delete("/me").status() == 204
+    expect becomes_true(10s, () => cy.get(path).status() == 404)
+  })
+}
+
 // Logins are written out here. Made-up ones try each of the chart's numbers as a password, and
 // after the long wait that this earns, the two worlds draw different tokens.
 test "nobody else can tell that Ann has an exercise" with scenarios {
@@ -105,13 +161,24 @@ test "nobody else can tell that Ann has an exercise" with scenarios {
 
 // One crew. The next two tests find each route by themselves.
 fn set_up_crew(name: Str) -> Customer {
-  (coordinator, spare) = (sign_up(name), log_in(name))
-  Customer { people: [coordinator], leavers: [(spare, spare.new_request("POST", "/logout", ""))] }
+  (coordinator, skipper, spare) =
+    (sign_up(name), sign_up("{name}-skipper"), sign_up("{name}-spare"))
+  path = start_exercise(coordinator)
+  for member in [skipper, spare] { _ = add_boat(coordinator, path, member.name) }
+  Customer {
+    people: [coordinator, skipper],
+    leavers: [(spare, coordinator.new_request("DELETE", "{path}/boats/2/skipper", ""))],
+  }
 }
 
 test "each route keeps crews apart" with scenarios {
   set_time_limit(5m)
-  access_test.run(with_server, set_up_crew)
+
+  // Any member may be named as a skipper, since that's how a crew is put together.
+  access_test.run(with_server, set_up_crew, [
+    :shared_input("POST /exercises/:id/boats", "skipper"),
+    :shared_input("PUT /exercises/:id/boats/:number/skipper", "skipper"),
+  ])
 }
 
 test "no sequence of requests breaks a rule" (seed: request_search.Seed) with scenarios {

@@ -2,10 +2,12 @@
 import error
 import json { Json }
 import server/http { Created, Reply, Request, Response, SignedIn }
+import server/saved_state { Tx }
 import server/verbs { Verbs }
-import ./exercise { Name, Person }
+import ./boat { Boat, Class }
+import ./person { Name, Person }
 import ./seed { Seed }
-import ./state { database }
+import ./state { database, State }
 import ./views { ExercisePage, ExerciseView, RoundView }
 
 pub fn add_routes(edit router: http.Router<Text>) {
@@ -13,6 +15,9 @@ pub fn add_routes(edit router: http.Router<Text>) {
   router.read("GET /exercises", list)
   router.read("GET /exercises/:id", show)
   router.write("DELETE /exercises/:id", delete)
+  router.write("POST /exercises/:id/boats", add_boat)
+  router.write("PUT /exercises/:id/boats/:number/skipper", appoint_skipper)
+  router.write("DELETE /exercises/:id/boats/:number/skipper", stand_down)
   router.read("GET /exercises/:id/rounds/:round", show_round)
 }
 
@@ -40,6 +45,46 @@ fn show(caller: SignedIn<Text>, request: Request, id: Str) -> ExerciseView {
 fn delete(caller: SignedIn<Text>, request: Request, id: Str) -> Response {
   database.write(request, caller, (state, tx) => {
     state.delete_exercise(tx, id)
+    http.empty(204)
+  })
+}
+
+fn member_named(tx: Tx, name: Str) -> Person {
+  member = error.check_field("skipper", tx.members.by_name(name), "isn't the name of a member")
+  Person { id: member.id, name: member.name }
+}
+
+fn boat_reply(status: u16, state: State, tx: Tx, id: Str, number: Int) -> Response {
+  http.json_of(status, views.boat(number, state.exercise_for(tx.user_id, id).boat(number)))
+}
+
+data NewBoat is Json { name: Name, class: Class, skipper: Text }
+
+fn add_boat(caller: SignedIn<Text>, request: Request, id: Str, new: NewBoat) -> Response {
+  database.write(request, caller, (state, tx) => {
+    number = state.add_boat(tx, id, Boat(new.name, new.class, member_named(tx, new.skipper)))
+    boat_reply(201, state, tx, id, number)
+  })
+}
+
+data Appointment is Json { skipper: Text }
+
+fn appoint_skipper(
+  caller: SignedIn<Text>,
+  request: Request,
+  id: Str,
+  number: Int,
+  new: Appointment,
+) -> Response {
+  database.write(request, caller, (state, tx) => {
+    state.appoint_skipper(tx, id, number, member_named(tx, new.skipper))
+    boat_reply(200, state, tx, id, number)
+  })
+}
+
+fn stand_down(caller: SignedIn<Text>, request: Request, id: Str, number: Int) -> Response {
+  database.write(request, caller, (state, tx) => {
+    state.stand_down(tx, id, number)
     http.empty(204)
   })
 }

@@ -24,6 +24,13 @@ pub fn Point.is_within(self, radius: Int, centre: Point) -> Bool {
   @squared_distance(centre) <= radius * radius
 }
 
+pub type Coordinate = Int where 0 <= it <= chart_size
+
+// A place on the chart. Lifeboats never leave it.
+pub data Position is Json { x: Coordinate, y: Coordinate }
+
+pub const station = Position { x: 0, y: 24_000 }
+
 // The offset of `metres` along a compass bearing, where 0 is north and 90 is east.
 pub fn offset(degrees: Int, metres: Int) -> Point {
   angle = F64(degrees).to_radians()

@@ -3,9 +3,11 @@
 import error
 import server/saved_state { Tx }
 import server/store
+import ./boat { Boat }
 import ./briefing
 import ./chart { Chart }
-import ./exercise { Exercise, Name, Person }
+import ./exercise { Exercise }
+import ./person { Name, Person }
 import ./seed { Seed }
 import ./truth { Truth }
 
@@ -18,6 +20,9 @@ ExerciseIndexes is store.Indexes<Text, Exercise> {
   fn add_keys(edit self, _id: Text, exercise: Exercise) {
     @coordinator.add(exercise.coordinator.id)
     @crew.add(exercise.coordinator.id)
+    for each_boat in exercise.boats {
+      if each_boat.skipper is some(skipper) { @crew.add(skipper.id) }
+    }
   }
 }
 
@@ -83,6 +88,28 @@ pub fn State.start_exercise(
   exercise
 }
 
+// Returns the boat's number.
+pub fn State.add_boat(edit self, tx: Tx, id: Str, take added: Boat) -> Int {
+  var exercise = @coordinated_by(tx.user_id, id)
+  number = exercise.add_boat(added)
+  @exercises.put(id, exercise)
+  number
+}
+
+pub fn State.appoint_skipper(edit self, tx: Tx, id: Str, number: Int, skipper: Person) {
+  var exercise = @coordinated_by(tx.user_id, id)
+  exercise.boat(number).hand_over(skipper)
+  @exercises.put(id, exercise)
+}
+
+// A skipper may step down, or be stood down by the coordinator.
+pub fn State.stand_down(edit self, tx: Tx, id: Str, number: Int) {
+  var exercise = @exercise_for(tx.user_id, id)
+  if not exercise.boat(number).has_skipper(tx.user_id) { _ = @coordinated_by(tx.user_id, id) }
+  exercise.boat(number).hand_over(none)
+  @exercises.put(id, exercise)
+}
+
 pub fn State.delete_exercise(edit self, tx: Tx, id: Str) {
   _ = @coordinated_by(tx.user_id, id)
   @erase(id)
@@ -96,9 +123,22 @@ fn State.erase(edit self, id: Str) {
   _ = @charts.remove_range(:under(id))
 }
 
-// Deletes the exercises that a removed member coordinated. The library calls it as that member.
+// Deletes the exercises that a removed member coordinated, and leaves their boats without a
+// skipper. The library calls it as that member.
 pub fn State.remove_member(edit self, edit tx: Tx, _member_id: Str) {
-  for id in @exercises.all_with_key(it => it.coordinator, tx.user_id).keys() { @erase(id) }
+  for id in @exercises.all_with_key(it => it.crew, tx.user_id).keys() {
+    var exercise = @exercises.get(id) else panic("an index lists only rows that exist")
+    if exercise.coordinator.id == tx.user_id {
+      @erase(id)
+      continue
+    }
+
+    for edit theirs in exercise.boats {
+      if theirs.has_skipper(tx.user_id) { theirs.hand_over(none) }
+    }
+
+    @exercises.put(id, exercise)
+  }
 }
 
 pub State is saved_state.Stored {
@@ -115,6 +155,14 @@ pub State is saved_state.Stored {
     })
 
     tx.guard_rule("only its coordinator starts or deletes an exercise", by_coordinator)
+
+    within_role = exercises.all_changes(before.exercises, (_, was, now) => match (was, now) {
+      (some(earlier), some(later)) =>
+        earlier.coordinator.id == tx.user_id or changes_only_boats_of(tx.user_id, earlier, later)
+      else => true
+    })
+
+    tx.guard_rule("a skipper changes only their own boats", within_role)
 
     // The truth comes and goes with its exercise, so it can't be swapped in two changes either.
     is_fixed = truths.all_changes(before.truths, (id, was, now) => {
@@ -138,4 +186,12 @@ pub State is saved_state.Stored {
       message: "You coordinate too many exercises. Delete one first.",
     )
   }
+}
+
+fn changes_only_boats_of(member_id: Str, was: Exercise, now: Exercise) -> Bool {
+  Exercise { ..now, boats: was.boats } == was
+    and now.boats.size == was.boats.size
+    and every i in 0..was.boats.size {
+      now.boats[i] == was.boats[i] or was.boats[i].has_skipper(member_id)
+    }
 }

@@ -5,9 +5,11 @@ fn person(name: Str) -> Person { Person { id: name, name } }
 
 fn State.start_as(edit self, name: Str, id: Str) {
   _ = @start_exercise(id, person(name), "Tuesday", "gull")
+  _ = @exercises.update(id, row => row.boats.push(Boat("Puffin", :inshore, person("bo"))))
 }
 
-// Returns whether the rules let `user_id` make this edit, where Ann coordinates exercise "0".
+// Returns whether the rules let `user_id` make this edit, where Ann coordinates exercise "0"
+// and Bo is the skipper of its boat.
 fn is_allowed(user_id: Str, make_edit: fn(edit State)) -> Bool {
   var before = State {}
   before.start_as("ann", "0")
@@ -24,6 +26,17 @@ test "only its coordinator starts or deletes an exercise" {
   expect not is_allowed(each("ann", "bo"), state => {
     _ = state.exercises.update("0", row => row.coordinator = person("bo"))
   })
+}
+
+fn may_edit(user_id: Str, make_edit: fn(edit Exercise)) -> Bool {
+  is_allowed(user_id, state => _ = state.exercises.update("0", row => make_edit(edit row)))
+}
+
+test "a skipper changes only their own boats" {
+  expect may_edit(each("ann", "bo"), row => row.boats[0].hand_over(none))
+  expect not may_edit("cy", row => row.boats[0].hand_over(none))
+  expect not may_edit("bo", row => row.title = "Mine")
+  expect not may_edit("bo", row => row.boats.push(Boat("Tern", :inshore, person("bo"))))
 }
 
 test "the dinghy's drift never changes" {

@@ -2,17 +2,19 @@
 // isn't sent by accident.
 import json { Json }
 import server/store
+import ./boat { Boat, Class }
 import ./briefing { Briefing, Hour, Knots, LastSeen, Visibility }
 import ./chart { Chart }
 import ./day { time_text }
 import ./exercise { Exercise }
-import ./sea { Point }
+import ./sea { Point, Position }
 
 pub data ExerciseView is Json {
   id: Text,
   title: Text,
   coordinator: Text,
   is_seed_chosen: Bool,
+  boats: List<BoatView>,
   briefing: BriefingView,
 }
 
@@ -22,6 +24,7 @@ pub fn exercise(id: Str, shown: Exercise) -> ExerciseView {
     title: shown.title,
     coordinator: shown.coordinator.name,
     is_seed_chosen: shown.is_seed_chosen,
+    boats: List.filled_by(shown.boats.size, i => boat(i + 1, shown.boats[i])),
     briefing: briefing_view(shown.briefing),
   }
 }
@@ -56,6 +59,28 @@ fn briefing_view(shown: Briefing) -> BriefingView {
   })
 
   BriefingView { last_seen, visibility: shown.visibility, forecast }
+}
+
+type Litres = Decimal(3)
+
+pub data BoatView is Json {
+  number: Int,
+  name: Text,
+  class: Class,
+  skipper: Text?,
+  position: Position,
+  fuel_litres: Litres,
+}
+
+pub fn boat(number: Int, shown: Boat) -> BoatView {
+  BoatView {
+    number,
+    name: shown.name,
+    class: shown.class,
+    skipper: shown.skipper?.name,
+    position: shown.position,
+    fuel_litres: Litres.units(shown.fuel_ml),
+  }
 }
 
 pub data RoundView is Json { round: Int, time: Text, chart: Chart }
