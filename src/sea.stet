@@ -31,6 +31,31 @@ pub data Position is Json { x: Coordinate, y: Coordinate }
 
 pub const station = Position { x: 0, y: 24_000 }
 
+pub fn Position.point(self) -> Point { Point { x: @x, y: @y } }
+
+pub fn Point.on_chart(self) -> Position? {
+  Position { x: try Coordinate.of(@x), y: try Coordinate.of(@y) }
+}
+
+// The chart's diagonal.
+pub const longest_distance = 67_883
+
+// It's rounded up, so that fuel is never underestimated.
+pub fn Position.distance(self, other: Position) -> Int {
+  claim 0 <= result <= longest_distance
+  claim result * result >= squared_gap(self, other)
+  claim result == 0 or (result - 1) * (result - 1) < squared_gap(self, other)
+
+  squared = @point().squared_distance(other.point())
+  root = squared.isqrt()
+  if root * root == squared { root } else { root + 1 }
+}
+
+// The square of the exact distance.
+pub spec fn squared_gap(a: Position, b: Position) -> Int {
+  (a.x - b.x) * (a.x - b.x) + (a.y - b.y) * (a.y - b.y)
+}
+
 // The offset of `metres` along a compass bearing, where 0 is north and 90 is east.
 pub fn offset(degrees: Int, metres: Int) -> Point {
   angle = F64(degrees).to_radians()
@@ -50,3 +75,6 @@ pub fn somewhere_within(edit rng: Rng, radius: Int, centre: Point) -> Point {
 expect offset(0, 1000) == Point { x: 0, y: 1000 }
 expect offset(90, 1000) == Point { x: 1000, y: 0 }
 expect offset(225, 1000) == Point { x: -707, y: -707 }
+
+expect station.distance(Position { x: 3000, y: 28_000 }) == 5000
+expect station.distance(Position { x: 1, y: 24_001 }) == 2
