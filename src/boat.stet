@@ -1,8 +1,11 @@
-// A lifeboat: where it is, who has the helm, and how much fuel it has.
+// A lifeboat: where it is, how much fuel it has, and what it will do in this round. Only this
+// module can move one or give it a plan, so its claims hold for every boat.
 import json { Json }
 import server/store
+import ./day
 import ./person { Name, Person }
-import ./sea { Position }
+import ./sea { Area, Position }
+import ./track { Track }
 
 // Speeds are in metres a minute. A boat cruises at 32 or 25 knots, and searches at 14 or 12.
 pub table Class | tank_ml: Int | ml_per_metre: Int | cruising_speed: Int | search_speed: Int {
@@ -12,13 +15,42 @@ pub table Class | tank_ml: Int | ml_per_metre: Int | cruising_speed: Int | searc
 
 pub Class is Json
 
+pub fn Class.fuel_for(self, metres: Int) -> Int { metres * @ml_per_metre }
+
+// The fuel to reach the track, follow it and get home from its end.
+pub fn Class.fuel_to_search(self, from: Position, track: Track) -> Int {
+  @fuel_for(from.distance(track.start()) + track.length() + track.end().distance(sea.station))
+}
+
+pub fn Class.minutes_to_cruise(self, from: Position, to: Position) -> Int {
+  from.distance(to).ceil_div(@cruising_speed)
+}
+
+pub fn Class.minutes_to_search(self, from: Position, track: Track) -> Int {
+  @minutes_to_cruise(from, track.start()) + track.length().ceil_div(@search_speed)
+}
+
+// A boat that holds its position burns nothing.
+pub type Plan = hold | return_home | search(Track)
+
 pub type Boat {
   pub readonly name: Name,
   pub readonly class: Class,
   pub readonly skipper: Person?,
   pub readonly position: Position,
   pub readonly fuel_ml: Int,
+  pub readonly area: Area? = none,
+  pub readonly plan: Plan = :hold,
 }
+  // It can get home from where it is, and from where its pattern will leave it.
+  claim @class.fuel_for(@position.distance(sea.station)) <= @fuel_ml <= @class.tank_ml
+  claim if @plan is :search(track) { @class.fuel_to_search(@position, track) <= @fuel_ml }
+
+  // Its pattern is in its area, and fits in a round.
+  claim if @plan is :search(track) { @area is some(area) and track.is_inside(area) }
+  claim if @plan is :search(track) {
+    @class.minutes_to_search(@position, track) <= day.round_minutes
+  }
 
 pub Boat is store.Row
 
@@ -30,4 +62,53 @@ pub fn Boat.has_skipper(self, member_id: Str) -> Bool {
   @skipper is some(it) and it.id == member_id
 }
 
-pub fn Boat.hand_over(edit self, skipper: Person?) { @skipper = skipper }
+// An order doesn't outlast the skipper who gave it.
+pub fn Boat.hand_over(edit self, skipper: Person?) {
+  if skipper != @skipper { @plan = :hold }
+  @skipper = skipper
+}
+
+// A pattern that the new area doesn't contain is withdrawn.
+pub fn Boat.assign(edit self, area: Area) {
+  if @plan is :search(track) and not track.is_inside(area) { @plan = :hold }
+  @area = area
+}
+
+pub type Refusal =
+  | no_area
+  | outside_area
+  | short_of_fuel(needed_ml: Int, aboard_ml: Int)
+  | too_long(minutes: Int)
+
+fn Boat.refusal(self, track: Track) -> Refusal? {
+  area = @area else return :no_area
+  if not track.is_inside(area) { return :outside_area }
+  needed_ml = @class.fuel_to_search(@position, track)
+  if needed_ml > @fuel_ml { return :short_of_fuel(needed_ml, @fuel_ml) }
+  minutes = @class.minutes_to_search(@position, track)
+  if minutes > day.round_minutes { :too_long(minutes) } else { none }
+}
+
+// Replaces the boat's plan, unless the new one is refused.
+pub fn Boat.order(edit self, plan: Plan) {
+  claim if succeeds { self == Boat { ..old self, plan } } else { self == old self }
+
+  // Nothing is refused without cause.
+  claim succeeds == match plan {
+    :hold | :return_home => true
+    :search(track) => @area is some(area)
+      and track.is_inside(area)
+      and metres_to_search_and_return(@position, track) * @class.ml_per_metre <= @fuel_ml
+      and @class.minutes_to_search(@position, track) <= day.round_minutes
+  }
+
+  if plan is :search(track) and @refusal(track) is some(refusal) { fail refusal }
+  @plan = plan
+}
+
+spec fn metres_to_search_and_return(from: Position, track: Track) -> Int {
+  stops = track.waypoints
+  from.distance(stops[0])
+    + range_list(1, stops.size).sum(i => stops[i - 1].distance(stops[i]))
+    + stops[stops.size - 1].distance(sea.station)
+}

@@ -37,6 +37,16 @@ pub fn Point.on_chart(self) -> Position? {
   Position { x: try Coordinate.of(@x), y: try Coordinate.of(@y) }
 }
 
+// A rectangle of the chart, including its edges.
+pub data Area { west: Coordinate, south: Coordinate, east: Coordinate, north: Coordinate }
+  where west < east and south < north, "needs west less than east, and south less than north"
+
+pub Area is Json
+
+pub fn Area.contains(self, at: Position) -> Bool {
+  @west <= at.x <= @east and @south <= at.y <= @north
+}
+
 // The chart's diagonal.
 pub const longest_distance = 67_883
 

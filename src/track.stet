@@ -1,5 +1,5 @@
 // The line that a boat follows over the ground while it searches.
-import ./sea { Position }
+import ./sea { Area, Position }
 
 pub type Waypoints = List<Position> where 2 <= it.size <= 200
 
@@ -7,6 +7,9 @@ pub data Track { waypoints: Waypoints }
 
 pub fn Track.start(self) -> Position { @waypoints[0] }
 pub fn Track.end(self) -> Position { @waypoints[@waypoints.size - 1] }
+
+// An area is a rectangle, so a leg is inside it if both its ends are.
+pub fn Track.is_inside(self, area: Area) -> Bool { @waypoints.all(at => area.contains(at)) }
 
 pub fn Track.length(self) -> Int {
   claim result == range_list(1, @waypoints.size).sum(i => @waypoints[i - 1].distance(@waypoints[i]))
