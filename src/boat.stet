@@ -2,15 +2,19 @@
 // module can move one or give it a plan, so its claims hold for every boat.
 import json { Json }
 import server/store
+import ./briefing { Visibility }
 import ./day
 import ./person { Name, Person }
 import ./sea { Area, Position }
+import ./sweep { Sweep }
 import ./track { Track }
 
-// Speeds are in metres a minute. A boat cruises at 32 or 25 knots, and searches at 14 or 12.
-pub table Class | tank_ml: Int | ml_per_metre: Int | cruising_speed: Int | search_speed: Int {
-  inshore       | 240_000      | 2                 | 990                 | 430
-  all_weather   | 1_200_000    | 6                 | 770                 | 370
+// Speeds are in metres a minute: a boat cruises at 32 or 25 knots, and searches at 14 or 12.
+// `sight` is how far off its lookouts can spot a dinghy in good visibility.
+pub table Class | tank_ml: Int | ml_per_metre: Int | cruising_speed: Int | search_speed: Int
+    | sight: Int {
+  inshore     | 240_000   | 2 | 990 | 430 | 800
+  all_weather | 1_200_000 | 6 | 770 | 370 | 1200
 }
 
 pub Class is Json
@@ -111,4 +115,47 @@ spec fn metres_to_search_and_return(from: Position, track: Track) -> Int {
   from.distance(stops[0])
     + range_list(1, stops.size).sum(i => stops[i - 1].distance(stops[i]))
     + stops[stops.size - 1].distance(sea.station)
+}
+
+pub fn Boat.sight(self, visibility: Visibility) -> Int {
+  @class.sight * visibility.percent_of_sight / 100
+}
+
+// The sweep that its plan makes in a round that starts at `minute`. Nobody searches at cruising
+// speed.
+pub fn Boat.planned_sweep(self, number: Int, minute: Int, visibility: Visibility) -> Sweep? {
+  :search(track) = @plan else return none
+  began = minute + @class.minutes_to_cruise(@position, track.start())
+  Sweep { boat: number, began, speed: @class.search_speed, sight: @sight(visibility), track }
+}
+
+// Carries out the plan. A boat that goes home is refuelled.
+pub fn Boat.sail(edit self) {
+  claim can_get_home(self) and @plan is :hold
+  claim match old @plan {
+    :hold => self == old self
+    :return_home => @position == sea.station and @fuel_ml == @class.tank_ml
+    :search(track) => @position == track.end()
+      and @fuel_ml
+        == old @fuel_ml
+          - ((old @position).distance(track.start()) + track.length()) * @class.ml_per_metre
+  }
+
+  match replace(edit @plan, :hold) {
+    :hold => {}
+    :return_home => {
+      @position = sea.station
+      @fuel_ml = @class.tank_ml
+    }
+    :search(track) => {
+      @fuel_ml -= @class.fuel_for(@position.distance(track.start()) + track.length())
+      @position = track.end()
+    }
+  }
+}
+
+// This is plain geometry, and shares no arithmetic with the code that refuses patterns.
+spec fn can_get_home(boat: Boat) -> Bool {
+  range = boat.fuel_ml / boat.class.ml_per_metre
+  range >= 0 and range * range >= sea.squared_gap(boat.position, sea.station)
 }

@@ -60,3 +60,25 @@ test "a new skipper doesn't inherit an order" {
   boat.hand_over(person("cy"))
   expect boat.plan is :hold
 }
+
+test "a boat burns fuel to the end of its track, and is refuelled at home" {
+  var boat = at_sea(60_000)
+  boat.order(search(12_000, 20_000))
+  sailed = boat.planned_sweep(3, 360, :poor) else panic("it's searching")
+  expect sailed.boat == 3 and sailed.began == 363 and sailed.sight == 480
+
+  boat.sail()
+  expect boat.position.x == 20_000 and boat.fuel_ml == 40_000
+  boat.sail()
+  expect boat.position.x == 20_000 and boat.fuel_ml == 40_000
+
+  boat.order(:return_home)
+  expect boat.planned_sweep(3, 540, :poor) is none
+  boat.sail()
+  expect boat.position == sea.station and boat.fuel_ml == 240_000
+}
+
+test "any boat can get home within a round from the chart's far corners" {
+  corner = Position { x: 48_000, y: each(0, 48_000) }
+  expect each(Class.all).minutes_to_cruise(corner, sea.station) <= day.round_minutes
+}

@@ -9,7 +9,12 @@ import ./seed { Seed }
 // The dinghy was somewhere in this circle, at some time from `earliest` to `latest`.
 pub data LastSeen { near: Point, radius: Int, earliest: Int, latest: Int }
 
-pub type Visibility = good | moderate | poor
+pub table Visibility | percent_of_sight: Int {
+  good               | 100
+  moderate           | 80
+  poor               | 60
+}
+
 pub Visibility is Json
 
 pub type Knots = Decimal(1)
