@@ -5,25 +5,61 @@ import random
 import ./briefing { Briefing }
 import ./day
 import ./drift { Course, Drifter }
+import ./grid { Cell, Grid, Percent }
+import ./logbook { Logbook }
 import ./sea { Point }
+import ./sweep { Look, Weight }
 
 const possible_dinghies = 5000
 
-pub const cell_size = 1000
-const cells_across = sea.chart_size / cell_size
-
-pub type Percent = Decimal(3)
-
-// A square of the chart, named by its centre.
-pub data Cell is Json { x: Int, y: Int, percent: Percent }
-
 // `cells` has the likeliest first, and leaves out those whose chance rounds to nothing.
-// `drift_ahead` is how far the dinghy is expected to move in the next round.
-pub data Chart is Json { cells: List<Cell>, off_chart_percent: Percent, drift_ahead: Point }
+// `swept_percent` is the chance that the last round's sweeps had of finding the dinghy, and
+// `drift_ahead` is how far it's expected to move in the next round.
+pub data Chart is Json {
+  cells: List<Cell>,
+  off_chart_percent: Percent,
+  swept_percent: Percent,
+  drift_ahead: Point,
+}
 
-data Possible { course: Course, weight: Int }
+data Possible { course: Course, weight: Weight }
 
-pub fn draw(known: Briefing) -> Chart { plot(release_all(known), day.launch) }
+pub fn draw(log: Logbook) -> Chart {
+  var cloud = release_all(log.briefing), swept_percent = Percent(0)
+  for round in log.rounds {
+    before = total_weight(cloud)
+    looks = sweep.all_looks(round.sweeps)
+    for edit possible in cloud { possible.discount(looks) }
+    swept_percent = Percent(100).mul_div(before - total_weight(cloud), before, :half_even)
+      else panic("no dinghy is ever ruled out")
+  }
+
+  var places = Grid {}, drift_ahead = Point { x: 0, y: 0 }
+  if log.find() is some(find) {
+    places.add(find.at, 1)
+  } else {
+    for possible in cloud {
+      places.spread(possible.course.at(log.minute()), possible.weight)
+    }
+
+    drift_ahead = mean_drift(cloud, log.minute())
+  }
+
+  (cells, off_chart_percent) = places.shares()
+  Chart { cells, off_chart_percent, swept_percent, drift_ahead }
+}
+
+fn total_weight(cloud: [Possible]) -> Int { cloud.sum(possible => Int(possible.weight)) }
+
+// Allows for looks that saw nothing.
+fn Possible.discount(edit self, looks: [Look]) {
+  claim 0 < @weight <= old @weight and @course == old @course
+  claim if looks.all(look => not @course.at(look.minute).is_within(look.sight, look.from)) {
+    @weight == old @weight
+  }
+
+  for look in looks { @weight = look.discount(@weight, @course) }
+}
 
 // Every chart starts from the same random numbers, so two charts of an exercise differ only by time
 // and by what has been learned.
@@ -31,44 +67,10 @@ fn release_all(known: Briefing) -> List<Possible> {
   drifter = Drifter(known)
   var rng = random.new(0), cloud = List<Possible>()
   for _ in 0..possible_dinghies {
-    cloud.push(Possible { course: drifter.release(edit rng), weight: 1 })
+    cloud.push(Possible { course: drifter.release(edit rng), weight: sweep.full_weight })
   }
 
   cloud
-}
-
-// Cells are numbered in rows from the south-west corner, and the number after the last is for
-// everywhere else.
-const off_chart = cells_across * cells_across
-
-fn cell_number(point: Point) -> Int {
-  if not (0 <= point.x < sea.chart_size and 0 <= point.y < sea.chart_size) { return off_chart }
-  point.y / cell_size * cells_across + point.x / cell_size
-}
-
-fn cell_at(number: Int, percent: Percent) -> Cell {
-  Cell {
-    x: number % cells_across * cell_size + cell_size / 2,
-    y: number / cells_across * cell_size + cell_size / 2,
-    percent,
-  }
-}
-
-fn plot(cloud: [Possible], minute: Int) -> Chart {
-  var weights = List.filled(off_chart + 1, 0)
-  for possible in cloud {
-    weights[cell_number(possible.course.at(minute))] += possible.weight
-  }
-
-  shares = Percent(100).split_by_weights(weights) else panic("no dinghy is ever ruled out")
-
-  var cells = List<Cell>()
-  for number in 0..off_chart {
-    if shares[number] > 0 { cells.push(cell_at(number, shares[number])) }
-  }
-
-  cells.sort_by(cell => -cell.percent)
-  Chart { cells, off_chart_percent: shares[off_chart], drift_ahead: mean_drift(cloud, minute) }
 }
 
 fn mean_drift(cloud: [Possible], minute: Int) -> Point {

@@ -1,7 +1,7 @@
 // An exercise, as its crew knows it.
 import error
 import ./boat { Boat }
-import ./briefing { Briefing }
+import ./logbook { Logbook }
 import ./person { Name, Person }
 
 const max_boats = 8
@@ -11,7 +11,7 @@ pub data Exercise {
   title: Name,
   coordinator: Person,
   is_seed_chosen: Bool,
-  briefing: Briefing,
+  log: Logbook,
   boats: List<Boat> = [],
 }
 

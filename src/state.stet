@@ -7,6 +7,7 @@ import ./boat { Boat }
 import ./briefing
 import ./chart { Chart }
 import ./exercise { Exercise }
+import ./logbook { Logbook }
 import ./person { Name, Person }
 import ./seed { Seed }
 import ./truth { Truth }
@@ -79,12 +80,12 @@ pub fn State.start_exercise(
     title,
     coordinator,
     is_seed_chosen: chosen is not none,
-    briefing: briefing.invent(from),
+    log: Logbook { briefing: briefing.invent(from) },
   }
 
   @exercises.insert(id, exercise)
   @truths.insert(id, Truth(from))
-  @charts.insert((id, 0), chart.draw(exercise.briefing))
+  @charts.insert((id, 0), chart.draw(exercise.log))
   exercise
 }
 

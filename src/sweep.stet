@@ -1,5 +1,6 @@
 // A pattern that was sailed, and what its lookouts could have seen. The real dinghy and the chart's
-// possible ones are both judged by `Look.miss_chance`.
+// possible ones are both judged by `Look.discount`.
+import ./drift { Course }
 import ./sea { Point }
 import ./track { Track }
 
@@ -18,13 +19,35 @@ pub type Chance = Int where 0 <= it <= certain
 const best_chance = 3000
 
 // The chance that this look misses a dinghy that's at `target`.
-pub fn Look.miss_chance(self, target: Point) -> Chance {
+fn Look.miss_chance(self, target: Point) -> Chance {
   claim result > 0
   claim if not target.is_within(@sight, @from) { result == certain }
 
   (squared, squared_sight) = (target.squared_distance(@from), @sight * @sight)
   if squared >= squared_sight { return certain }
   certain - best_chance * (squared_sight - squared) / squared_sight
+}
+
+// A chance with enough digits to be multiplied by many others.
+pub const full_weight = 100_000_000_000_000
+pub type Weight = Int where 1 <= it <= full_weight
+
+// It's rounded up, so that no run of bad luck rules a dinghy out.
+pub fn scale(weight: Weight, chance: Chance) -> Weight {
+  require chance > 0
+  claim result <= weight
+  claim if chance == certain { result == weight }
+
+  (weight * chance).ceil_div(certain)
+}
+
+// What's left of `weight` once this look has missed a dinghy on `course`.
+pub fn Look.discount(self, weight: Weight, course: Course) -> Weight {
+  claim result <= weight
+  claim if not course.at(@minute).is_within(@sight, @from) { result == weight }
+
+  chance = @miss_chance(course.at(@minute))
+  if chance == certain { weight } else { scale(weight, chance) }
 }
 
 pub fn Sweep.looks(self) -> List<Look> {

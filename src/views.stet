@@ -25,7 +25,7 @@ pub fn exercise(id: Str, shown: Exercise) -> ExerciseView {
     coordinator: shown.coordinator.name,
     is_seed_chosen: shown.is_seed_chosen,
     boats: List.filled_by(shown.boats.size, i => boat(i + 1, shown.boats[i])),
-    briefing: briefing_view(shown.briefing),
+    briefing: briefing_view(shown.log.briefing),
   }
 }
 
