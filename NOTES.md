@@ -26,3 +26,6 @@
   skipper several boats, and may step down from one at any time.
 - A boat is never removed, but may be left without a skipper.
 - Deleting an account deletes the exercises that it coordinates. Its boats in other exercises stay.
+- An order replaces the boat's last one for that round, and a refused order changes nothing. A new
+  skipper, or a new area that doesn't contain the pattern, puts the boat back to holding.
+- A boat keeps its area from round to round. Areas may overlap.

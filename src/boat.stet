@@ -19,6 +19,8 @@ pub table Class | tank_ml: Int | ml_per_metre: Int | cruising_speed: Int | searc
 
 pub Class is Json
 
+pub type Litres = Decimal(3)
+
 pub fn Class.fuel_for(self, metres: Int) -> Int { metres * @ml_per_metre }
 
 // The fuel to reach the track, follow it and get home from its end.
@@ -64,6 +66,12 @@ pub fn Boat.new(name: Name, class: Class, skipper: Person) -> Boat {
 
 pub fn Boat.has_skipper(self, member_id: Str) -> Bool {
   @skipper is some(it) and it.id == member_id
+}
+
+// Whether the two are the same apart from their skippers and plans.
+pub fn Boat.differs_only_in_helm(self, other: Boat) -> Bool {
+  (@name, @class, @position, @fuel_ml, @area)
+    == (other.name, other.class, other.position, other.fuel_ml, other.area)
 }
 
 // An order doesn't outlast the skipper who gave it.

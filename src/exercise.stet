@@ -24,6 +24,14 @@ pub fn Exercise.boat(self, number: Int) -> edit Boat fails error.Error {
   @boats[number - 1]
 }
 
+// An order names its round, so that one planned from an old chart isn't sailed by mistake.
+pub fn Exercise.check_open(self, round: Int) {
+  open = @log.rounds.size + 1
+  if round != open {
+    fail error.conflict("The open round is {open}.", code: "wrong_round")
+  }
+}
+
 // Returns the boat's number.
 pub fn Exercise.add_boat(edit self, take added: Boat) -> Int {
   if @boats.size >= max_boats {

@@ -6,6 +6,7 @@ import server/scenarios {
   Reply, TestClient, anonymous, as_user, becomes_true, day, kill, start, wait,
 }
 import server/two_worlds
+import ./sea { Point }
 
 fn with_server(scenario: fn()) { scenarios.run(main, scenario) }
 
@@ -139,25 +140,96 @@ test "a skipper's boat outlasts their account, and an exercise goes with its coo
   })
 }
 
-// Logins are written out here. Made-up ones try each of the chart's numbers as a password, and
-// after the long wait that this earns, the two worlds draw different tokens.
+const whole_chart = `{"west":0,"south":0,"east":48000,"north":48000}`
+const go_home = `{"action":"return_home"}`
+
+// An order to search along the station's latitude.
+fn search(from_x: Int, to_x: Int) -> Text {
+  waypoints = [from_x, to_x].map(x => Point { x, y: 24_000 })
+  route = json.object().put("type", "route").put("waypoints", waypoints)
+  json.object().put("action", "search").object("pattern", route).finish()
+}
+
+// Ann coordinates the exercise at `path`, and Bo has boat 1, which may search anywhere.
+fn with_crew(scene: fn(TestClient, TestClient, Str)) {
+  with_server(() => {
+    (ann, bo) = (sign_up("ann"), sign_up("bo"))
+    path = start_exercise(ann)
+    _ = add_boat(ann, path, "bo")
+    expect ann.put("{path}/boats/1/area", whole_chart).status() == 200
+    scene(ann, bo, path)
+  })
+}
+
+test "only the coordinator assigns an area, and only the skipper gives an order" with scenarios {
+  with_crew((ann, bo, path) => {
+    expect bo.put("{path}/boats/1/area", whole_chart).text_at("error") == "not_coordinator"
+    expect ann.put("{path}/rounds/1/orders/1", go_home).text_at("error") == "not_skipper"
+
+    accepted = bo.put("{path}/rounds/1/orders/1", search(9900, 14_200))
+    expect accepted.int_at("order.minutes") == 20 and accepted.json_at("order.litres") == "56.800"
+    expect ann.get(path).json_at("boats.0.order") == accepted.json_at("order")
+    expect bo.put("{path}/rounds/1/orders/1", `{"action":"hold"}`).text_at("order.action") == "hold"
+  })
+}
+
+test "a refused order says why" with scenarios {
+  with_crew((ann, bo, path) => {
+    orders = "{path}/rounds/1/orders"
+    sector = `{"action":"search","pattern":{"type":"sector","start":{"x":9,"y":9},"heading":0,"radius":99}}`
+    expect bo.put("{orders}/1", sector).text_at("error") == "off_chart"
+    expect bo.put("{orders}/1", search(0, 48_001)).status() == 400
+    expect bo.put("{orders}/1", search(0, 48_000)).text_at("error") == "too_long"
+    expect bo.put("{path}/rounds/2/orders/1", go_home).text_at("error") == "wrong_round"
+
+    _ = add_boat(ann, path, "bo")
+    expect bo.put("{orders}/2", search(0, 2000)).text_at("error") == "no_area"
+    expect ann.put("{path}/boats/2/area", `{"west":9,"south":0,"east":9,"north":9}`).status() == 400
+    _ = ann.put("{path}/boats/2/area", `{"west":0,"south":0,"east":1999,"north":48000}`)
+    expect bo.put("{orders}/2", search(0, 2000)).text_at("error") == "outside_area"
+  })
+}
+
+// Made-up writes try each of the chart's hundreds of numbers in each input. That's too many for an
+// order. For a login it earns a long wait, after which the two worlds draw different tokens. So
+// those two are written out.
 test "nobody else can tell that Ann has an exercise" with scenarios {
   set_time_limit(3m)
   two_worlds.run(
     with_server,
     worlds => {
       (ann, bo) = (sign_up("ann"), sign_up("bo"))
-      _ = worlds.secretly(
+      started = worlds.secretly(
         owner: ann,
         outsiders: [bo, anonymous()],
         () => ann.post("/exercises", `{"title":"Tuesday"}`),
       )
       expect bo.post("/login", "name=ann&password=a+wrong+guess", :form).status() == 401
       expect bo.post("/login", "name=bo&password=bo+password", :form).status() == 200
+
+      path = "/exercises/{started.text_at("id")}"
+      expect bo.put("{path}/boats/1/area", whole_chart).status() == 404
+      for round in 0..=2 {
+        for order in [go_home, search(0, 100), search(0, 48_000)] {
+          expect bo.put("{path}/rounds/{round}/orders/1", order).status() == 404
+        }
+      }
     },
-    except: ["POST /login"],
+    except: ["POST /login", "PUT /exercises/:id/rounds/:round/orders/:number"],
   )
 }
+
+fn pattern_order(shape: Str) -> Text {
+  `{"action":"search","pattern":{"start":{"x":9000,"y":24000},"heading":0,` + shape + "}}"
+}
+
+const every_pattern: List<Text> = [
+  pattern_order(`"type":"parallel_track","leg":3000,"spacing":500,"legs":3,"turn":"left"`),
+  pattern_order(`"type":"parallel_track","leg":3000,"spacing":500,"legs":3,"turn":"right"`),
+  pattern_order(`"type":"expanding_square","spacing":500,"legs":6`),
+  pattern_order(`"type":"sector","radius":1000`),
+  search(9900, 14_200),
+]
 
 // One crew. The next two tests find each route by themselves.
 fn set_up_crew(name: Str) -> Customer {
@@ -165,6 +237,11 @@ fn set_up_crew(name: Str) -> Customer {
     (sign_up(name), sign_up("{name}-skipper"), sign_up("{name}-spare"))
   path = start_exercise(coordinator)
   for member in [skipper, spare] { _ = add_boat(coordinator, path, member.name) }
+  expect coordinator.put("{path}/boats/1/area", whole_chart).status() == 200
+  for order in every_pattern {
+    expect skipper.put("{path}/rounds/1/orders/1", order).status() == 200
+  }
+
   Customer {
     people: [coordinator, skipper],
     leavers: [(spare, coordinator.new_request("DELETE", "{path}/boats/2/skipper", ""))],

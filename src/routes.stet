@@ -5,7 +5,9 @@ import server/http { Created, Reply, Request, Response, SignedIn }
 import server/saved_state { Tx }
 import server/verbs { Verbs }
 import ./boat { Boat, Class }
+import ./orders { Order }
 import ./person { Name, Person }
+import ./sea { Area }
 import ./seed { Seed }
 import ./state { database, State }
 import ./views { ExercisePage, ExerciseView, RoundView }
@@ -18,6 +20,8 @@ pub fn add_routes(edit router: http.Router<Text>) {
   router.write("POST /exercises/:id/boats", add_boat)
   router.write("PUT /exercises/:id/boats/:number/skipper", appoint_skipper)
   router.write("DELETE /exercises/:id/boats/:number/skipper", stand_down)
+  router.write("PUT /exercises/:id/boats/:number/area", assign_area)
+  router.write("PUT /exercises/:id/rounds/:round/orders/:number", give_order)
   router.read("GET /exercises/:id/rounds/:round", show_round)
 }
 
@@ -55,7 +59,7 @@ fn member_named(tx: Tx, name: Str) -> Person {
 }
 
 fn boat_reply(status: u16, state: State, tx: Tx, id: Str, number: Int) -> Response {
-  http.json_of(status, views.boat(number, state.exercise_for(tx.user_id, id).boat(number)))
+  http.json_of(status, views.boat(state.exercise_for(tx.user_id, id), number))
 }
 
 data NewBoat is Json { name: Name, class: Class, skipper: Text }
@@ -86,6 +90,33 @@ fn stand_down(caller: SignedIn<Text>, request: Request, id: Str, number: Int) ->
   database.write(request, caller, (state, tx) => {
     state.stand_down(tx, id, number)
     http.empty(204)
+  })
+}
+
+fn assign_area(
+  caller: SignedIn<Text>,
+  request: Request,
+  id: Str,
+  number: Int,
+  area: Area,
+) -> Response {
+  database.write(request, caller, (state, tx) => {
+    state.assign_area(tx, id, number, area)
+    boat_reply(200, state, tx, id, number)
+  })
+}
+
+fn give_order(
+  caller: SignedIn<Text>,
+  request: Request,
+  id: Str,
+  round: Int,
+  number: Int,
+  order: Order,
+) -> Response {
+  database.write(request, caller, (state, tx) => {
+    state.give_order(tx, id, round, number, order)
+    boat_reply(200, state, tx, id, number)
   })
 }
 

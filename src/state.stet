@@ -8,7 +8,9 @@ import ./briefing
 import ./chart { Chart }
 import ./exercise { Exercise }
 import ./logbook { Logbook }
+import ./orders { Order }
 import ./person { Name, Person }
+import ./sea { Area }
 import ./seed { Seed }
 import ./truth { Truth }
 
@@ -111,6 +113,23 @@ pub fn State.stand_down(edit self, tx: Tx, id: Str, number: Int) {
   @exercises.put(id, exercise)
 }
 
+pub fn State.assign_area(edit self, tx: Tx, id: Str, number: Int, area: Area) {
+  var exercise = @coordinated_by(tx.user_id, id)
+  exercise.boat(number).assign(area)
+  @exercises.put(id, exercise)
+}
+
+pub fn State.give_order(edit self, tx: Tx, id: Str, round: Int, number: Int, order: Order) {
+  var exercise = @exercise_for(tx.user_id, id)
+  if not exercise.boat(number).has_skipper(tx.user_id) {
+    fail error.forbidden("Only its skipper may give a boat orders.", code: "not_skipper")
+  }
+
+  exercise.check_open(round)
+  orders.give(edit exercise.boat(number), order)
+  @exercises.put(id, exercise)
+}
+
 pub fn State.delete_exercise(edit self, tx: Tx, id: Str) {
   _ = @coordinated_by(tx.user_id, id)
   @erase(id)
@@ -159,11 +178,18 @@ pub State is saved_state.Stored {
 
     within_role = exercises.all_changes(before.exercises, (_, was, now) => match (was, now) {
       (some(earlier), some(later)) =>
-        earlier.coordinator.id == tx.user_id or changes_only_boats_of(tx.user_id, earlier, later)
+        earlier.coordinator.id == tx.user_id or is_skippers_change(tx.user_id, earlier, later)
       else => true
     })
 
-    tx.guard_rule("a skipper changes only their own boats", within_role)
+    tx.guard_rule("a skipper changes only the orders and the helm of their own boats", within_role)
+
+    by_skipper = exercises.all_changes(before.exercises, (_, was, now) => match (was, now) {
+      (some(earlier), some(later)) => has_new_orders_only_from(tx.user_id, earlier, later)
+      else => true
+    })
+
+    tx.guard_rule("only its skipper sends a boat anywhere", by_skipper)
 
     // The truth comes and goes with its exercise, so it can't be swapped in two changes either.
     is_fixed = truths.all_changes(before.truths, (id, was, now) => {
@@ -189,10 +215,19 @@ pub State is saved_state.Stored {
   }
 }
 
-fn changes_only_boats_of(member_id: Str, was: Exercise, now: Exercise) -> Bool {
+fn is_skippers_change(member_id: Str, was: Exercise, now: Exercise) -> Bool {
   Exercise { ..now, boats: was.boats } == was
     and now.boats.size == was.boats.size
     and every i in 0..was.boats.size {
-      now.boats[i] == was.boats[i] or was.boats[i].has_skipper(member_id)
+      now.boats[i] == was.boats[i]
+        or (was.boats[i].has_skipper(member_id) and now.boats[i].differs_only_in_helm(was.boats[i]))
     }
+}
+
+fn has_new_orders_only_from(member_id: Str, was: Exercise, now: Exercise) -> Bool {
+  every i in 0..now.boats.size {
+    now.boats[i].plan is :hold
+      or (i < was.boats.size
+        and (now.boats[i].plan == was.boats[i].plan or was.boats[i].has_skipper(member_id)))
+  }
 }

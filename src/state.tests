@@ -32,11 +32,28 @@ fn may_edit(user_id: Str, make_edit: fn(edit Exercise)) -> Bool {
   is_allowed(user_id, state => _ = state.exercises.update("0", row => make_edit(edit row)))
 }
 
-test "a skipper changes only their own boats" {
+test "a skipper changes only the orders and the helm of their own boats" {
   expect may_edit(each("ann", "bo"), row => row.boats[0].hand_over(none))
   expect not may_edit("cy", row => row.boats[0].hand_over(none))
   expect not may_edit("bo", row => row.title = "Mine")
+  expect not may_edit("bo", row => row.boats[0].assign(Area {
+    west: 0,
+    south: 0,
+    east: 1,
+    north: 1,
+  }))
+
   expect not may_edit("bo", row => row.boats.push(Boat("Tern", :inshore, person("bo"))))
+}
+
+test "only its skipper sends a boat anywhere" {
+  expect may_edit("bo", row => row.boats[0].order(:return_home) catch _ {
+    panic("it's never refused")
+  })
+
+  expect not may_edit("ann", row => row.boats[0].order(:return_home) catch _ {
+    panic("it's never refused")
+  })
 }
 
 test "the dinghy's drift never changes" {

@@ -2,12 +2,12 @@
 // isn't sent by accident.
 import json { Json }
 import server/store
-import ./boat { Boat, Class }
+import ./boat { Boat, Class, Litres }
 import ./briefing { Briefing, Hour, Knots, LastSeen, Visibility }
 import ./chart { Chart }
 import ./day { time_text }
 import ./exercise { Exercise }
-import ./sea { Point, Position }
+import ./sea { Area, Point, Position }
 
 pub data ExerciseView is Json {
   id: Text,
@@ -24,7 +24,7 @@ pub fn exercise(id: Str, shown: Exercise) -> ExerciseView {
     title: shown.title,
     coordinator: shown.coordinator.name,
     is_seed_chosen: shown.is_seed_chosen,
-    boats: List.filled_by(shown.boats.size, i => boat(i + 1, shown.boats[i])),
+    boats: List.filled_by(shown.boats.size, i => boat(shown, i + 1)),
     briefing: briefing_view(shown.log.briefing),
   }
 }
@@ -61,25 +61,49 @@ fn briefing_view(shown: Briefing) -> BriefingView {
   BriefingView { last_seen, visibility: shown.visibility, forecast }
 }
 
-type Litres = Decimal(3)
+// `litres` includes getting home afterward.
+data SearchView { track: List<Position>, minutes: Int, litres: Litres }
+type PlanView = hold | return_home | search(SearchView)
+PlanView is Json { tag = :member("action") }
 
 pub data BoatView is Json {
   number: Int,
   name: Text,
   class: Class,
   skipper: Text?,
+  sight: Int,
   position: Position,
   fuel_litres: Litres,
+  litres_to_get_home: Litres,
+  area: Area?,
+  order: PlanView,
 }
 
-pub fn boat(number: Int, shown: Boat) -> BoatView {
+pub fn boat(within: Exercise, number: Int) -> BoatView {
+  shown = within.boats[number - 1]
   BoatView {
     number,
     name: shown.name,
     class: shown.class,
     skipper: shown.skipper?.name,
+    sight: shown.sight(within.log.briefing.visibility),
     position: shown.position,
     fuel_litres: Litres.units(shown.fuel_ml),
+    litres_to_get_home: Litres.units(shown.class.fuel_for(shown.position.distance(sea.station))),
+    area: shown.area,
+    order: plan_view(shown),
+  }
+}
+
+fn plan_view(shown: Boat) -> PlanView {
+  match shown.plan {
+    :hold => :hold
+    :return_home => :return_home
+    :search(track) => :search(SearchView {
+      track: track.waypoints,
+      minutes: shown.class.minutes_to_search(shown.position, track),
+      litres: Litres.units(shown.class.fuel_to_search(shown.position, track)),
+    })
   }
 }
 
