@@ -29,3 +29,6 @@
 - An order replaces the boat's last one for that round, and a refused order changes nothing. A new
   skipper, or a new area that doesn't contain the pattern, puts the boat back to holding.
 - A boat keeps its area from round to round. Areas may overlap.
+- A boat may be added in any round, and starts at the station with a full tank.
+- In the round of a find, every boat is still charged for its whole pattern.
+- Once an exercise is over, only its skippers can be changed.

@@ -1,8 +1,12 @@
 // An exercise, as its crew knows it.
 import error
+import json { Json }
 import ./boat { Boat }
-import ./logbook { Logbook }
+import ./day
+import ./logbook { Fix, Logbook, Round }
 import ./person { Name, Person }
+import ./sweep { Sweep }
+import ./truth { Truth }
 
 const max_boats = 8
 
@@ -15,6 +19,18 @@ pub data Exercise {
   boats: List<Boat> = [],
 }
 
+pub type Status = searching | found | out_of_daylight
+pub Status is Json
+
+pub fn Exercise.status(self) -> Status {
+  if @log.find() is not none { return :found }
+  if @log.rounds.size >= day.round_count { :out_of_daylight } else { :searching }
+}
+
+pub fn Exercise.check_searching(self) {
+  if @status() is not :searching { fail error.conflict("The exercise is over.", code: "over") }
+}
+
 pub fn Exercise.has_in_crew(self, member_id: Str) -> Bool {
   @coordinator.id == member_id or @boats.any(boat => boat.has_skipper(member_id))
 }
@@ -24,8 +40,10 @@ pub fn Exercise.boat(self, number: Int) -> edit Boat fails error.Error {
   @boats[number - 1]
 }
 
-// An order names its round, so that one planned from an old chart isn't sailed by mistake.
+// A request names its round, so that an order planned from an old chart isn't sailed by mistake,
+// and a round that's closed twice doesn't take the next one with it.
 pub fn Exercise.check_open(self, round: Int) {
+  @check_searching()
   open = @log.rounds.size + 1
   if round != open {
     fail error.conflict("The open round is {open}.", code: "wrong_round")
@@ -34,10 +52,27 @@ pub fn Exercise.check_open(self, round: Int) {
 
 // Returns the boat's number.
 pub fn Exercise.add_boat(edit self, take added: Boat) -> Int {
+  @check_searching()
   if @boats.size >= max_boats {
     fail error.conflict("An exercise has at most {max_boats} boats.", code: "too_many_boats")
   }
 
   @boats.push(added)
   @boats.size
+}
+
+// Sails every boat's plan, and logs what came of it.
+pub fn Exercise.play(edit self, round: Int, real: Truth) {
+  @check_open(round)
+
+  var sweeps = List<Sweep>()
+  for i, each_boat in @boats {
+    if each_boat.planned_sweep(i + 1, @log.minute(), @log.briefing.visibility) is some(sailed) {
+      sweeps.push(sailed)
+    }
+  }
+
+  for edit each_boat in @boats { each_boat.sail() }
+  boats = @boats.map(sailed => Fix { position: sailed.position, fuel_ml: sailed.fuel_ml })
+  @log.rounds.push(Round { sweeps, find: real.find_in(round, sweeps), boats })
 }

@@ -1,12 +1,15 @@
 // Everything that the crew knows about the dinghy. The chart is drawn from this alone.
 import ./briefing { Briefing }
 import ./day
-import ./sea { Point }
+import ./sea { Point, Position }
 import ./sweep { Sweep }
 
 pub data Find { boat: Int, minute: Int, at: Point }
 
-pub data Round { sweeps: List<Sweep>, find: Find? = none }
+// A boat at the end of a round.
+pub data Fix { position: Position, fuel_ml: Int }
+
+pub data Round { sweeps: List<Sweep>, find: Find? = none, boats: List<Fix> = [] }
 
 pub data Logbook { briefing: Briefing, rounds: List<Round> = [] }
 
@@ -14,3 +17,10 @@ pub data Logbook { briefing: Briefing, rounds: List<Round> = [] }
 pub fn Logbook.minute(self) -> Int { day.end_of_round(@rounds.size) }
 
 pub fn Logbook.find(self) -> Find? { (try @rounds.last()).find }
+
+// Whether this is `earlier` with one more round.
+pub fn Logbook.follows(self, earlier: Logbook) -> Bool {
+  @briefing == earlier.briefing
+    and @rounds.size == earlier.rounds.size + 1
+    and @rounds[..earlier.rounds.size] == earlier.rounds
+}

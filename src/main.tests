@@ -1,5 +1,6 @@
 // These tests run the real server on a simulated network, disk and clock.
 import json
+import tasks
 import server/access_test { Customer }
 import server/request_search
 import server/scenarios {
@@ -33,7 +34,7 @@ test "an exercise is started once for each idempotency key, even after a crash" 
 
 // Returns the new exercise's path.
 fn start_exercise(coordinator: TestClient) -> Text {
-  reply = coordinator.post("/exercises", `{"title":"Tuesday"}`)
+  reply = coordinator.post("/exercises", `{"title":"Tuesday","seed":"gull"}`)
   "/exercises/{reply.text_at("id")}"
 }
 
@@ -190,6 +191,92 @@ test "a refused order says why" with scenarios {
   })
 }
 
+fn close(coordinator: TestClient, path: Str, round: Int) -> Reply {
+  coordinator.post("{path}/rounds/{round}/close", "")
+}
+
+test "a round returns a new chart and the fuel that's left" with scenarios {
+  with_crew((ann, bo, path) => {
+    _ = bo.put("{path}/rounds/1/orders/1", search(1000, 3000))
+    expect close(bo, path, 1).status() == 403 and close(ann, path, 2).status() == 409
+
+    closed = close(ann, path, 1)
+    expect closed.text_at("time") == "07:30" and closed.json_at("boats.0.fuel_litres") == "234.000"
+    expect closed.int_at("boats.0.swept.1.x") == 3000
+    expect closed.json_at("chart.cells") != bo.get("{path}/rounds/0").json_at("chart.cells")
+
+    // The order isn't sailed again, and the first round still reads as it did.
+    expect close(ann, path, 2).json_at("boats.0.fuel_litres") == "234.000"
+    expect bo.get("{path}/rounds/1").body == closed.body
+    expect bo.get(path).int_at("open_round") == 3
+    expect bo.put("{path}/rounds/2/orders/1", go_home).text_at("error") == "wrong_round"
+  })
+}
+
+test "a boat that's low on fuel is refused, until it has been home" with scenarios {
+  with_crew((ann, bo, path) => {
+    for round, order in [search(0, 38_000), search(38_000, 0), search(0, 10_000)] {
+      expect bo.put("{path}/rounds/{round + 1}/orders/1", order).status() == 200
+      _ = close(ann, path, round + 1)
+    }
+
+    refused = bo.put("{path}/rounds/4/orders/1", search(10_000, 22_001))
+    expect refused.status() == 422 and refused.text_at("error") == "short_of_fuel"
+    expect refused.contains("68.004 litres") and refused.contains("has 68.000")
+    expect bo.put("{path}/rounds/4/orders/1", search(10_000, 22_000)).status() == 200
+
+    _ = bo.put("{path}/rounds/4/orders/1", go_home)
+    expect close(ann, path, 4).json_at("boats.0.fuel_litres") == "240.000"
+    expect bo.put("{path}/rounds/5/orders/1", search(10_000, 22_001)).status() == 200
+  })
+}
+
+test "the exercise ends at dusk" with scenarios {
+  with_crew((ann, bo, path) => {
+    for round in 1..=8 { expect close(ann, path, round).status() == 200 }
+    expect bo.get(path).text_at("status") == "out_of_daylight"
+      and bo.get(path).text_at("time") == "18:00"
+    expect close(ann, path, 9).text_at("error") == "over"
+    expect bo.put("{path}/rounds/9/orders/1", go_home).text_at("error") == "over"
+    expect ann.put("{path}/boats/1/area", whole_chart).text_at("error") == "over"
+    expect add_boat(ann, path, "bo").text_at("error") == "over"
+  })
+}
+
+test "when two closes and an order race, the round is played once, with the order only if it was taken"
+    with scenarios {
+  with_crew((ann, bo, path) => {
+    statuses = simulate(only: [], () => tasks.map_index(3, i => {
+      if i == 0 {
+        bo.put("{path}/rounds/1/orders/1", search(1000, 3000)).status()
+      } else {
+        close(ann, path, 1).status()
+      }
+    }))
+
+    expect statuses[1..].sorted() == [200, 409]
+
+    after = ann.get(path)
+    expect after.int_at("open_round") == 2 and after.text_at("boats.0.order.action") == "hold"
+    expect after.json_at("boats.0.fuel_litres")
+      == if statuses[0] == 200 { "234.000" } else { "240.000" }
+  })
+}
+
+test "whatever fails, a closed round is kept, and a retry doesn't burn its fuel twice"
+    with scenarios {
+  set_time_limit(3m)
+  with_crew((ann, bo, path) => {
+    _ = bo.put("{path}/rounds/1/orders/1", search(1000, 3000))
+    closer = ann.with_header("idempotency-key", "k")
+    first = simulate(() => close(closer, path, 1))
+    if first.end is :status(200) { expect bo.get("{path}/rounds/1").body == first.body }
+
+    expect close(closer, path, 1).json_at("boats.0.fuel_litres") == "234.000"
+    expect bo.get(path).int_at("open_round") == 2
+  })
+}
+
 // Made-up writes try each of the chart's hundreds of numbers in each input. That's too many for an
 // order. For a login it earns a long wait, after which the two worlds draw different tokens. So
 // those two are written out.
@@ -238,8 +325,9 @@ fn set_up_crew(name: Str) -> Customer {
   path = start_exercise(coordinator)
   for member in [skipper, spare] { _ = add_boat(coordinator, path, member.name) }
   expect coordinator.put("{path}/boats/1/area", whole_chart).status() == 200
+  expect close(coordinator, path, 1).status() == 200
   for order in every_pattern {
-    expect skipper.put("{path}/rounds/1/orders/1", order).status() == 200
+    expect skipper.put("{path}/rounds/2/orders/1", order).status() == 200
   }
 
   Customer {

@@ -22,6 +22,7 @@ pub fn add_routes(edit router: http.Router<Text>) {
   router.write("DELETE /exercises/:id/boats/:number/skipper", stand_down)
   router.write("PUT /exercises/:id/boats/:number/area", assign_area)
   router.write("PUT /exercises/:id/rounds/:round/orders/:number", give_order)
+  router.write("POST /exercises/:id/rounds/:round/close", close_round)
   router.read("GET /exercises/:id/rounds/:round", show_round)
 }
 
@@ -120,7 +121,19 @@ fn give_order(
   })
 }
 
+fn close_round(caller: SignedIn<Text>, request: Request, id: Str, round: Int) -> Response {
+  database.write(request, caller, (state, tx) => {
+    state.close_round(tx, id, round)
+    http.json_of(200, round_view(state, tx.user_id, id, round))
+  })
+}
+
 // Round 0 is how things stand at the launch.
 fn show_round(caller: SignedIn<Text>, request: Request, id: Str, round: Int) -> RoundView {
-  database.read(request, state => views.round(round, state.chart_for(caller.id, id, round)))
+  database.read(request, state => round_view(state, caller.id, id, round))
+}
+
+fn round_view(state: State, member_id: Str, id: Str, round: Int) -> RoundView {
+  chances = state.chart_for(member_id, id, round)
+  views.round(state.exercise_for(member_id, id), round, chances)
 }

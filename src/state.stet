@@ -115,6 +115,7 @@ pub fn State.stand_down(edit self, tx: Tx, id: Str, number: Int) {
 
 pub fn State.assign_area(edit self, tx: Tx, id: Str, number: Int, area: Area) {
   var exercise = @coordinated_by(tx.user_id, id)
+  exercise.check_searching()
   exercise.boat(number).assign(area)
   @exercises.put(id, exercise)
 }
@@ -127,6 +128,13 @@ pub fn State.give_order(edit self, tx: Tx, id: Str, round: Int, number: Int, ord
 
   exercise.check_open(round)
   orders.give(edit exercise.boat(number), order)
+  @exercises.put(id, exercise)
+}
+
+pub fn State.close_round(edit self, tx: Tx, id: Str, round: Int) {
+  var exercise = @coordinated_by(tx.user_id, id)
+  exercise.play(round, @truths.get(id) else panic("every exercise has a truth"))
+  @charts.insert((id, round), chart.draw(exercise.log))
   @exercises.put(id, exercise)
 }
 
@@ -199,6 +207,14 @@ pub State is saved_state.Stored {
     })
 
     tx.guard_rule("the dinghy's drift never changes", is_fixed)
+
+    only_grows = exercises.all_changes(before.exercises, (_, was, now) => match (was, now) {
+      (some(earlier), some(later)) => later.log == earlier.log
+        or (earlier.status() is :searching and later.log.follows(earlier.log))
+      else => true
+    })
+
+    tx.guard_rule("a log only gains a round at a time, until the exercise is over", only_grows)
 
     are_kept = charts.all_changes(before.charts, ((id, _), was, now) => {
       was is none or was == now or (now is none and not exercises.has(id))

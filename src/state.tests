@@ -1,5 +1,6 @@
 // These tests break each rule in `State.rules` on purpose. The routes never do, so nothing else
 // would notice if a rule were weakened or removed.
+import ./logbook { Fix, Round }
 
 fn person(name: Str) -> Person { Person { id: name, name } }
 
@@ -8,11 +9,14 @@ fn State.start_as(edit self, name: Str, id: Str) {
   _ = @exercises.update(id, row => row.boats.push(Boat("Puffin", :inshore, person("bo"))))
 }
 
+const quiet_round = Round { sweeps: [] }
+
 // Returns whether the rules let `user_id` make this edit, where Ann coordinates exercise "0"
 // and Bo is the skipper of its boat.
-fn is_allowed(user_id: Str, make_edit: fn(edit State)) -> Bool {
+fn is_allowed(user_id: Str, make_edit: fn(edit State), rounds_played: Int = 1) -> Bool {
   var before = State {}
   before.start_as("ann", "0")
+  _ = before.exercises.update("0", row => row.log.rounds.grow_by(rounds_played, quiet_round))
   var after = copy before, tx = saved_state.fake_tx(user_id, Moment.epoch())
   make_edit(edit after)
   saved_state.run_rules(before, after, edit tx)
@@ -59,6 +63,23 @@ test "only its skipper sends a boat anywhere" {
 test "the dinghy's drift never changes" {
   expect not is_allowed("ann", state => state.truths.put("0", Truth("tern")))
   expect not is_allowed("ann", state => state.truths.remove("0"))
+}
+
+test "a log only gains a round at a time, until the exercise is over" {
+  expect may_edit("ann", row => row.log.rounds.push(quiet_round))
+  expect not may_edit("ann", row => row.log.rounds.grow_by(2, quiet_round))
+  expect not may_edit("ann", row => row.log.rounds.clear())
+  expect not may_edit("ann", row => row.log.briefing = briefing.invent("tern"))
+  expect not may_edit("ann", row => {
+    row.log.rounds[0].boats.push(Fix { position: sea.station, fuel_ml: 0 })
+    row.log.rounds.push(quiet_round)
+  })
+
+  expect not is_allowed(
+    "ann",
+    state => _ = state.exercises.update("0", row => row.log.rounds.push(quiet_round)),
+    rounds_played: 8,
+  )
 }
 
 test "a chart is never redrawn" {

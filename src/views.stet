@@ -6,7 +6,8 @@ import ./boat { Boat, Class, Litres }
 import ./briefing { Briefing, Hour, Knots, LastSeen, Visibility }
 import ./chart { Chart }
 import ./day { time_text }
-import ./exercise { Exercise }
+import ./exercise { Exercise, Status }
+import ./logbook { Find, Round }
 import ./sea { Area, Point, Position }
 
 pub data ExerciseView is Json {
@@ -14,6 +15,9 @@ pub data ExerciseView is Json {
   title: Text,
   coordinator: Text,
   is_seed_chosen: Bool,
+  status: Status,
+  open_round: Int?,
+  time: Text,
   boats: List<BoatView>,
   briefing: BriefingView,
 }
@@ -24,17 +28,20 @@ pub fn exercise(id: Str, shown: Exercise) -> ExerciseView {
     title: shown.title,
     coordinator: shown.coordinator.name,
     is_seed_chosen: shown.is_seed_chosen,
+    status: shown.status(),
+    open_round: if shown.status() is :searching { shown.log.rounds.size + 1 } else { none },
+    time: time_text(shown.log.minute()),
     boats: List.filled_by(shown.boats.size, i => boat(shown, i + 1)),
     briefing: briefing_view(shown.log.briefing),
   }
 }
 
-data Summary { id: Text, title: Text, coordinator: Text }
+data Summary { id: Text, title: Text, coordinator: Text, status: Status }
 pub data ExercisePage is Json { exercises: List<Summary>, next: Text? }
 
 pub fn exercise_page(page: store.Page<(Text, Exercise)>) -> ExercisePage {
   exercises = page.items.map(((id, shown)) => {
-    Summary { id, title: shown.title, coordinator: shown.coordinator.name }
+    Summary { id, title: shown.title, coordinator: shown.coordinator.name, status: shown.status() }
   })
 
   ExercisePage { exercises, next: page.next }
@@ -107,8 +114,44 @@ fn plan_view(shown: Boat) -> PlanView {
   }
 }
 
-pub data RoundView is Json { round: Int, time: Text, chart: Chart }
+data FindView { boat: Int, time: Text, at: Point }
 
-pub fn round(number: Int, chances: Chart) -> RoundView {
-  RoundView { round: number, time: time_text(day.end_of_round(number)), chart: chances }
+fn find_view(find: Find) -> FindView {
+  FindView { boat: find.boat, time: time_text(find.minute), at: find.at }
+}
+
+// A boat at the end of a round, and the track that it swept, if any.
+data FixView {
+  number: Int,
+  name: Text,
+  position: Position,
+  fuel_litres: Litres,
+  swept: List<Position>?,
+}
+
+pub data RoundView is Json {
+  round: Int,
+  time: Text,
+  found: FindView?,
+  boats: List<FixView>,
+  chart: Chart,
+}
+
+pub fn round(within: Exercise, number: Int, chances: Chart) -> RoundView {
+  played = if number == 0 { Round { sweeps: [] } } else { within.log.rounds[number - 1] }
+  boats = List.filled_by(played.boats.size, i => FixView {
+    number: i + 1,
+    name: within.boats[i].name,
+    position: played.boats[i].position,
+    fuel_litres: Litres.units(played.boats[i].fuel_ml),
+    swept: played.sweeps.first_where(sailed => sailed.boat == i + 1)?.track.waypoints,
+  })
+
+  RoundView {
+    round: number,
+    time: time_text(day.end_of_round(number)),
+    found: played.find.map(find_view),
+    boats,
+    chart: chances,
+  }
 }
