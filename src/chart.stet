@@ -7,6 +7,7 @@ import ./day
 import ./drift { Course, Drifter }
 import ./grid { Cell, Grid, Percent }
 import ./logbook { Logbook }
+import ./report { Report }
 import ./sea { Point }
 import ./sweep { Look, Weight }
 
@@ -32,6 +33,7 @@ pub fn draw(log: Logbook) -> Chart {
     for edit possible in cloud { possible.discount(looks) }
     swept_percent = Percent(100).mul_div(before - total_weight(cloud), before, :half_even)
       else panic("no dinghy is ever ruled out")
+    if round.report is some(heard) { allow_for(edit cloud, heard) }
   }
 
   var places = Grid {}, drift_ahead = Point { x: 0, y: 0 }
@@ -59,6 +61,13 @@ fn Possible.discount(edit self, looks: [Look]) {
   }
 
   for look in looks { @weight = look.discount(@weight, @course) }
+}
+
+fn allow_for(edit cloud: [Possible], heard: Report) {
+  doubt = heard.doubt(cloud.count(possible => heard.fits(possible.course)), cloud.size)
+  for edit possible in cloud {
+    if not heard.fits(possible.course) { possible.weight = sweep.scale(possible.weight, doubt) }
+  }
 }
 
 // Every chart starts from the same random numbers, so two charts of an exercise differ only by time

@@ -67,6 +67,20 @@ test "an earlier round's sweep still counts" {
     and later.column(18_500) < 0.6 * calm_day([quiet, quiet]).column(18_500)
 }
 
+test "a report draws the chances toward it, without emptying the rest of the chart" {
+  heard = Report { witness: :ferry, minute: 400, near: Point { x: 24_500, y: 20_000 } }
+  (idle, told) = (calm_day([Round { sweeps: [] }]), calm_day([Round { sweeps: [], report: heard }]))
+  expect told.column(23_500) > 2.0 * idle.column(23_500)
+  expect 0.0 < told.column(16_500) < 0.7 * idle.column(16_500)
+  expect told.swept_percent == 0
+}
+
+test "a report from where no dinghy could be changes nothing" {
+  heard = Report { witness: :aircraft, minute: 400, near: Point { x: 45_000, y: 45_000 } }
+  expect calm_day([Round { sweeps: [], report: heard }]).cells
+    == calm_day([Round { sweeps: [] }]).cells
+}
+
 test "once the dinghy is found, the chart has just that place" {
   find = Find { boat: 1, minute: 410, at: Point { x: 18_200, y: 15_900 } }
   expect calm_day([Round { ..swept_along(18_500), find }]).cells

@@ -74,5 +74,10 @@ pub fn Exercise.play(edit self, round: Int, real: Truth) {
 
   for edit each_boat in @boats { each_boat.sail() }
   boats = @boats.map(sailed => Fix { position: sailed.position, fuel_ml: sailed.fuel_ml })
-  @log.rounds.push(Round { sweeps, find: real.find_in(round, sweeps), boats })
+  @log.rounds.push(Round {
+    sweeps,
+    report: real.report_in(round),
+    find: real.find_in(round, sweeps),
+    boats,
+  })
 }

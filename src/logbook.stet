@@ -1,6 +1,7 @@
 // Everything that the crew knows about the dinghy. The chart is drawn from this alone.
 import ./briefing { Briefing }
 import ./day
+import ./report { Report }
 import ./sea { Point, Position }
 import ./sweep { Sweep }
 
@@ -9,7 +10,12 @@ pub data Find { boat: Int, minute: Int, at: Point }
 // A boat at the end of a round.
 pub data Fix { position: Position, fuel_ml: Int }
 
-pub data Round { sweeps: List<Sweep>, find: Find? = none, boats: List<Fix> = [] }
+pub data Round {
+  sweeps: List<Sweep>,
+  report: Report? = none,
+  find: Find? = none,
+  boats: List<Fix> = [],
+}
 
 pub data Logbook { briefing: Briefing, rounds: List<Round> = [] }
 

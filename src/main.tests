@@ -231,6 +231,25 @@ test "a boat that's low on fuel is refused, until it has been home" with scenari
   })
 }
 
+test "a report arrives with its round, and is the same wherever the boats went" with scenarios {
+  with_crew((ann, bo, path) => {
+    idle = start_exercise(ann)
+    var reports = 0
+    for round in 1..=8 {
+      expect bo.get("{path}/rounds/{round}").status() == 404
+      expect bo.put("{path}/rounds/{round}/orders/1", search(0, 1000)).status() == 200
+      (searched, waited) = (close(ann, path, round), close(ann, idle, round))
+      expect searched.contains("witness") == waited.contains("witness")
+      if searched.contains("witness") {
+        expect searched.json_at("report") == waited.json_at("report")
+        reports += 1
+      }
+    }
+
+    expect reports > 0
+  })
+}
+
 test "the exercise ends at dusk" with scenarios {
   with_crew((ann, bo, path) => {
     for round in 1..=8 { expect close(ann, path, round).status() == 200 }

@@ -1,25 +1,36 @@
 // What really happens to the dinghy. It's all settled by the seed before any boat exists, and no
 // function here can change it.
 import server/store
-import ./briefing
+import ./briefing { Briefing }
 import ./day
 import ./drift { Course, Drifter }
 import ./logbook { Find }
+import ./report { Report, Sighting }
 import ./seed { Seed }
 import ./sweep { Sweep, Weight }
 
-// `luck` has a number for each round. The lookouts spot the dinghy as soon as their chance of
-// having missed it in that round falls below the number.
-pub type Truth { seed: Seed, course: Course, luck: List<Weight> }
+// Both lists have an item for each round. The lookouts spot the dinghy as soon as their chance of
+// having missed it in a round falls below that round's `luck`.
+pub type Truth { seed: Seed, course: Course, luck: List<Weight>, sightings: List<Sighting?> }
 pub Truth is store.Row
 
-pub fn Truth.new(from: Seed) -> Truth {
+pub fn Truth.new(from: Seed) -> Truth { truth_within(briefing.invent(from), from) }
+
+fn truth_within(known: Briefing, from: Seed) -> Truth {
   var rng = seed.generator(from, :dinghy)
-  course = Drifter(briefing.invent(from)).release(edit rng)
-  var luck = List<Weight>()
-  for _ in 0..day.round_count { luck.push(rng.between(1, sweep.full_weight)) }
-  Truth { seed: from, course, luck }
+  drifter = Drifter(known)
+  course = drifter.release(edit rng)
+  var luck = List<Weight>(), sightings = List<Sighting?>()
+  for round in 1..=day.round_count {
+    luck.push(rng.between(1, sweep.full_weight))
+    sightings.push(report.invent(edit rng, round, course, drifter))
+  }
+
+  Truth { seed: from, course, luck, sightings }
 }
+
+// The report that comes in during this round, wherever the boats are.
+pub fn Truth.report_in(self, round: Int) -> Report? { @sightings[round - 1]?.report }
 
 // Returns the first look of this round's sweeps that spots the dinghy.
 pub fn Truth.find_in(self, round: Int, sweeps: [Sweep]) -> Find? {

@@ -1,5 +1,5 @@
 import ./chart
-import ./grid { Percent }
+import ./grid { Cell, Percent }
 import ./logbook { Logbook, Round }
 import ./pattern { ExpandingSquare, Pattern }
 import ./sea { Point }
@@ -29,17 +29,15 @@ test "no luck finds a dinghy that's out of sight" {
 }
 
 // Many real dinghies that fit one briefing, which the chart knows nothing about.
-fn many_truths(known: briefing.Briefing) -> List<Truth> {
-  var rng = seed.generator("many", :dinghy), truths = List<Truth>()
-  drifter = Drifter(known)
-  for number in 0..2000 {
-    truths.push(Truth { ..Truth("{number}"), course: drifter.release(edit rng) })
-  }
-
-  truths
+fn many_truths(known: Briefing) -> List<Truth> {
+  List.filled_by(20_000, number => truth_within(known, "{number}"))
 }
 
-// With 2,000 dinghies and the chart's 5,000, chance alone makes a gap of about one point.
+fn is_in(cells: [Cell], at: Point) -> Bool {
+  cells.any(cell => cell.x - 500 <= at.x < cell.x + 500 and cell.y - 500 <= at.y < cell.y + 500)
+}
+
+// The chart and these tests both draw samples, so chance alone makes a gap of about one point.
 fn is_near(percent: Percent, count: Int, out_of: Int) -> Bool {
   (F64(percent) - 100.0 * F64(count) / F64(out_of)).abs() < 3.5
 }
@@ -59,13 +57,39 @@ test "sweeps find dinghies as often as the chart says, and the rest are where it
       and is_near(chances.swept_percent, sought - unfound.size, sought)
 
     likeliest = chances.cells[..40]
-    there = unfound.count(truth => {
-      at = truth.course.at(log.minute())
-      likeliest.any(
-        cell => cell.x - 500 <= at.x < cell.x + 500 and cell.y - 500 <= at.y < cell.y + 500
-      )
-    })
-
+    there = unfound.count(truth => is_in(likeliest, truth.course.at(log.minute())))
     expect is_near(likeliest.sum(cell => cell.percent), there, unfound.size)
+  }
+}
+
+// The chart is given a report, and the real dinghies are those that caused one much like it.
+test "after a report, the dinghy is in its circle as often as the chart says" {
+  log = Logbook { briefing: briefing.invent("gull") }
+  best = chart.draw(log).cells[0]
+  heard = Report { witness: :ferry, minute: 400, near: Point { x: best.x + 2000, y: best.y } }
+  chances = chart.draw(Logbook { ..log, rounds: [Round { sweeps: [], report: heard }] })
+
+  drifter = Drifter(log.briefing)
+  var rng = seed.generator("reports", :dinghy), ends = List<Point>()
+  while ends.size < 2000 {
+    course = drifter.release(edit rng)
+    for _ in 0..20 {
+      like = report.invent(edit rng, 1, course, drifter)?.report else continue
+      if like.witness is :ferry and like.near.is_within(700, heard.near) {
+        ends.push(course.at(450))
+      }
+    }
+  }
+
+  circle = chances.cells.filter(cell => Point { x: cell.x, y: cell.y }.is_within(4000, heard.near))
+  expect is_near(circle.sum(cell => cell.percent), ends.count(at => is_in(circle, at)), ends.size)
+}
+
+test "each report is about its own round, and a true one fits the dinghy" (from: Seed) {
+  truth = Truth(from)
+  for round in 1..=day.round_count {
+    Sighting { report: heard, was_dinghy } = truth.sightings[round - 1] else continue
+    expect day.end_of_round(round - 1) <= heard.minute < day.end_of_round(round)
+    if was_dinghy { expect heard.fits(truth.course) }
   }
 }

@@ -8,6 +8,7 @@ import ./chart { Chart }
 import ./day { time_text }
 import ./exercise { Exercise, Status }
 import ./logbook { Find, Round }
+import ./report { Report, Witness }
 import ./sea { Area, Point, Position }
 
 pub data ExerciseView is Json {
@@ -114,6 +115,19 @@ fn plan_view(shown: Boat) -> PlanView {
   }
 }
 
+data ReportView { witness: Witness, percent_right: Int, time: Text, near: Point, radius: Int }
+
+fn report_view(heard: Report) -> ReportView {
+  Report { witness, minute, near } = heard
+  ReportView {
+    witness,
+    percent_right: witness.percent_right,
+    time: time_text(minute),
+    near,
+    radius: witness.radius,
+  }
+}
+
 data FindView { boat: Int, time: Text, at: Point }
 
 fn find_view(find: Find) -> FindView {
@@ -132,6 +146,7 @@ data FixView {
 pub data RoundView is Json {
   round: Int,
   time: Text,
+  report: ReportView?,
   found: FindView?,
   boats: List<FixView>,
   chart: Chart,
@@ -150,6 +165,7 @@ pub fn round(within: Exercise, number: Int, chances: Chart) -> RoundView {
   RoundView {
     round: number,
     time: time_text(day.end_of_round(number)),
+    report: played.report.map(report_view),
     found: played.find.map(find_view),
     boats,
     chart: chances,
