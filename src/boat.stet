@@ -80,6 +80,8 @@ pub fn Boat.hand_over(edit self, skipper: Person?) {
   @skipper = skipper
 }
 
+pub fn Boat.cancel_order(edit self) { @plan = :hold }
+
 // A pattern that the new area doesn't contain is withdrawn.
 pub fn Boat.assign(edit self, area: Area) {
   if @plan is :search(track) and not track.is_inside(area) { @plan = :hold }

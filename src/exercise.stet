@@ -17,13 +17,15 @@ pub data Exercise {
   is_seed_chosen: Bool,
   log: Logbook,
   boats: List<Boat> = [],
+  is_called_off: Bool = false,
 }
 
-pub type Status = searching | found | out_of_daylight
+pub type Status = searching | found | out_of_daylight | called_off
 pub Status is Json
 
 pub fn Exercise.status(self) -> Status {
   if @log.find() is not none { return :found }
+  if @is_called_off { return :called_off }
   if @log.rounds.size >= day.round_count { :out_of_daylight } else { :searching }
 }
 
@@ -80,4 +82,10 @@ pub fn Exercise.play(edit self, round: Int, real: Truth) {
     find: real.find_in(round, sweeps),
     boats,
   })
+}
+
+pub fn Exercise.call_off(edit self) {
+  @check_searching()
+  @is_called_off = true
+  for edit each_boat in @boats { each_boat.cancel_order() }
 }

@@ -1,6 +1,7 @@
 // Everything that the crew knows about the dinghy. The chart is drawn from this alone.
 import ./briefing { Briefing }
 import ./day
+import ./drift
 import ./report { Report }
 import ./sea { Point, Position }
 import ./sweep { Sweep }
@@ -23,6 +24,14 @@ pub data Logbook { briefing: Briefing, rounds: List<Round> = [] }
 pub fn Logbook.minute(self) -> Int { day.end_of_round(@rounds.size) }
 
 pub fn Logbook.find(self) -> Find? { (try @rounds.last()).find }
+
+// The minutes at which to mark the dinghy's course, up to the find or else the present.
+pub fn Logbook.minutes_adrift(self) -> List<Int> {
+  end = @find()?.minute else @minute()
+  var minutes = List<Int>()
+  for minute in @briefing.last_seen.earliest..end by drift.step_minutes { minutes.push(minute) }
+  minutes + [end]
+}
 
 // Whether this is `earlier` with one more round.
 pub fn Logbook.follows(self, earlier: Logbook) -> Bool {

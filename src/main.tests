@@ -250,6 +250,65 @@ test "a report arrives with its round, and is the same wherever the boats went" 
   })
 }
 
+test "the debrief is kept from everyone until the coordinator calls the search off" with scenarios {
+  with_crew((ann, bo, path) => {
+    _ = close(ann, path, 1)
+    for member in [ann, bo] {
+      expect member.get("{path}/debrief").text_at("error") == "still_searching"
+      expect not member.get(path).contains("gull")
+    }
+
+    expect bo.post("{path}/call-off", "").status() == 403
+    expect ann.post("{path}/call-off", "").status() == 204
+    debrief = bo.get("{path}/debrief")
+    expect debrief.text_at("status") == "called_off" and debrief.text_at("seed") == "gull"
+    expect debrief.text_at("drift.{debrief.int_at("drift.size") - 1}.time") == "07:30"
+    expect close(ann, path, 2).text_at("error") == "over"
+    expect ann.post("{path}/call-off", "").text_at("error") == "over"
+  })
+}
+
+// An order for an expanding square around the likeliest cell of this round's chart.
+fn square_on_best_cell(round: Reply) -> Text {
+  centre = Point { x: round.int_at("chart.cells.0.x"), y: round.int_at("chart.cells.0.y") }
+  square = json.object()
+    .put("type", "expanding_square")
+    .put("start", centre)
+    .put("heading", 0)
+    .put("spacing", 700)
+    .put("legs", 9)
+  json.object().put("action", "search").object("pattern", square).finish()
+}
+
+test "a crew that follows the chart finds the dinghy, on the course it takes when nobody looks"
+    with scenarios {
+  with_crew((ann, bo, path) => {
+    idle = start_exercise(ann)
+    for round in 1..=8 { _ = close(ann, idle, round) }
+    undisturbed = ann.get("{idle}/debrief")
+
+    var latest = bo.get("{path}/rounds/0")
+    for round in 1..=8 {
+      if round > 1 { _ = add_boat(ann, path, "bo") }
+      _ = ann.put("{path}/boats/{round}/area", whole_chart)
+      expect bo.put("{path}/rounds/{round}/orders/{round}", square_on_best_cell(latest)).status()
+        == 200
+      latest = close(ann, path, round)
+      if latest.contains(`"found"`) { break }
+    }
+
+    debrief = bo.get("{path}/debrief")
+    expect debrief.text_at("status") == "found" and latest.int_at("chart.cells.size") == 1
+    last = debrief.int_at("drift.size") - 1
+    expect debrief.json_at("drift.{last}.at") == latest.json_at("found.at")
+    for i in 0..last {
+      expect debrief.json_at("drift.{i}") == undisturbed.json_at("drift.{i}")
+    }
+
+    expect close(ann, path, latest.int_at("round") + 1).text_at("error") == "over"
+  })
+}
+
 test "the exercise ends at dusk" with scenarios {
   with_crew((ann, bo, path) => {
     for round in 1..=8 { expect close(ann, path, round).status() == 200 }
@@ -349,6 +408,10 @@ fn set_up_crew(name: Str) -> Customer {
     expect skipper.put("{path}/rounds/2/orders/1", order).status() == 200
   }
 
+  named = json.object().put("title", name).put("seed", name).finish()
+  ended = "/exercises/{coordinator.post("/exercises", named).text_at("id")}"
+  expect coordinator.post("{ended}/call-off", "").status() == 204
+  expect coordinator.get("{ended}/debrief").status() == 200
   Customer {
     people: [coordinator, skipper],
     leavers: [(spare, coordinator.new_request("DELETE", "{path}/boats/2/skipper", ""))],

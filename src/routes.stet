@@ -10,7 +10,7 @@ import ./person { Name, Person }
 import ./sea { Area }
 import ./seed { Seed }
 import ./state { database, State }
-import ./views { ExercisePage, ExerciseView, RoundView }
+import ./views { DebriefView, ExercisePage, ExerciseView, RoundView }
 
 pub fn add_routes(edit router: http.Router<Text>) {
   router.write("POST /exercises", create)
@@ -24,6 +24,8 @@ pub fn add_routes(edit router: http.Router<Text>) {
   router.write("PUT /exercises/:id/rounds/:round/orders/:number", give_order)
   router.write("POST /exercises/:id/rounds/:round/close", close_round)
   router.read("GET /exercises/:id/rounds/:round", show_round)
+  router.write("POST /exercises/:id/call-off", call_off)
+  router.read("GET /exercises/:id/debrief", show_debrief)
 }
 
 data NewExercise is Json { title: Name, seed: Seed? }
@@ -136,4 +138,19 @@ fn show_round(caller: SignedIn<Text>, request: Request, id: Str, round: Int) -> 
 fn round_view(state: State, member_id: Str, id: Str, round: Int) -> RoundView {
   chances = state.chart_for(member_id, id, round)
   views.round(state.exercise_for(member_id, id), round, chances)
+}
+
+fn call_off(caller: SignedIn<Text>, request: Request, id: Str) -> Response {
+  database.write(request, caller, (state, tx) => {
+    state.call_off(tx, id)
+    http.empty(204)
+  })
+}
+
+fn show_debrief(caller: SignedIn<Text>, request: Request, id: Str) -> DebriefView {
+  database.read(request, state => {
+    revealed = state.debrief_for(caller.id, id)
+      else fail error.conflict("The search is still on.", code: "still_searching")
+    views.debrief(state.exercise_for(caller.id, id), revealed)
+  })
 }

@@ -12,7 +12,7 @@ import ./orders { Order }
 import ./person { Name, Person }
 import ./sea { Area }
 import ./seed { Seed }
-import ./truth { Truth }
+import ./truth { Debrief, Truth }
 
 const max_exercises = 100
 const page_size = 50
@@ -61,6 +61,15 @@ pub fn State.chart_for(self, member_id: Str, id: Str, round: Int) -> Chart {
   _ = @exercise_for(member_id, id)
   error.found(@charts.get((id, round)))
 }
+
+// Returns none until the exercise is over.
+pub fn State.debrief_for(self, member_id: Str, id: Str) -> Debrief? {
+  exercise = @exercise_for(member_id, id)
+  if exercise.status() is :searching { return none }
+  @truth(id).debrief(exercise.log.rounds.size)
+}
+
+fn State.truth(self, id: Str) -> Truth { @truths.get(id) else panic("every exercise has a truth") }
 
 // One page of the exercises whose crew has this member, newest first.
 pub fn State.exercises_for(self, member_id: Str, cursor: Str) -> store.Page<(Text, Exercise)> {
@@ -133,8 +142,14 @@ pub fn State.give_order(edit self, tx: Tx, id: Str, round: Int, number: Int, ord
 
 pub fn State.close_round(edit self, tx: Tx, id: Str, round: Int) {
   var exercise = @coordinated_by(tx.user_id, id)
-  exercise.play(round, @truths.get(id) else panic("every exercise has a truth"))
+  exercise.play(round, @truth(id))
   @charts.insert((id, round), chart.draw(exercise.log))
+  @exercises.put(id, exercise)
+}
+
+pub fn State.call_off(edit self, tx: Tx, id: Str) {
+  var exercise = @coordinated_by(tx.user_id, id)
+  exercise.call_off()
   @exercises.put(id, exercise)
 }
 
@@ -215,6 +230,15 @@ pub State is saved_state.Stored {
     })
 
     tx.guard_rule("a log only gains a round at a time, until the exercise is over", only_grows)
+
+    // Its crew may have seen the debrief.
+    stays_over = exercises.all_changes(before.exercises, (_, was, now) => match (was, now) {
+      (some(earlier), some(later)) =>
+        earlier.status() is :searching or later.status() is not :searching
+      else => true
+    })
+
+    tx.guard_rule("an exercise that's over stays over", stays_over)
 
     are_kept = charts.all_changes(before.charts, ((id, _), was, now) => {
       was is none or was == now or (now is none and not exercises.has(id))

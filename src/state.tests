@@ -82,6 +82,16 @@ test "a log only gains a round at a time, until the exercise is over" {
   )
 }
 
+test "an exercise that's over stays over" {
+  var before = State {}, tx = saved_state.fake_tx("ann", Moment.epoch())
+  before.start_as("ann", "0")
+  before.call_off(tx, "0")
+  var after = copy before
+  _ = after.exercises.update("0", row => row.is_called_off = false)
+  saved_state.run_rules(before, after, edit tx)
+  expect tx.broken_rule is not none
+}
+
 test "a chart is never redrawn" {
   expect not is_allowed("ann", state => _ = state.charts.update(("0", 0), row => row.cells.clear()))
   expect not is_allowed("ann", state => state.charts.remove(("0", 0)))

@@ -47,3 +47,14 @@ pub fn Truth.find_in(self, round: Int, sweeps: [Sweep]) -> Find? {
 
   none
 }
+
+// The truth, for a crew whose exercise is over.
+pub data Debrief { seed: Text, course: Course, sightings: List<Sighting> }
+
+pub fn Truth.debrief(self, rounds_played: Int) -> Debrief {
+  Debrief {
+    seed: @seed,
+    course: @course,
+    sightings: @sightings[..rounds_played].filter_map(heard => heard),
+  }
+}

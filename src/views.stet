@@ -10,6 +10,7 @@ import ./exercise { Exercise, Status }
 import ./logbook { Find, Round }
 import ./report { Report, Witness }
 import ./sea { Area, Point, Position }
+import ./truth { Debrief }
 
 pub data ExerciseView is Json {
   id: Text,
@@ -169,5 +170,30 @@ pub fn round(within: Exercise, number: Int, chances: Chart) -> RoundView {
     found: played.find.map(find_view),
     boats,
     chart: chances,
+  }
+}
+
+data DriftView { time: Text, at: Point }
+data SightingView { report: ReportView, was_dinghy: Bool }
+
+pub data DebriefView is Json {
+  status: Status,
+  seed: Text,
+  found: FindView?,
+  reports: List<SightingView>,
+  drift: List<DriftView>,
+}
+
+pub fn debrief(over: Exercise, revealed: Debrief) -> DebriefView {
+  DebriefView {
+    status: over.status(),
+    seed: revealed.seed,
+    found: over.log.find().map(find_view),
+    reports: revealed.sightings.map(heard => SightingView {
+      report: report_view(heard.report),
+      was_dinghy: heard.was_dinghy,
+    }),
+    drift: over.log.minutes_adrift()
+      .map(minute => DriftView { time: time_text(minute), at: revealed.course.at(minute) }),
   }
 }
