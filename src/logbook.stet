@@ -33,6 +33,11 @@ pub fn Logbook.minutes_adrift(self) -> List<Int> {
   minutes + [end]
 }
 
+// What the crew knew at the end of this round.
+pub fn Logbook.as_of(self, round: Int) -> Logbook {
+  Logbook { briefing: @briefing, rounds: @rounds[..round] }
+}
+
 // Whether this is `earlier` with one more round.
 pub fn Logbook.follows(self, earlier: Logbook) -> Bool {
   @briefing == earlier.briefing

@@ -268,6 +268,26 @@ test "the debrief is kept from everyone until the coordinator calls the search o
   })
 }
 
+test "the picture escapes names, and shows the real drift only once the search is over"
+    with scenarios {
+  with_crew((ann, bo, path) => {
+    _ = ann.post("{path}/boats", `{"name":"<b>Tern</b>","class":"all_weather","skipper":"bo"}`)
+    _ = bo.put("{path}/rounds/1/orders/1", search(1000, 3000))
+    _ = close(ann, path, 1)
+    during = bo.get("{path}/rounds/1/chart.svg")
+    expect during.header("content-type").starts_with("image/svg+xml")
+    expect during.body.contains("2 &lt;b&gt;Tern")
+      and during.body.contains("234 litres, and 6 to get home")
+    expect during.body.contains("16,384 48,384") and not during.body.contains("the dinghy")
+    expect bo.get("{path}/rounds/2/chart.svg").status() == 404
+
+    _ = ann.post("{path}/call-off", "")
+    for round in 0..=1 {
+      expect bo.get("{path}/rounds/{round}/chart.svg").body.contains("the dinghy")
+    }
+  })
+}
+
 // An order for an expanding square around the likeliest cell of this round's chart.
 fn square_on_best_cell(round: Reply) -> Text {
   centre = Point { x: round.int_at("chart.cells.0.x"), y: round.int_at("chart.cells.0.y") }

@@ -7,6 +7,7 @@ import server/verbs { Verbs }
 import ./boat { Boat, Class }
 import ./orders { Order }
 import ./person { Name, Person }
+import ./picture
 import ./sea { Area }
 import ./seed { Seed }
 import ./state { database, State }
@@ -24,6 +25,7 @@ pub fn add_routes(edit router: http.Router<Text>) {
   router.write("PUT /exercises/:id/rounds/:round/orders/:number", give_order)
   router.write("POST /exercises/:id/rounds/:round/close", close_round)
   router.read("GET /exercises/:id/rounds/:round", show_round)
+  router.read("GET /exercises/:id/rounds/:round/chart.svg", show_picture)
   router.write("POST /exercises/:id/call-off", call_off)
   router.read("GET /exercises/:id/debrief", show_debrief)
 }
@@ -138,6 +140,16 @@ fn show_round(caller: SignedIn<Text>, request: Request, id: Str, round: Int) -> 
 fn round_view(state: State, member_id: Str, id: Str, round: Int) -> RoundView {
   chances = state.chart_for(member_id, id, round)
   views.round(state.exercise_for(member_id, id), round, chances)
+}
+
+fn show_picture(caller: SignedIn<Text>, request: Request, id: Str, round: Int) -> Response {
+  svg = database.read(request, state => {
+    chances = state.chart_for(caller.id, id, round)
+    real = state.debrief_for(caller.id, id)?.course
+    picture.draw(state.exercise_for(caller.id, id), round, chances, real).xml()
+  })
+
+  http.bytes(200, "image/svg+xml", svg.into_bytes())
 }
 
 fn call_off(caller: SignedIn<Text>, request: Request, id: Str) -> Response {
