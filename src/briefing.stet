@@ -38,7 +38,7 @@ pub fn invent(from: Seed) -> Briefing {
   earliest = 10 * rng.between(6, 15)
   last_seen = LastSeen {
     near: sea.somewhere_within(edit rng, 4000, upwind),
-    radius: 500 * rng.between(6, 10),
+    radius: 500 * rng.between(12, 16),
     earliest,
     latest: earliest + 10 * rng.between(6, 12),
   }

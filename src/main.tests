@@ -288,9 +288,11 @@ test "the picture escapes names, and shows the real drift only once the search i
   })
 }
 
-// An order for an expanding square around the likeliest cell of this round's chart.
-fn square_on_best_cell(round: Reply) -> Text {
-  centre = Point { x: round.int_at("chart.cells.0.x"), y: round.int_at("chart.cells.0.y") }
+// An order for an expanding square around where a whole day's debrief has the dinghy, 40 minutes
+// into this round. The debrief has a point for every 10 minutes.
+fn square_on_course(debrief: Reply, round: Int) -> Text {
+  step = debrief.int_at("drift.size") - 1 - 9 * (9 - round) + 4
+  centre = Point { x: debrief.int_at("drift.{step}.at.x"), y: debrief.int_at("drift.{step}.at.y") }
   square = json.object()
     .put("type", "expanding_square")
     .put("start", centre)
@@ -300,8 +302,7 @@ fn square_on_best_cell(round: Reply) -> Text {
   json.object().put("action", "search").object("pattern", square).finish()
 }
 
-test "a crew that follows the chart finds the dinghy, on the course it takes when nobody looks"
-    with scenarios {
+test "boats find the dinghy on the very course that it takes when nobody looks" with scenarios {
   with_crew((ann, bo, path) => {
     idle = start_exercise(ann)
     for round in 1..=8 { _ = close(ann, idle, round) }
@@ -311,7 +312,8 @@ test "a crew that follows the chart finds the dinghy, on the course it takes whe
     for round in 1..=8 {
       if round > 1 { _ = add_boat(ann, path, "bo") }
       _ = ann.put("{path}/boats/{round}/area", whole_chart)
-      expect bo.put("{path}/rounds/{round}/orders/{round}", square_on_best_cell(latest)).status()
+      expect bo.put("{path}/rounds/{round}/orders/{round}", square_on_course(undisturbed, round))
+          .status()
         == 200
       latest = close(ann, path, round)
       if latest.contains(`"found"`) { break }
