@@ -21,7 +21,11 @@ pub Class is Json
 
 pub type Litres = Decimal(3)
 
-pub fn Class.fuel_for(self, metres: Int) -> Int { metres * @ml_per_metre }
+// Long enough for any track, and the legs to it and from it. Boat's claims are tested when a row is
+// read, so they mustn't be able to overflow.
+type Voyage = Int where 0 <= it <= 202 * sea.longest_distance
+
+pub fn Class.fuel_for(self, metres: Voyage) -> Int { metres * @ml_per_metre }
 
 // The fuel to reach the track, follow it and get home from its end.
 pub fn Class.fuel_to_search(self, from: Position, track: Track) -> Int {
@@ -65,6 +69,8 @@ pub fn Boat.new(name: Name, class: Class, skipper: Person) -> Boat {
 }
 
 pub fn Boat.has_skipper(self, member_id: Str) -> Bool {
+  claim result == (@skipper?.id == member_id)
+
   @skipper is some(it) and it.id == member_id
 }
 
@@ -76,6 +82,8 @@ pub fn Boat.differs_only_in_helm(self, other: Boat) -> Bool {
 
 // An order doesn't outlast the skipper who gave it.
 pub fn Boat.hand_over(edit self, skipper: Person?) {
+  claim @skipper == skipper and @differs_only_in_helm(old self)
+
   if skipper != @skipper { @plan = :hold }
   @skipper = skipper
 }

@@ -25,7 +25,10 @@ pub data Chart is Json {
 
 data Possible { course: Course, weight: Weight }
 
-pub fn draw(log: Logbook) -> Chart {
+pub fn draw(log: Logbook) -> Chart uses nothing {
+  claim result.cells.sum(cell => cell.percent.units) + result.off_chart_percent.units
+    == Percent(100).units
+
   var cloud = release_all(log.briefing), swept_percent = Percent(0)
   for round in log.rounds {
     before = total_weight(cloud)

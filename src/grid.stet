@@ -15,6 +15,7 @@ pub type Percent = Decimal(3)
 pub data Cell is Json { x: Int, y: Int, percent: Percent }
 
 pub data Grid { weights: List<Int> = List.filled(off_chart + 1, 0) }
+  where weights.size == off_chart + 1
 
 fn cell_number(point: Point) -> Int {
   if not (0 <= point.x < sea.chart_size and 0 <= point.y < sea.chart_size) { return off_chart }
@@ -51,6 +52,8 @@ pub fn Grid.shares(self) -> (List<Cell>, Percent) {
   shares = Percent(100).split_by_weights(@weights) else panic("no dinghy is ever ruled out")
   var cells = List<Cell>()
   for number in 0..off_chart {
+    invariant cells.sum(cell => cell.percent.units) == shares[..number].sum(share => share.units)
+
     if shares[number] > 0 { cells.push(cell_at(number, shares[number])) }
   }
 

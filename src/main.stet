@@ -10,8 +10,16 @@ import server/http
 import server/members
 import server/saved_state
 import ./accounts
+import ./chart
 import ./routes
 import ./state { database }
+import ./truth
+
+// No other code can draw a chart, or make or reveal a real dinghy. Each of these functions has a
+// claim about how it does so.
+claim never uses chart.draw except [state.State.start_exercise, state.State.close_round]
+claim never uses truth.Truth.new except [state.State.start_exercise]
+claim never uses truth.Truth.debrief except [state.State.debrief_for]
 
 fn add_routes(edit router: http.Router<Text>) {
   accounts.add_routes(edit router)

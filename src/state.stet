@@ -6,6 +6,7 @@ import server/store
 import ./boat { Boat }
 import ./briefing
 import ./chart { Chart }
+import ./day
 import ./exercise { Exercise }
 import ./logbook { Logbook }
 import ./orders { Order }
@@ -39,9 +40,16 @@ pub State is store.Tables
 
 pub const database = saved_state.Database<State>.new()
 
+spec fn State.is_in_crew(self, member_id: Str, id: Str) -> Bool {
+  @exercises.row(id) is some(stored)
+    and (stored.coordinator.id == member_id
+      or any theirs in stored.boats { theirs.skipper?.id == member_id })
+}
+
 // Someone outside the crew gets 404, as if the exercise didn't exist.
 pub fn State.exercise_for(self, member_id: Str, id: Str) -> Exercise {
-  claim succeeds == (@exercises.row(id) is some(stored) and stored.has_in_crew(member_id))
+  claim succeeds == @is_in_crew(member_id, id)
+  claim if succeeds { identical(some(result), @exercises.row(id)) }
 
   exercise = error.found(@exercises.get(id))
   if not exercise.has_in_crew(member_id) { fail error.not_found() }
@@ -58,12 +66,22 @@ fn State.coordinated_by(self, member_id: Str, id: Str) -> Exercise {
 }
 
 pub fn State.chart_for(self, member_id: Str, id: Str, round: Int) -> Chart {
+  claim if succeeds {
+    @is_in_crew(member_id, id) and @charts.row((id, round)) == result
+  }
+
   _ = @exercise_for(member_id, id)
   error.found(@charts.get((id, round)))
 }
 
 // Returns none until the exercise is over.
 pub fn State.debrief_for(self, member_id: Str, id: Str) -> Debrief? {
+  claim if succeeds and result is not none {
+    @is_in_crew(member_id, id)
+      and @exercises.row(id) is some(stored)
+      and (stored.is_called_off or stored.log.find() is not none or stored.log.minute() >= day.dusk)
+  }
+
   exercise = @exercise_for(member_id, id)
   if exercise.status() is :searching { return none }
   @truth(id).debrief(exercise.log.rounds.size)
@@ -86,6 +104,11 @@ pub fn State.start_exercise(
   title: Name,
   chosen: Seed?,
 ) -> Exercise {
+  claim if chosen is some(given) { @truths.row(id) == Truth(given) }
+  claim @exercises.row(id) is some(stored)
+    and stored.log.rounds.is_empty()
+    and @charts.row((id, 0)) == chart.draw(stored.log)
+
   from = chosen else seed.unguessable()
   exercise = Exercise {
     title,
@@ -141,6 +164,13 @@ pub fn State.give_order(edit self, tx: Tx, id: Str, round: Int, number: Int, ord
 }
 
 pub fn State.close_round(edit self, tx: Tx, id: Str, round: Int) {
+  // The new chart is drawn from the crew's log and nothing else.
+  claim if succeeds {
+    @exercises.row(id) is some(stored)
+      and stored.log.rounds.size == round
+      and @charts.row((id, round)) == chart.draw(stored.log)
+  }
+
   var exercise = @coordinated_by(tx.user_id, id)
   exercise.play(round, @truth(id))
   @charts.insert((id, round), chart.draw(exercise.log))
@@ -197,22 +227,26 @@ pub State is saved_state.Stored {
         or ((was is none or now is none) and (was else now)?.coordinator.id == tx.user_id)
     })
 
-    tx.guard_rule("only its coordinator starts or deletes an exercise", by_coordinator)
+    kept_by_coordinator =
+      tx.keeps_rule("only its coordinator starts or deletes an exercise", by_coordinator)
+    proved require kept_by_coordinator
 
-    within_role = exercises.all_changes(before.exercises, (_, was, now) => match (was, now) {
-      (some(earlier), some(later)) =>
-        earlier.coordinator.id == tx.user_id or is_skippers_change(tx.user_id, earlier, later)
-      else => true
+    within_role = all_edits(before, after, (earlier, later) => {
+      earlier.coordinator.id == tx.user_id or is_skippers_change(tx.user_id, earlier, later)
     })
 
-    tx.guard_rule("a skipper changes only the orders and the helm of their own boats", within_role)
+    kept_within_role = tx.keeps_rule(
+      "a skipper changes only the orders and the helm of their own boats",
+      within_role,
+    )
+    proved require kept_within_role
 
-    by_skipper = exercises.all_changes(before.exercises, (_, was, now) => match (was, now) {
-      (some(earlier), some(later)) => has_new_orders_only_from(tx.user_id, earlier, later)
-      else => true
+    by_skipper = all_edits(before, after, (earlier, later) => {
+      has_new_orders_only_from(tx.user_id, earlier, later)
     })
 
-    tx.guard_rule("only its skipper sends a boat anywhere", by_skipper)
+    kept_by_skipper = tx.keeps_rule("only its skipper sends a boat anywhere", by_skipper)
+    proved require kept_by_skipper
 
     // The truth comes and goes with its exercise, so it can't be swapped in two changes either.
     is_fixed = truths.all_changes(before.truths, (id, was, now) => {
@@ -221,30 +255,32 @@ pub State is saved_state.Stored {
         or (now is none and not exercises.has(id))
     })
 
-    tx.guard_rule("the dinghy's drift never changes", is_fixed)
+    kept_is_fixed = tx.keeps_rule("the dinghy's drift never changes", is_fixed)
+    proved require kept_is_fixed
 
-    only_grows = exercises.all_changes(before.exercises, (_, was, now) => match (was, now) {
-      (some(earlier), some(later)) => later.log == earlier.log
+    only_grows = all_edits(before, after, (earlier, later) => {
+      later.log == earlier.log
         or (earlier.status() is :searching and later.log.follows(earlier.log))
-      else => true
     })
 
-    tx.guard_rule("a log only gains a round at a time, until the exercise is over", only_grows)
+    kept_only_grows =
+      tx.keeps_rule("a log only gains a round at a time, until the exercise is over", only_grows)
+    proved require kept_only_grows
 
     // Its crew may have seen the debrief.
-    stays_over = exercises.all_changes(before.exercises, (_, was, now) => match (was, now) {
-      (some(earlier), some(later)) =>
-        earlier.status() is :searching or later.status() is not :searching
-      else => true
+    stays_over = all_edits(before, after, (earlier, later) => {
+      earlier.status() is :searching or later.status() is not :searching
     })
 
-    tx.guard_rule("an exercise that's over stays over", stays_over)
+    kept_stays_over = tx.keeps_rule("an exercise that's over stays over", stays_over)
+    proved require kept_stays_over
 
     are_kept = charts.all_changes(before.charts, ((id, _), was, now) => {
       was is none or was == now or (now is none and not exercises.has(id))
     })
 
-    tx.guard_rule("a chart is never redrawn", are_kept)
+    kept_are_kept = tx.keeps_rule("a chart is never redrawn", are_kept)
+    proved require kept_are_kept
 
     count = exercises.count_by(it => it.coordinator, tx.user_id)
     tx.guard_rule(
@@ -253,6 +289,14 @@ pub State is saved_state.Stored {
       message: "You coordinate too many exercises. Delete one first.",
     )
   }
+}
+
+// Tests each exercise that's there both before and after the change.
+inline fn all_edits(before: State, after: State, rule: fn(Exercise, Exercise) -> Bool) -> Bool {
+  after.exercises.all_changes(before.exercises, (_, was, now) => match (was, now) {
+    (some(earlier), some(later)) => rule(earlier, later)
+    else => true
+  })
 }
 
 fn is_skippers_change(member_id: Str, was: Exercise, now: Exercise) -> Bool {

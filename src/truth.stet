@@ -14,7 +14,7 @@ import ./sweep { Sweep, Weight }
 pub type Truth { seed: Seed, course: Course, luck: List<Weight>, sightings: List<Sighting?> }
 pub Truth is store.Row
 
-pub fn Truth.new(from: Seed) -> Truth { truth_within(briefing.invent(from), from) }
+pub fn Truth.new(from: Seed) -> Truth uses nothing { truth_within(briefing.invent(from), from) }
 
 fn truth_within(known: Briefing, from: Seed) -> Truth {
   var rng = seed.generator(from, :dinghy)
