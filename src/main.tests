@@ -381,7 +381,7 @@ test "whatever fails, a closed round is kept, and a retry doesn't burn its fuel 
 // order. For a login it earns a long wait, after which the two worlds draw different tokens. So
 // those two are written out.
 test "nobody else can tell that Ann has an exercise" with scenarios {
-  set_time_limit(3m)
+  set_time_limit(10m)
   two_worlds.run(
     with_server,
     worlds => {

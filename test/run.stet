@@ -1,5 +1,6 @@
-// Runs the built server on real sockets and files. It starts in an empty folder, with the program's
-// path in PROGRAM, a free port in PORT, and its address in URL.
+// Plays the largest exercise that the limits allow on the built server, and kills it halfway. It
+// starts in an empty folder, with the program's path in PROGRAM, a free port in PORT, and its
+// address in URL.
 import exec
 import json { Json }
 import settings
@@ -8,6 +9,12 @@ import web
 data Login is Json { name: Text, password: Text }
 data Joined is Json { token: Text }
 data Started is Json { id: Text }
+data Waypoint is Json { x: Int, y: Int }
+data Fix { fuel_litres: F64 }
+data Round is Json { boats: List<Fix> }
+
+const boats = 8
+const rounds = 8
 
 // Starts the server, and waits until it says that it's ready.
 fn start() -> exec.Child {
@@ -18,13 +25,62 @@ fn start() -> exec.Child {
   server
 }
 
+fn put(api: web.Client, path: Url, body: Text) {
+  _ = api.request(path, web.Request { method: "PUT", body: :json(body) })
+}
+
+// 200 waypoints, to and fro beside the station. Eight of these nearly empty a tank.
+fn longest_order() -> Text {
+  waypoints = List.filled_by(200, i => Waypoint { x: i % 2 * 124, y: 24_000 })
+  route = json.object().put("type", "route").put("waypoints", waypoints)
+  json.object().put("action", "search").object("pattern", route).finish()
+}
+
 fn main() {
   url = settings.url("URL") else panic("URL isn't set")
   var api = web.Client { site: web.site(url) }, server = start()
   login = Login { name: "ann", password: "a long password" }
   token = api.post_json<Joined>("/join", json.encode(login)).token
   api.auth = web.bearer_from_secret(copy token, url)
-  _ = api.post_json<Started>("/exercises", `{"title":"Tuesday"}`)
+
+  name = "🛟".repeat(80)
+  id = api.post_json<Started>(
+    "/exercises",
+    json.object().put("title", name).put("seed", "gull").finish(),
+  ).id
+  for number in 1..=boats {
+    boat = json.object().put("name", name).put("class", "all_weather").put("skipper", "ann")
+    _ = api.post("/exercises/{id}/boats", :json(boat.finish()))
+    put(
+      api,
+      "/exercises/{id}/boats/{number}/area",
+      `{"west":0,"south":0,"east":48000,"north":48000}`,
+    )
+  }
+
+  for round in 1..=rounds {
+    for number in 1..=boats {
+      put(api, "/exercises/{id}/rounds/{round}/orders/{number}", longest_order())
+    }
+
+    if round == rounds / 2 {
+      _ = exec.stop(server, :kill, 0s)
+      server = start()
+    }
+
+    began = Clock.monotonic()
+    _ = api.post_json<Round>("/exercises/{id}/rounds/{round}/close", "\{}")
+    Console.print("round {round} took {Clock.monotonic() - began}")
+  }
+
+  // Each round sails 199 legs, and each but the first goes one more to get back to the start.
+  last = api.get_json<Round>("/exercises/{id}/rounds/{rounds}")
+  if last.boats.map(fix => fix.fuel_litres) != List.filled(boats, 10.344) {
+    panic("the fuel is wrong")
+  }
+
+  _ = api.get("/exercises/{id}/rounds/{rounds}/chart.svg")
+  _ = api.get("/exercises/{id}/debrief")
 
   if exec.stop(server, :term, 10s) is not :exited(0) { panic("the server didn't stop cleanly") }
 }
