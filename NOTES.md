@@ -32,3 +32,7 @@
 - A boat may be added in any round, and starts at the station with a full tank.
 - In the round of a find, every boat is still charged for its whole pattern.
 - Once an exercise is over, only its skippers can be changed.
+- Lookouts search only along a pattern, and not on the way to it or home. Moderate visibility cuts
+  their sight to 80%, and poor to 60%. The tide and wind don't move a lifeboat.
+- A dinghy that's washed ashore stays there. One that drifts off the chart may drift back.
+- A member may have eight requests open at once, and gets 429 beyond that.

@@ -1,3 +1,96 @@
 # Search for the Dinghy
 
-An HTTP service for a slow search exercise, in which a lifeboat crew hunts for an invented dinghy.
+An HTTP service for a slow search exercise. A lifeboat crew has eight rounds of 90 minutes, from
+06:00 to dusk, to find a dinghy that was last seen in the night. The coordinator assigns areas, the
+skippers send patterns, and the coordinator closes the round, however many real days later. The
+service drifts the real dinghy and 5,000 possible ones with the tide and wind, weighs those by what
+each sweep could have seen, and returns a new chart of chances and each boat's fuel. Some rounds
+also bring a passer-by's report, which may be mistaken.
+
+## Running it
+
+    stet build && tmp/main
+
+It listens on `HOST` and `PORT` (127.0.0.1:8080), and saves its data in the folder `DATA` (data/).
+Here Ann plays a round by herself:
+
+    url=http://127.0.0.1:8080
+    field() { sed "s/.*\"$1\":\"\([^\"]*\)\".*/\1/"; }
+    token=$(curl -s $url/join --json '{"name":"ann","password":"a long password"}' | field token)
+    ann() { curl -s -H "Authorization: Bearer $token" "$@"; }
+
+    it=$url/exercises/$(ann $url/exercises --json '{"title":"Tuesday","seed":"gull"}' | field id)
+    ann $it/rounds/0/chart.svg > launch.svg
+    ann $it/boats --json '{"name":"Puffin","class":"inshore","skipper":"ann"}'
+    ann $it/boats/1/area -X PUT --json '{"west":18000,"south":26000,"east":32000,"north":40000}'
+    ann $it/rounds/1/orders/1 -X PUT --json '{"action":"search","pattern":{"type":"expanding_square",
+      "start":{"x":25000,"y":33000},"heading":0,"spacing":800,"legs":9}}'
+    ann $it/rounds/1/close -X POST
+    ann $it/rounds/1/chart.svg > round-1.svg
+
+## The API
+
+Places are in metres, with `x` east from the shore and `y` north, each from 0 to 48000. The station
+is at (0, 24000). Headings are compass degrees. Rounds and boats are numbered from 1.
+
+| Route | Who | What |
+|-|-|-|
+| `POST /join`, `POST /login` | anyone | `{name, password}` gives a bearer `token` |
+| `POST /logout`, `DELETE /me` | member | Logs out, or deletes the account |
+| `POST /exercises` | member | `{title, seed?}` starts one, as its coordinator (100 each) |
+| `GET /exercises` | member | Theirs, newest first. Pass a page's `next` as `?from=` |
+| `GET /exercises/:id` | crew | The status, the boats and their orders, and the briefing |
+| `DELETE /exercises/:id` | coordinator | Deletes it |
+| `POST …/boats` | coordinator | `{name, class, skipper}` adds a boat (8 at most) |
+| `PUT …/boats/:n/skipper` | coordinator | `{skipper}` names a member |
+| `DELETE …/boats/:n/skipper` | coordinator or its skipper | Leaves the boat without one |
+| `PUT …/boats/:n/area` | coordinator | `{west, south, east, north}` |
+| `PUT …/rounds/:round/orders/:n` | its skipper | `{action}` is `search` with a `pattern`, `hold` or `return_home` |
+| `POST …/rounds/:round/close` | coordinator | Plays the round, and returns it |
+| `GET …/rounds/:round` | crew | The chart, the fuel, and any report or find. Round 0 is the launch |
+| `GET …/rounds/:round/chart.svg` | crew | The same as a picture |
+| `POST …/call-off` | coordinator | Ends the search early |
+| `GET …/debrief` | crew | Once it's over: the seed, the real drift, and which reports were true |
+
+| Pattern `type` | Fields |
+|-|-|
+| `parallel_track` | `start`, `heading`, `leg`, `spacing`, `legs` (up to 100), `turn` (`left` or `right`) |
+| `expanding_square` | `start`, `heading`, `spacing`, `legs` (up to 100) |
+| `sector` | `start`, `heading`, `radius` |
+| `route` | `waypoints` (2 to 200) |
+
+| Boat `class` | Tank | Burns | Cruises at | Searches at | Sight, in good visibility |
+|-|-|-|-|-|-|
+| `inshore` | 240 litres | 2 a km | 990 m a minute | 430 m a minute | 800 m |
+| `all_weather` | 1,200 litres | 6 a km | 770 m a minute | 370 m a minute | 1,200 m |
+
+A boat cruises to its pattern's start, searches along it, and waits at its end. One with no order
+holds its position and burns nothing. Going home takes a round, and fills the tank. A pattern gets
+422 if it's `off_chart`, has `no_area`, is `outside_area`, leaves the boat `short_of_fuel` to get
+home, or is `too_long` for the round.
+
+A chart's `cells` are 1 km squares, named by their centres, with the likeliest first. They show the
+end of the round, and the dinghy keeps moving, so aim ahead: `drift_ahead` is how far it's expected
+to go in the next one. `swept_percent` is the chance that the round's sweeps had.
+
+## What's proved, and what's tested
+
+Proved, for calls that return, and trusting the library's sign-in and store:
+- A boat always has the fuel to get home, both now and after its pattern, which is inside its area.
+  It's charged for just the distance that it sails. A track that's in the area, fits in the round
+  and leaves enough fuel is accepted.
+- A chosen seed alone decides the real dinghy. No request changes any dinghy's stored drift, and a
+  sweep only finds it at a point on that drift.
+- Each chart is drawn from the crew's log alone, and adds up to 100%. An empty sweep never adds
+  weight to a possible dinghy, never rules one out, and leaves alone those that were out of sight.
+- An exercise or a chart is only looked up for its crew, and the debrief only once the search is over.
+- Only the coordinator changes an exercise, except that a skipper may change their own boat's order
+  and skipper. Only its skipper sends a boat anywhere.
+- A played round and its chart are never rewritten, and a search that's over stays over.
+
+Only tested: the drift and tide, the patterns' shapes and timing, what lookouts see, that the log
+gains only the round's own sweeps, report and find, and how reports are weighed. So is the honesty
+of the odds, against thousands of simulated dinghies, where they're right to within a few points.
+Also tested are that each route keeps crews apart, the list of exercises, the JSON, the picture, and
+races, crashes and disk faults while a round closes. The limits of 100 exercises and 8 boats are
+checked at run time.
