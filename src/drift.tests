@@ -36,6 +36,12 @@ test "a dinghy that's washed ashore stays there" {
   )
 }
 
+// No seed that's pinned in truth.tests reaches the shore. As there, don't update these numbers.
+test "a dinghy always comes ashore at the same place" {
+  courses = courses_in(Hour { wind_from: 90, wind_knots: 20, tide_toward: 270, tide_knots: 2 })
+  expect courses[..3].map(course => course.at(day.dusk).y) == [18_102, 19_297, 22_490]
+}
+
 test "between steps, a dinghy moves in a straight line" {
   course = Course { points: [Point { x: 0, y: 100 }, Point { x: 50, y: 0 }] }
   expect course.at(4) == Point { x: 20, y: 60 }

@@ -1,3 +1,6 @@
+import codec
+import sha256
+import ./briefing { Hour, LastSeen }
 import ./chart
 import ./grid { Cell, Percent }
 import ./logbook { Logbook, Round }
@@ -7,6 +10,49 @@ import ./sea { Point }
 test "the seed fixes the dinghy's drift" {
   expect Truth("gull") == Truth("gull")
   expect Truth("gull").course != Truth("tern").course
+}
+
+// A running exercise keeps its dinghy, but its next chart is drifted by the code of the day, and a
+// crew may come back to a seed years later. So if one of the next two tests fails, don't update its
+// numbers: keep the old drift for the exercises and seeds that exist.
+test "the seed gull always gives this briefing and this dinghy" {
+  known = briefing.invent("gull")
+  expect known.visibility == :poor
+  expect known.last_seen
+    == LastSeen { near: Point { x: 30_160, y: 20_810 }, radius: 7000, earliest: 70, latest: 150 }
+  expect known.forecast[9]
+    == Hour { wind_from: 98, wind_knots: 16, tide_toward: 157, tide_knots: 1.4 }
+
+  truth = Truth("gull")
+  expect [0, 360, 720, 1080].map(minute => truth.course.at(minute)).map(at => (at.x, at.y))
+    == [(31_642, 16_515), (25_673, 28_281), (24_003, 23_980), (12_931, 31_417)]
+  expect truth.luck[0] == 43_961_795_388_134
+  expect truth.sightings
+      .filter_map(heard => heard)
+      .map(heard => (heard.report.witness.name, heard.report.minute, heard.was_dinghy))
+    == [("trawler", 519, true), ("trawler", 683, false), ("aircraft", 909, true)]
+}
+
+// Every number that a seed decides.
+fn numbers_of(from: Seed) -> Text {
+  (known, truth) = (briefing.invent(from), Truth(from))
+  LastSeen { near, radius, earliest, latest } = known.last_seen
+  var text = "{near.x} {near.y} {radius} {earliest} {latest} {known.visibility.name} {truth.luck}"
+  for Hour { wind_from, wind_knots, tide_toward, tide_knots } in known.forecast {
+    text.add(" {wind_from} {wind_knots} {tide_toward} {tide_knots}")
+  }
+
+  for at in truth.course.points { text.add(" {at.x} {at.y}") }
+  for Sighting { report: heard, was_dinghy } in truth.sightings.filter_map(heard => heard) {
+    text.add(" {heard.witness.name} {heard.minute} {heard.near.x} {heard.near.y} {was_dinghy}")
+  }
+
+  text
+}
+
+test "500 other seeds always give the same numbers, to the metre" {
+  numbers = List.filled_by(500, number => numbers_of("night {number}")).join("\n")
+  expect codec.hex(sha256.sha256(numbers)).first_bytes(16) == "7e6eb5365102c8f0"
 }
 
 fn square_around(centre: Point, boat: Int, began: Int) -> Sweep {
