@@ -8,3 +8,5 @@ limits src/main.stet
   may edit ($DATA or data) including $MORE_DATA
   // The real dinghy is kept away from the chart, the routes and the replies.
   only src/state, src/exercise may use src/truth.stet
+  // No change is let off the proofs of the rules.
+  nobody may use saved_state.Tx.skip_proof

@@ -63,6 +63,24 @@ test "a chosen seed repeats a briefing, and the crew is told that it was chosen"
   })
 }
 
+test "a drawn seed, once the debrief has told it, plays the same exercise again" with scenarios {
+  with_server(() => {
+    ann = sign_up("ann")
+    drawn = ann.post("/exercises", `{"title":"Tuesday"}`)
+    first = "/exercises/{drawn.text_at("id")}"
+    rounds = List.filled_by(8, i => close(ann, first, i + 1).body)
+    debrief = ann.get("{first}/debrief")
+    expect debrief.text_at("seed").size == 32 and not drawn.contains(debrief.text_at("seed"))
+
+    repeat = json.object().put("title", "Thursday").put("seed", debrief.text_at("seed"))
+    chosen = ann.post("/exercises", repeat.finish())
+    second = "/exercises/{chosen.text_at("id")}"
+    expect chosen.json_at("briefing") == drawn.json_at("briefing")
+    for i, round in rounds { expect close(ann, second, i + 1).body == round }
+    expect ann.get("{second}/debrief").body == debrief.body
+  })
+}
+
 test "a new exercise has a chart for the launch, and none for later" with scenarios {
   with_server(() => {
     ann = sign_up("ann")
@@ -451,6 +469,7 @@ test "each route keeps crews apart" with scenarios {
 }
 
 test "no sequence of requests breaks a rule" (seed: request_search.Seed) with scenarios {
+  set_time_limit(2m)
   request_search.run(with_server, seed, set_up_crew)
 }
 

@@ -82,6 +82,13 @@ pub fn State.debrief_for(self, member_id: Str, id: Str) -> Debrief? {
       and (stored.is_called_off or stored.log.find() is not none or stored.log.minute() >= day.dusk)
   }
 
+  // It tells of this exercise's own dinghy.
+  claim if succeeds and result is some(revealed) {
+    @exercises.row(id) is some(stored)
+      and @truths.row(id) is some(real)
+      and revealed == real.debrief(stored.log.rounds.size)
+  }
+
   exercise = @exercise_for(member_id, id)
   if exercise.status() is :searching { return none }
   @truth(id).debrief(exercise.log.rounds.size)
@@ -105,6 +112,10 @@ pub fn State.start_exercise(
   chosen: Seed?,
 ) -> Exercise {
   claim if chosen is some(given) { @truths.row(id) == Truth(given) }
+  claim @truths.row(id) is some(real)
+    and real.is_from_its_seed()
+    and real.goes_with(result.log.briefing)
+  claim result.is_seed_chosen == (chosen is not none) and @exercises.row(id) == result
   claim @exercises.row(id) is some(stored)
     and stored.log.rounds.is_empty()
     and @charts.row((id, 0)) == chart.draw(stored.log)
@@ -257,6 +268,24 @@ pub State is saved_state.Stored {
 
     kept_is_fixed = tx.keeps_rule("the dinghy's drift never changes", is_fixed)
     proved require kept_is_fixed
+
+    // Whether the seed was chosen or drawn. The rules above and below then keep both as they are.
+    from_one_seed = truths.all_changes(before.truths, (id, was, now) => match (was, now) {
+      (none, some(real)) =>
+        exercises.get(id) is some(started) and real.goes_with(started.log.briefing)
+      else => true
+    })
+
+    kept_from_one_seed =
+      tx.keeps_rule("an exercise's briefing and dinghy come from one seed", from_one_seed)
+    proved require kept_from_one_seed
+
+    has_dinghy = exercises.all_changes(before.exercises, (id, was, now) => {
+      was is not none or now is none or (truths.has(id) and not before.truths.has(id))
+    })
+
+    kept_has_dinghy = tx.keeps_rule("a new exercise has a new dinghy", has_dinghy)
+    proved require kept_has_dinghy
 
     only_grows = all_edits(before, after, (earlier, later) => {
       later.log == earlier.log

@@ -65,6 +65,23 @@ test "the dinghy's drift never changes" {
   expect not is_allowed("ann", state => state.truths.remove("0"))
 }
 
+test "an exercise's briefing and dinghy come from one seed" {
+  from = each("gull", "tern")
+  is_saved = is_allowed("ann", state => {
+    state.start_as("ann", "1")
+    state.truths.put("1", Truth(from))
+  })
+
+  expect is_saved == (from == "gull")
+}
+
+test "a new exercise has a new dinghy" {
+  expect not is_allowed("ann", state => {
+    state.start_as("ann", "1")
+    state.truths.remove("1")
+  })
+}
+
 test "a log only gains a round at a time, until the exercise is over" {
   expect may_edit("ann", row => row.log.rounds.push(quiet_round))
   expect not may_edit("ann", row => row.log.rounds.grow_by(2, quiet_round))

@@ -14,7 +14,11 @@ import ./sweep { Sweep, Weight }
 pub type Truth { seed: Seed, course: Course, luck: List<Weight>, sightings: List<Sighting?> }
 pub Truth is store.Row
 
-pub fn Truth.new(from: Seed) -> Truth uses nothing { truth_within(briefing.invent(from), from) }
+pub fn Truth.new(from: Seed) -> Truth uses nothing {
+  claim result.seed == from
+
+  truth_within(briefing.invent(from), from)
+}
 
 fn truth_within(known: Briefing, from: Seed) -> Truth {
   var rng = seed.generator(from, :dinghy)
@@ -28,6 +32,12 @@ fn truth_within(known: Briefing, from: Seed) -> Truth {
 
   Truth { seed: from, course, luck, sightings }
 }
+
+// Whether this is the dinghy that its own seed gives.
+pub spec fn Truth.is_from_its_seed(self) -> Bool { self == Truth(@seed) }
+
+// Whether its seed gives this briefing.
+pub fn Truth.goes_with(self, known: Briefing) -> Bool { known == briefing.invent(@seed) }
 
 // The report that comes in during this round, wherever the boats are.
 pub fn Truth.report_in(self, round: Int) -> Report? { @sightings[round - 1]?.report }
@@ -52,6 +62,8 @@ pub fn Truth.find_in(self, round: Int, sweeps: [Sweep]) -> Find? {
 pub data Debrief { seed: Text, course: Course, sightings: List<Sighting> }
 
 pub fn Truth.debrief(self, rounds_played: Int) -> Debrief {
+  claim result.seed == @seed and result.course == @course
+
   Debrief {
     seed: @seed,
     course: @course,
