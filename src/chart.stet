@@ -9,7 +9,8 @@ import ./grid { Cell, Grid, Percent }
 import ./logbook { Logbook }
 import ./report { Report }
 import ./sea { Point }
-import ./sweep { Look, Weight }
+import ./stretch { Stretch }
+import ./sweep { Weight }
 
 const possible_dinghies = 5000
 
@@ -32,8 +33,8 @@ pub fn draw(log: Logbook) -> Chart uses nothing {
   var cloud = release_all(log.briefing), swept_percent = Percent(0)
   for round in log.rounds {
     before = total_weight(cloud)
-    looks = sweep.all_looks(round.sweeps)
-    for edit possible in cloud { possible.discount(looks) }
+    stretches = stretch.all_of(round.sweeps)
+    for edit possible in cloud { possible.discount(stretches) }
     swept_percent = Percent(100).mul_div(before - total_weight(cloud), before, :half_even)
       else panic("no dinghy is ever ruled out")
     if round.report is some(heard) { allow_for(edit cloud, heard) }
@@ -57,13 +58,15 @@ pub fn draw(log: Logbook) -> Chart uses nothing {
 fn total_weight(cloud: [Possible]) -> Int { cloud.sum(possible => Int(possible.weight)) }
 
 // Allows for looks that saw nothing.
-fn Possible.discount(edit self, looks: [Look]) {
+fn Possible.discount(edit self, stretches: [Stretch]) {
   claim 0 < @weight <= old @weight and @course == old @course
-  claim if looks.all(look => not @course.at(look.minute).is_within(look.sight, look.from)) {
+  claim if stretches.all(
+    part => part.looks.all(look => not @course.at(look.minute).is_within(look.sight, look.from))
+  ) {
     @weight == old @weight
   }
 
-  for look in looks { @weight = look.discount(@weight, @course) }
+  for part in stretches { @weight = part.discount(@weight, @course) }
 }
 
 fn allow_for(edit cloud: [Possible], heard: Report) {

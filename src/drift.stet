@@ -15,6 +15,9 @@ pub data Course { points: List<Point> }
 
 pub fn Course.at(self, minute: Int) -> Point {
   require 0 <= minute <= day.dusk
+  claim if minute / step_minutes + 1 < @points.size {
+    result.is_between(@points[minute / step_minutes], @points[minute / step_minutes + 1])
+  }
 
   (step, part) = (minute / step_minutes, minute % step_minutes)
   from = @points[step]

@@ -15,12 +15,21 @@ pub fn Point.toward(self, other: Point, part: Int, whole: Int) -> Point {
   Point { x: @x + (other.x - @x) * part / whole, y: @y + (other.y - @y) * part / whole }
 }
 
+// Whether it's in the rectangle that has these two corners.
+pub spec fn Point.is_between(self, a: Point, b: Point) -> Bool {
+  min(a.x, b.x) <= @x <= max(a.x, b.x) and min(a.y, b.y) <= @y <= max(a.y, b.y)
+}
+
 pub fn Point.squared_distance(self, other: Point) -> Int {
   (dx, dy) = (other.x - @x, other.y - @y)
   dx * dx + dy * dy
 }
 
 pub fn Point.is_within(self, radius: Int, centre: Point) -> Bool {
+  claim if result {
+    (@x - centre.x).abs() <= radius.abs() and (@y - centre.y).abs() <= radius.abs()
+  }
+
   @squared_distance(centre) <= radius * radius
 }
 
