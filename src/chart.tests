@@ -1,13 +1,17 @@
-import ./briefing { Hour, LastSeen }
+import random
+import ./briefing { Briefing, Hour, LastSeen }
+import ./drift { Course, Drifter }
 import ./logbook { Find, Round }
 import ./sea { Position }
-import ./sweep { Sweep }
+import ./sweep { Sweep, Weight }
 import ./track { Track }
 
 // A dinghy that goes east at `speed` metres a minute.
 fn heading_east(speed: Int, weight: Weight) -> Possible {
   points = List.filled_by(day.dusk / 10 + 1, step => Point { x: speed * step * 10, y: 0 })
-  Possible { course: Course { points }, weight }
+  var rng = random.new(0)
+  dinghy = Drifter(briefing.invent("gull")).any_dinghy(edit rng)
+  Possible { dinghy, course: Course { points }, weight }
 }
 
 test "the drift ahead is the likely dinghies', and there's none after dusk" {

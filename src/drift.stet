@@ -1,5 +1,5 @@
-// How a dinghy drifts. The real one and the chart's possible ones all come from `Drifter.release`,
-// which is what makes the chart's odds fair.
+// How a dinghy drifts. The real one and the chart's possible ones all come from one Drifter, which
+// is what makes the chart's odds fair.
 import random { Rng }
 import ./briefing { Briefing, Knots, LastSeen }
 import ./day
@@ -63,14 +63,39 @@ fn Hull.carried_by(self, flow: Flow) -> Point {
   }
 }
 
-// Draws one dinghy that fits the briefing, and drifts it all day. If it's washed ashore, it stays.
-pub fn Drifter.release(self, edit rng: Rng) -> Course {
+// All that's unknown about a dinghy, apart from the eddies that it meets.
+pub type Dinghy { first_step: Int, hull: Hull, start: Point }
+
+// Draws one dinghy that fits the briefing.
+pub fn Drifter.any_dinghy(self, edit rng: Rng) -> Dinghy {
   LastSeen { near, radius, earliest, latest } = @last_seen
   first_step = rng.between(earliest / step_minutes, latest / step_minutes)
   hull = any_hull(edit rng)
+  Dinghy { first_step, hull, start: sea.somewhere_within(edit rng, radius, near) }
+}
 
-  var at = sea.somewhere_within(edit rng, radius, near)
-  var points = List.filled(first_step + 1, at)
+// How far `vary` may move a dinghy's start, in metres.
+const nudge = 2500
+
+// Draws a dinghy that's much like this one, and also fits the briefing. Every change is exactly as
+// likely as the one that undoes it, or the chart would be biased.
+pub fn Drifter.vary(self, edit rng: Rng, like: Dinghy) -> Dinghy {
+  other = @any_dinghy(edit rng)
+  var varied = like
+  if rng.chance(0.5) { varied.first_step = other.first_step }
+  if rng.chance(0.5) { varied.hull.with_tide = other.hull.with_tide }
+  if rng.chance(0.25) { varied.hull.downwind = other.hull.downwind }
+  if rng.chance(0.25) { varied.hull.to_the_right = other.hull.to_the_right }
+
+  moved = sea.somewhere_within(edit rng, nudge, like.start)
+  if moved.is_within(@last_seen.radius, @last_seen.near) { varied.start = moved }
+  varied
+}
+
+// Drifts a dinghy all day. If it's washed ashore, it stays.
+pub fn Drifter.drift(self, edit rng: Rng, dinghy: Dinghy) -> Course {
+  Dinghy { first_step, hull, start } = dinghy
+  var at = start, points = List.filled(day.dusk / step_minutes + 1, start)
   for step in first_step..day.dusk / step_minutes {
     if at.x > 0 {
       swirl = Point { x: rng.between(-eddy, eddy), y: rng.between(-eddy, eddy) }
@@ -78,8 +103,14 @@ pub fn Drifter.release(self, edit rng: Rng) -> Course {
       at.x = max(at.x, 0)
     }
 
-    points.push(at)
+    points[step + 1] = at
   }
 
   Course { points }
+}
+
+// The course of any dinghy that fits the briefing.
+pub fn Drifter.release(self, edit rng: Rng) -> Course {
+  dinghy = @any_dinghy(edit rng)
+  @drift(edit rng, dinghy)
 }

@@ -54,3 +54,29 @@ test "a dinghy starts where it was last seen, and is never inland" (from: Seed, 
   expect course.at(known.last_seen.earliest).is_within(known.last_seen.radius, known.last_seen.near)
   for minute in 0..=day.dusk { expect course.at(minute).x >= 0 }
 }
+
+// A walk that favoured the middle of the circle, say, would make the chart too sure of itself.
+test "a long walk of varied dinghies has the same mix as dinghies drawn afresh" {
+  known = briefing.invent("gull")
+  LastSeen { near, radius, .. } = known.last_seen
+  drifter = Drifter(known)
+  var rng = random.new(1), walked = List<Dinghy>(), fresh = List<Dinghy>()
+  var latest = drifter.any_dinghy(edit rng)
+  for _ in 0..200_000 {
+    latest = drifter.vary(edit rng, latest)
+    walked.push(latest)
+    fresh.push(drifter.any_dinghy(edit rng))
+  }
+
+  expect walked.all(dinghy => dinghy.start.is_within(radius, near))
+  kinds = [walked, fresh].map(dinghies => [
+    dinghies.count(dinghy => dinghy.start.is_within(radius * 9 / 10, near)),
+    dinghies.count(dinghy => dinghy.start.x < near.x - radius / 2),
+    dinghies.count(dinghy => dinghy.first_step < 10),
+    dinghies.count(dinghy => dinghy.hull.with_tide < 900),
+    dinghies.count(dinghy => dinghy.hull.downwind > 45),
+    dinghies.count(dinghy => dinghy.hull.to_the_right > 10),
+  ])
+
+  for i, count in kinds[0] { expect (count - kinds[1][i]).abs() < 4000 }
+}

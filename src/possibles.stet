@@ -1,0 +1,134 @@
+// The chart's possible dinghies.
+//
+// A few reports can leave only a handful of dinghies that fit, and their squares would get far
+// better odds than they deserve. So one that would carry too much of the chart shares its weight
+// with others like it. Sweeps play no part in that, and no dinghy is dropped.
+import random { Rng }
+import ./briefing { Briefing }
+import ./drift { Course, Dinghy, Drifter }
+import ./report { Report }
+import ./stretch { Stretch }
+import ./sweep { Chance, Weight }
+
+const possible_dinghies = 5000
+
+// The weight is cut into about this many parts after the latest report. Fewer will do after the
+// earlier ones, which only have to leave enough dinghies to go on from.
+const parts_after_latest = 5000
+const parts_after_earlier = 1500
+
+pub data Possible { dinghy: Dinghy, course: Course, weight: Weight }
+
+// Allows for looks that saw nothing.
+pub fn Possible.discount(edit self, stretches: [Stretch]) {
+  claim 0 < @weight <= old @weight and @course == old @course
+  claim if stretches.all(
+    part => part.looks.all(look => not @course.at(look.minute).is_within(look.sight, look.from))
+  ) {
+    @weight == old @weight
+  }
+
+  for part in stretches { @weight = part.discount(@weight, @course) }
+}
+
+pub fn total_weight(cloud: [Possible]) -> Int { cloud.sum(possible => Int(possible.weight)) }
+
+// The weights don't yet allow for the reports. Every chart starts from the same random numbers, so
+// two charts of an exercise differ only by time and by what has been learned.
+pub fn release(known: Briefing, reports: [Report]) -> List<Possible> {
+  drifter = Drifter(known)
+  var rng = random.new(0), cloud = List<Possible>()
+  for _ in 0..possible_dinghies {
+    dinghy = drifter.any_dinghy(edit rng)
+    course = drifter.drift(edit rng, dinghy)
+    cloud.push(Possible { dinghy, course, weight: sweep.full_weight })
+  }
+
+  for heard in 1..=reports.size {
+    parts = if heard == reports.size { parts_after_latest } else { parts_after_earlier }
+    cloud = split_heavy(edit rng, drifter, cloud, reports[..heard], parts)
+  }
+
+  cloud
+}
+
+// How much weight a dinghy keeps if it doesn't fit the report. The cloud has to be as it was
+// released, since it stands for the flotsam that a mistaken witness might have seen.
+pub fn doubt(cloud: [Possible], heard: Report) -> Chance {
+  claim result > 0
+
+  fitting =
+    cloud.sum(possible => if heard.fits(possible.course) { Int(possible.weight) } else { 0 })
+  unit = sweep.full_weight / 1_000_000  // so that Bayes' rule doesn't overflow
+  heard.doubt(fitting / unit, total_weight(cloud) / unit)
+}
+
+fn split_heavy(
+  edit rng: Rng,
+  drifter: Drifter,
+  take cloud: List<Possible>,
+  reports: [Report],
+  parts: Int,
+) -> List<Possible> {
+  claim total_weight(result) == total_weight(old cloud)
+
+  weights = weights_after(cloud, reports)
+  one_part = weights.sum().ceil_div(parts)
+  var finer = List<Possible>()
+  for i, possible in take cloud {
+    invariant finer.sum(each_one => Int(each_one.weight))
+      == (old cloud)[..i].sum(each_one => Int(each_one.weight))
+
+    count = max(weights[i] / one_part, 1)
+    finer.append(family_of(edit rng, drifter, possible, count, reports))
+  }
+
+  finer
+}
+
+// What each dinghy will weigh once the reports are allowed for.
+fn weights_after(cloud: [Possible], reports: [Report]) -> List<Int> {
+  doubts = reports.map(heard => doubt(cloud, heard))
+  cloud.map(possible => {
+    var weight = possible.weight
+    for i, heard in reports {
+      if not heard.fits(possible.course) { weight = sweep.scale(weight, doubts[i]) }
+    }
+
+    Int(weight)
+  })
+}
+
+// Shares a dinghy's weight along a walk of `count` steps, each to a dinghy that's much like the
+// last. A step that would fit different reports isn't taken, and its share stays where the walk is.
+// That's Metropolis's rule, under which no kind of dinghy becomes likelier than it was.
+fn family_of(
+  edit rng: Rng,
+  drifter: Drifter,
+  take first: Possible,
+  count: Int,
+  reports: [Report],
+) -> List<Possible> {
+  require 1 <= count <= first.weight
+  claim total_weight(result) == (old first).weight
+  claim result.size > 0 and result[0].course == (old first).course
+
+  share = first.weight / count
+  var family = List<Possible>(), latest = first
+  latest.weight -= (count - 1) * share
+  for step in 1..count {
+    invariant family.sum(each_one => Int(each_one.weight)) + latest.weight
+      == (old first).weight - (count - step) * share
+
+    dinghy = drifter.vary(edit rng, latest.dinghy)
+    course = drifter.drift(edit rng, dinghy)
+    if reports.all(heard => heard.fits(course) == heard.fits(latest.course)) {
+      family.push(replace(edit latest, Possible { dinghy, course, weight: share }))
+    } else {
+      latest.weight += share
+    }
+  }
+
+  family.push(latest)
+  family
+}
