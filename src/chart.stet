@@ -25,7 +25,7 @@ pub fn draw(log: Logbook) -> Chart uses nothing {
     == Percent(100).units
 
   reports = log.rounds.filter_map(round => round.report)
-  var cloud = possibles.release(log.briefing, reports), swept_percent = Percent(0)
+  var cloud = possibles.release(log.briefing, log.rounds.size, reports), swept_percent = Percent(0)
   doubts =
     log.rounds.map(round => round.report.map(heard => (heard, possibles.doubt(cloud, heard))))
   for i, round in log.rounds {

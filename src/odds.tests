@@ -79,7 +79,7 @@ fn plain_odds(log: Logbook, dinghies: Int) -> Odds {
 
 // How many points the chart is out by at worst: on its top 10, 40 or 100 squares, or on the chance
 // that the last sweeps had.
-pub fn worst_error(log: Logbook, dinghies: Int) -> F64 {
+fn worst_error(log: Logbook, dinghies: Int) -> F64 {
   (drawn, plain) = (chart.draw(log), plain_odds(log, dinghies))
   var worst = (F64(drawn.swept_percent) - plain.swept).abs()
   for count in [10, 40, 100] {
@@ -92,7 +92,7 @@ pub fn worst_error(log: Logbook, dinghies: Int) -> F64 {
 }
 
 // Each boat ploughs a 5 km square around the best cell that's clear of the other boats.
-pub fn sweeps_for(chances: Chart, minute: Int, boats: Int) -> List<Sweep> {
+fn sweeps_for(chances: Chart, minute: Int, boats: Int) -> List<Sweep> {
   var sweeps = List<Sweep>(), taken = List<Point>()
   for cell in chances.cells {
     if sweeps.size == boats { break }
@@ -110,15 +110,14 @@ pub fn sweeps_for(chances: Chart, minute: Int, boats: Int) -> List<Sweep> {
   sweeps
 }
 
-// The log of a seed's exercise in which these boats follow the chart, up to the last round in which
-// they find nothing.
-pub fn fruitless_search(from: seed.Seed, boats: Int, rounds: Int) -> Logbook {
+// The log of a seed's exercise in which these boats follow the chart, and see nothing. Every
+// sweep can miss, so a crew could have any such log.
+fn fruitless_search(from: seed.Seed, boats: Int, rounds: Int) -> Logbook {
   truth = Truth(from)
   var log = Logbook { briefing: briefing.invent(from) }
   for round in 1..=rounds {
     var sweeps = List<Sweep>()
     if boats > 0 { sweeps = sweeps_for(chart.draw(log), log.minute(), boats) }
-    if truth.find_in(round, sweeps) is not none { break }
     log.rounds.push(Round { sweeps, report: truth.report_in(round) })
   }
 
@@ -139,4 +138,16 @@ test "the odds are honest after reports that hardly any dinghy fits" {
   set_time_limit(5m)
   log = fruitless_search(each("night 173", "night 192"), boats: 0, rounds: 8)
   expect worst_error(log, 1_000_000) < 5.0
+}
+
+// With only 5,000 possible dinghies, night 73 was 8 points out.
+test "the odds are honest late in the day, after many boats have swept the likely places" {
+  set_time_limit(3m)
+  log = fruitless_search(each("night 73", "night 21"), boats: 8, rounds: 8)
+  expect worst_error(log, 50_000) < 5.0
+}
+
+test "the odds are honest at dusk on ordinary days" {
+  log = fruitless_search("night {each(10..20)}", boats: 0, rounds: 8)
+  expect worst_error(log, 100_000) < 5.0
 }

@@ -10,7 +10,9 @@ import ./report { Report }
 import ./stretch { Stretch }
 import ./sweep { Chance, Weight }
 
-const possible_dinghies = 5000
+// The chances spread over more squares as the day goes on, and sweeps thin out the likely ones.
+const dinghies_at_launch = 5000
+const more_each_round = 1500
 
 // The weight is cut into about this many parts after the latest report. Fewer will do after the
 // earlier ones, which only have to leave enough dinghies to go on from.
@@ -35,13 +37,15 @@ pub fn total_weight(cloud: [Possible]) -> Int { cloud.sum(possible => Int(possib
 
 // The weights don't yet allow for the reports. Every chart starts from the same random numbers, so
 // two charts of an exercise differ only by time and by what has been learned.
-pub fn release(known: Briefing, reports: [Report]) -> List<Possible> {
+pub fn release(known: Briefing, rounds_played: Int, reports: [Report]) -> List<Possible> {
+  count = dinghies_at_launch + more_each_round * rounds_played
+  weight = sweep.full_weight * dinghies_at_launch / count  // so that their total can't overflow
   drifter = Drifter(known)
   var rng = random.new(0), cloud = List<Possible>()
-  for _ in 0..possible_dinghies {
+  for _ in 0..count {
     dinghy = drifter.any_dinghy(edit rng)
     course = drifter.drift(edit rng, dinghy)
-    cloud.push(Possible { dinghy, course, weight: sweep.full_weight })
+    cloud.push(Possible { dinghy, course, weight })
   }
 
   for heard in 1..=reports.size {

@@ -7,7 +7,7 @@ test "reports add dinghies that fit them, but drop none and add no weight" {
     Report { witness: :ferry, minute: 683, near: Point { x: 23_624, y: 29_657 } },
   ]
 
-  (plain, finer) = (release(known, []), release(known, reports))
+  (plain, finer) = (release(known, 0, []), release(known, 0, reports))
   ends = Set.of(finer.map(possible => possible.course.points.map(at => (at.x, at.y))))
   expect plain.all(possible => ends.has(possible.course.points.map(at => (at.x, at.y))))
   expect total_weight(finer) == total_weight(plain)
