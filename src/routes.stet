@@ -1,16 +1,12 @@
-// The routes of an exercise. Each write checks and acts in one change.
-import error
+// The routes of an exercise. Each only passes its inputs to replies.stet. Each write checks and
+// acts in one change.
 import json { Json }
-import server/http { Created, Reply, Request, Response, SignedIn }
-import server/saved_state { Tx }
+import server/http { Request, Response, SignedIn }
 import server/verbs { Verbs }
-import ./boat { Boat, Class }
 import ./orders { Order }
-import ./person { Name, Person }
-import ./picture
+import ./replies { NewBoat, NewExercise }
 import ./sea { Area }
-import ./seed { Seed }
-import ./state { database, State }
+import ./state { database }
 import ./views { DebriefView, ExercisePage, ExerciseView, RoundView }
 
 pub fn add_routes(edit router: http.Router<Text>) {
@@ -30,50 +26,26 @@ pub fn add_routes(edit router: http.Router<Text>) {
   router.read("GET /exercises/:id/debrief", show_debrief)
 }
 
-data NewExercise is Json { title: Name, seed: Seed? }
-
 fn create(caller: SignedIn<Text>, request: Request, new: NewExercise) -> Response {
-  database.write(request, caller, (state, tx) => {
-    id = tx.new_id()
-    coordinator = Person { id: tx.user_id, name: error.found(tx.members.get(tx.user_id)).name }
-    exercise = state.start_exercise(id, coordinator, new.title, new.seed)
-    Created(views.exercise(id, exercise)).respond()
-  })
+  database.write(request, caller, (state, tx) => replies.create(edit state, edit tx, new))
 }
 
 data Cursor is http.Query { from: Text = "" }
 
 fn list(caller: SignedIn<Text>, request: Request, cursor: Cursor) -> ExercisePage {
-  database.read(request, state => views.exercise_page(state.exercises_for(caller.id, cursor.from)))
+  database.read(request, state => replies.list(state, caller.id, cursor.from))
 }
 
 fn show(caller: SignedIn<Text>, request: Request, id: Str) -> ExerciseView {
-  database.read(request, state => views.exercise(id, state.exercise_for(caller.id, id)))
+  database.read(request, state => replies.show(state, caller.id, id))
 }
 
 fn delete(caller: SignedIn<Text>, request: Request, id: Str) -> Response {
-  database.write(request, caller, (state, tx) => {
-    state.delete_exercise(tx, id)
-    http.empty(204)
-  })
+  database.write(request, caller, (state, tx) => replies.delete(edit state, tx, id))
 }
-
-fn member_named(tx: Tx, name: Str) -> Person {
-  member = error.check_field("skipper", tx.members.by_name(name), "isn't the name of a member")
-  Person { id: member.id, name: member.name }
-}
-
-fn boat_reply(status: u16, state: State, tx: Tx, id: Str, number: Int) -> Response {
-  http.json_of(status, views.boat(state.exercise_for(tx.user_id, id), number))
-}
-
-data NewBoat is Json { name: Name, class: Class, skipper: Text }
 
 fn add_boat(caller: SignedIn<Text>, request: Request, id: Str, new: NewBoat) -> Response {
-  database.write(request, caller, (state, tx) => {
-    number = state.add_boat(tx, id, Boat(new.name, new.class, member_named(tx, new.skipper)))
-    boat_reply(201, state, tx, id, number)
-  })
+  database.write(request, caller, (state, tx) => replies.add_boat(edit state, tx, id, new))
 }
 
 data Appointment is Json { skipper: Text }
@@ -85,17 +57,15 @@ fn appoint_skipper(
   number: Int,
   new: Appointment,
 ) -> Response {
-  database.write(request, caller, (state, tx) => {
-    state.appoint_skipper(tx, id, number, member_named(tx, new.skipper))
-    boat_reply(200, state, tx, id, number)
-  })
+  database.write(
+    request,
+    caller,
+    (state, tx) => replies.appoint_skipper(edit state, tx, id, number, new.skipper),
+  )
 }
 
 fn stand_down(caller: SignedIn<Text>, request: Request, id: Str, number: Int) -> Response {
-  database.write(request, caller, (state, tx) => {
-    state.stand_down(tx, id, number)
-    http.empty(204)
-  })
+  database.write(request, caller, (state, tx) => replies.stand_down(edit state, tx, id, number))
 }
 
 fn assign_area(
@@ -105,10 +75,11 @@ fn assign_area(
   number: Int,
   area: Area,
 ) -> Response {
-  database.write(request, caller, (state, tx) => {
-    state.assign_area(tx, id, number, area)
-    boat_reply(200, state, tx, id, number)
-  })
+  database.write(
+    request,
+    caller,
+    (state, tx) => replies.assign_area(edit state, tx, id, number, area),
+  )
 }
 
 fn give_order(
@@ -119,50 +90,30 @@ fn give_order(
   number: Int,
   order: Order,
 ) -> Response {
-  database.write(request, caller, (state, tx) => {
-    state.give_order(tx, id, round, number, order)
-    boat_reply(200, state, tx, id, number)
-  })
+  database.write(
+    request,
+    caller,
+    (state, tx) => replies.give_order(edit state, tx, id, round, number, order),
+  )
 }
 
 fn close_round(caller: SignedIn<Text>, request: Request, id: Str, round: Int) -> Response {
-  database.write(request, caller, (state, tx) => {
-    state.close_round(tx, id, round)
-    http.json_of(200, round_view(state, tx.user_id, id, round))
-  })
+  database.write(request, caller, (state, tx) => replies.close_round(edit state, tx, id, round))
 }
 
-// Round 0 is how things stand at the launch.
 fn show_round(caller: SignedIn<Text>, request: Request, id: Str, round: Int) -> RoundView {
-  database.read(request, state => round_view(state, caller.id, id, round))
-}
-
-fn round_view(state: State, member_id: Str, id: Str, round: Int) -> RoundView {
-  chances = state.chart_for(member_id, id, round)
-  views.round(state.exercise_for(member_id, id), round, chances)
+  database.read(request, state => replies.show_round(state, caller.id, id, round))
 }
 
 fn show_picture(caller: SignedIn<Text>, request: Request, id: Str, round: Int) -> Response {
-  svg = database.read(request, state => {
-    chances = state.chart_for(caller.id, id, round)
-    real = state.debrief_for(caller.id, id)?.course
-    picture.draw(state.exercise_for(caller.id, id), round, chances, real).xml()
-  })
-
+  svg = database.read(request, state => replies.show_picture(state, caller.id, id, round))
   http.bytes(200, "image/svg+xml", svg.into_bytes())
 }
 
 fn call_off(caller: SignedIn<Text>, request: Request, id: Str) -> Response {
-  database.write(request, caller, (state, tx) => {
-    state.call_off(tx, id)
-    http.empty(204)
-  })
+  database.write(request, caller, (state, tx) => replies.call_off(edit state, tx, id))
 }
 
 fn show_debrief(caller: SignedIn<Text>, request: Request, id: Str) -> DebriefView {
-  database.read(request, state => {
-    revealed = state.debrief_for(caller.id, id)
-      else fail error.conflict("The search is still on.", code: "still_searching")
-    views.debrief(state.exercise_for(caller.id, id), revealed)
-  })
+  database.read(request, state => replies.show_debrief(state, caller.id, id))
 }

@@ -1,0 +1,106 @@
+// What each request about an exercise does, and its reply, as a function of the stored data.
+import error
+import json { Json }
+import server/http { Created, Reply, Response }
+import server/saved_state { Tx }
+import ./boat { Boat, Class }
+import ./orders { Order }
+import ./person { Name, Person }
+import ./picture
+import ./sea { Area }
+import ./seed { Seed }
+import ./state { State }
+import ./views { DebriefView, ExercisePage, ExerciseView, RoundView }
+
+pub data NewExercise is Json { title: Name, seed: Seed? }
+
+pub fn create(edit state: State, edit tx: Tx, new: NewExercise) -> Response {
+  id = tx.new_id()
+  coordinator = Person { id: tx.user_id, name: error.found(tx.members.get(tx.user_id)).name }
+  exercise = state.start_exercise(id, coordinator, new.title, new.seed)
+  Created(views.exercise(id, exercise)).respond()
+}
+
+pub fn list(state: State, member_id: Str, cursor: Str) -> ExercisePage {
+  views.exercise_page(state.exercises_for(member_id, cursor))
+}
+
+pub fn show(state: State, member_id: Str, id: Str) -> ExerciseView {
+  views.exercise(id, state.exercise_for(member_id, id))
+}
+
+pub fn delete(edit state: State, tx: Tx, id: Str) -> Response {
+  state.delete_exercise(tx, id)
+  http.empty(204)
+}
+
+fn member_named(tx: Tx, name: Str) -> Person {
+  member = error.check_field("skipper", tx.members.by_name(name), "isn't the name of a member")
+  Person { id: member.id, name: member.name }
+}
+
+fn boat_reply(status: u16, state: State, tx: Tx, id: Str, number: Int) -> Response {
+  http.json_of(status, views.boat(state.exercise_for(tx.user_id, id), number))
+}
+
+pub data NewBoat is Json { name: Name, class: Class, skipper: Text }
+
+pub fn add_boat(edit state: State, tx: Tx, id: Str, new: NewBoat) -> Response {
+  number = state.add_boat(tx, id, Boat(new.name, new.class, member_named(tx, new.skipper)))
+  boat_reply(201, state, tx, id, number)
+}
+
+pub fn appoint_skipper(edit state: State, tx: Tx, id: Str, number: Int, name: Str) -> Response {
+  state.appoint_skipper(tx, id, number, member_named(tx, name))
+  boat_reply(200, state, tx, id, number)
+}
+
+pub fn stand_down(edit state: State, tx: Tx, id: Str, number: Int) -> Response {
+  state.stand_down(tx, id, number)
+  http.empty(204)
+}
+
+pub fn assign_area(edit state: State, tx: Tx, id: Str, number: Int, area: Area) -> Response {
+  state.assign_area(tx, id, number, area)
+  boat_reply(200, state, tx, id, number)
+}
+
+pub fn give_order(
+  edit state: State,
+  tx: Tx,
+  id: Str,
+  round: Int,
+  number: Int,
+  order: Order,
+) -> Response {
+  state.give_order(tx, id, round, number, order)
+  boat_reply(200, state, tx, id, number)
+}
+
+pub fn close_round(edit state: State, tx: Tx, id: Str, round: Int) -> Response {
+  state.close_round(tx, id, round)
+  http.json_of(200, show_round(state, tx.user_id, id, round))
+}
+
+// Round 0 is how things stand at the launch.
+pub fn show_round(state: State, member_id: Str, id: Str, round: Int) -> RoundView {
+  chances = state.chart_for(member_id, id, round)
+  views.round(state.exercise_for(member_id, id), round, chances)
+}
+
+pub fn show_picture(state: State, member_id: Str, id: Str, round: Int) -> Text {
+  chances = state.chart_for(member_id, id, round)
+  real = state.debrief_for(member_id, id)?.course
+  picture.draw(state.exercise_for(member_id, id), round, chances, real).xml()
+}
+
+pub fn call_off(edit state: State, tx: Tx, id: Str) -> Response {
+  state.call_off(tx, id)
+  http.empty(204)
+}
+
+pub fn show_debrief(state: State, member_id: Str, id: Str) -> DebriefView {
+  revealed = state.debrief_for(member_id, id)
+    else fail error.conflict("The search is still on.", code: "still_searching")
+  views.debrief(state.exercise_for(member_id, id), revealed)
+}
