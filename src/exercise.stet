@@ -3,8 +3,9 @@ import error
 import json { Json }
 import ./boat { Boat }
 import ./day
-import ./logbook { Fix, Logbook, Round }
+import ./logbook { Find, Fix, Logbook, Round }
 import ./person { Name, Person }
+import ./report { Report }
 import ./sweep { Sweep }
 import ./truth { Truth }
 
@@ -63,10 +64,8 @@ pub fn Exercise.add_boat(edit self, take added: Boat) -> Int {
   @boats.size
 }
 
-// Sails every boat's plan, and logs what came of it.
-pub fn Exercise.play(edit self, round: Int, real: Truth) {
-  @check_open(round)
-
+// The sweeps that the boats' plans make in the open round.
+pub fn Exercise.planned_sweeps(self) -> List<Sweep> {
   var sweeps = List<Sweep>()
   for i, each_boat in @boats {
     if each_boat.planned_sweep(i + 1, @log.minute(), @log.briefing.visibility) is some(sailed) {
@@ -74,14 +73,28 @@ pub fn Exercise.play(edit self, round: Int, real: Truth) {
     }
   }
 
+  sweeps
+}
+
+// Sails every boat's plan, and logs what came of it.
+pub fn Exercise.play(edit self, round: Int, real: Truth) {
+  // The log gains the round's own sweeps, report and find.
+  claim if succeeds {
+    @log.rounds.last() is some(played)
+      and played.sweeps == (old self).planned_sweeps()
+      and played.report == real.report_in(@log.rounds.size)
+      and played.find == real.find_in(@log.rounds.size, played.sweeps)
+  }
+
+  @check_open(round)
+  sweeps = @planned_sweeps()
+  @sail_and_log(sweeps, real.report_in(round), real.find_in(round, sweeps))
+}
+
+fn Exercise.sail_and_log(edit self, sweeps: List<Sweep>, report: Report?, find: Find?) {
   for edit each_boat in @boats { each_boat.sail() }
   boats = @boats.map(sailed => Fix { position: sailed.position, fuel_ml: sailed.fuel_ml })
-  @log.rounds.push(Round {
-    sweeps,
-    report: real.report_in(round),
-    find: real.find_in(round, sweeps),
-    boats,
-  })
+  @log.rounds.push(Round { sweeps, report, find, boats })
 }
 
 pub fn Exercise.call_off(edit self) {

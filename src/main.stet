@@ -11,6 +11,8 @@ import server/members
 import server/saved_state
 import ./accounts
 import ./chart
+import ./exercise
+import ./replies
 import ./routes
 import ./state { database }
 import ./truth
@@ -20,6 +22,13 @@ import ./truth
 claim never uses chart.draw except [state.State.start_exercise, state.State.close_round]
 claim never uses truth.Truth.new except [state.State.start_exercise]
 claim never uses truth.Truth.debrief except [state.State.debrief_for]
+
+// Apart from the debrief, the dinghy is consulted only to play a round, and never for a preview.
+// secrecy.stet proves what the replies give away.
+claim never uses truth.Truth.find_in except [exercise.Exercise.play]
+claim never uses truth.Truth.report_in except [exercise.Exercise.play]
+claim never uses exercise.Exercise.play except [state.State.close_round]
+claim never uses state.State.close_round except [replies.close_round]
 
 fn add_routes(edit router: http.Router<Text>) {
   accounts.add_routes(edit router)

@@ -1,4 +1,5 @@
 // What each request about an exercise does, and its reply, as a function of the stored data.
+// secrecy.stet proves that none gives the dinghy away, so add a proof there for each new one.
 import error
 import json { Json }
 import server/http { Created, Reply, Response }

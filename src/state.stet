@@ -1,6 +1,9 @@
 // The stored data, and the rules that every change to it follows. The tables are private, so the
 // methods here are the only way to an exercise, and each says who may use it.
+part secrecy
+
 import error
+import server/http { Response }
 import server/saved_state { Tx }
 import server/store
 import ./boat { Boat }
@@ -11,6 +14,7 @@ import ./exercise { Exercise }
 import ./logbook { Logbook }
 import ./orders { Order }
 import ./person { Name, Person }
+import ./replies
 import ./sea { Area }
 import ./seed { Seed }
 import ./truth { Debrief, Truth }
@@ -115,7 +119,16 @@ pub fn State.start_exercise(
   claim @truths.row(id) is some(real)
     and real.is_from_its_seed()
     and real.goes_with(result.log.briefing)
-  claim result.is_seed_chosen == (chosen is not none) and @exercises.row(id) == result
+
+  // Of the seed, the crew is given only the briefing.
+  claim @exercises.row(id) == result
+    and result == Exercise {
+      title,
+      coordinator,
+      is_seed_chosen: chosen is not none,
+      log: Logbook { briefing: result.log.briefing },
+    }
+
   claim @exercises.row(id) is some(stored)
     and stored.log.rounds.is_empty()
     and @charts.row((id, 0)) == chart.draw(stored.log)

@@ -47,15 +47,44 @@ pub fn Truth.find_in(self, round: Int, sweeps: [Sweep]) -> Find? {
   // It's only ever found where it was going to be anyway.
   claim if result is some(find) { find.at == @course.at(find.minute) }
 
+  // And only by a lookout who had it in sight, so an empty sweep elsewhere tells nothing.
+  claim if result is some(find) {
+    any look in sweep.all_looks(sweeps) {
+      look.boat == find.boat
+        and look.minute == find.minute
+        and find.at.is_within(look.sight, look.from)
+    }
+  }
+
+  first_find(@course, @luck[round - 1], sweeps)
+}
+
+fn first_find(course: Course, luck: Weight, sweeps: [Sweep]) -> Find? {
   var unseen: Weight = sweep.full_weight
   for look in sweep.all_looks(sweeps) {
-    unseen = look.discount(unseen, @course)
-    if unseen < @luck[round - 1] {
-      return Find { boat: look.boat, minute: look.minute, at: @course.at(look.minute) }
+    unseen = look.discount(unseen, course)
+    if unseen < luck {
+      return Find { boat: look.boat, minute: look.minute, at: course.at(look.minute) }
     }
   }
 
   none
+}
+
+// A round's report and find give away nothing of the seed, of another round's luck or report, or of
+// whether the report was true.
+pub proof fn news_is_of_its_own_round(a: Truth, b: Truth, round: Int, sweeps: [Sweep]) {
+  require 1 <= round <= a.sightings.size,
+    round <= b.sightings.size,
+    round <= a.luck.size,
+    round <= b.luck.size
+  claim if a.sightings[round - 1]?.report == b.sightings[round - 1]?.report {
+    a.report_in(round) == b.report_in(round)
+  }
+
+  claim if a.course == b.course and a.luck[round - 1] == b.luck[round - 1] {
+    a.find_in(round, sweeps) == b.find_in(round, sweeps)
+  }
 }
 
 // The truth, for a crew whose exercise is over.
