@@ -8,5 +8,7 @@ limits src/main.stet
   may edit ($DATA or data) including $MORE_DATA
   // The real dinghy is kept away from the chart, the routes and the replies.
   only src/state, src/exercise may use src/truth.stet
+  // A route reaches an exercise only through the replies that src/secrecy.stet has proofs about.
+  only src/main, src/accounts, src/replies may use src/state.stet except src/state.State.rules
   // No change is let off the proofs of the rules.
   nobody may use saved_state.Tx.skip_proof

@@ -7,7 +7,10 @@ import server/scenarios {
   Reply, TestClient, anonymous, as_user, becomes_true, day, kill, start, wait,
 }
 import server/two_worlds
+import server/verbs { Verbs }
 import ./sea { Point }
+import ./state { start_with_twin }
+import ./person
 
 fn with_server(scenario: fn()) { scenarios.run(main, scenario) }
 
@@ -479,5 +482,96 @@ test "an old session needs the password to delete the account" with scenarios {
     wait(day)
     expect ann.delete("/me").status() == 403
     expect ann.call("DELETE", "/me", `{"password":"ann password"}`).status() == 204
+  })
+}
+
+// Starts the exercise "real" or "twin". They have one briefing and two dinghies, which no seeds
+// have.
+fn plant(caller: http.SignedIn<Text>, request: http.Request, id: Str) -> http.Response {
+  database.write(request, caller, (state, tx) => {
+    coordinator = person.Person { id: tx.user_id, name: "ann" }
+    start_with_twin(edit state, id, coordinator, is_twin: id == "twin")
+    http.empty(204)
+  })
+}
+
+fn serve_with_planting() {
+  with saved_state.Store = database.open() {
+    http.serve("127.0.0.1", scenarios.port, http.Config {}, sign_in, http.coded_errors, router => {
+      add_routes(edit router)
+      router.write("POST /plant/:id", plant)
+    }, store: database.upkeep())
+  }
+}
+
+fn main_with_planting() -> u8 {
+  serve_with_planting() catch _ { return 1 }
+  0
+}
+
+// Sends one request about each of the planted exercises, and returns the status that both got.
+fn same_for_both(member: TestClient, method: Str, rest: Str, body: Str = "") -> Int {
+  [real, twin] = ["real", "twin"].map(id => member.call(method, "/exercises/{id}{rest}", body))
+    else panic("there are two")
+  expect real.body.replace(`"id":"real"`, `"id":"twin"`) == twin.body
+  expect real.status() == twin.status()
+  expect lasting_headers(real) == lasting_headers(twin)
+  real.status()
+}
+
+fn lasting_headers(reply: Reply) -> List<Text> {
+  reply.header_text.lines()
+    .filter(line => not line.starts_with("x-request-id") and not line.starts_with("date"))
+    .map(line => copy line)
+}
+
+// secrecy.stet proves this of the functions in replies.stet. This goes through the routes.
+test "the crew can't tell which dinghy they're looking for, until the debrief" with scenarios {
+  scenarios.run(main_with_planting, () => {
+    (ann, bo) = (sign_up("ann"), sign_up("bo"))
+    for id in ["real", "twin"] { expect ann.post("/plant/{id}", "").status() == 204 }
+
+    puffin = `{"name":"Puffin","class":"inshore","skipper":"ann"}`
+    for _ in 1..=2 { expect same_for_both(ann, "POST", "/boats", puffin) == 201 }
+    expect same_for_both(ann, "PUT", "/boats/1/skipper", `{"skipper":"bo"}`) == 200
+    expect same_for_both(ann, "DELETE", "/boats/2/skipper") == 204
+    expect same_for_both(ann, "PUT", "/boats/1/area", whole_chart) == 200
+
+    // The second round has a report, which is true of only one of them.
+    for round in 1..=3 {
+      orders = "/rounds/{round}/orders/1"
+      expect same_for_both(bo, "PUT", orders, search(0, 48_000)) == 422
+      for x in 12_000..=36_000 by 2000 {
+        expect same_for_both(bo, "PUT", orders, search(x, x + 2000)) == 200
+      }
+
+      for order in every_pattern + [go_home, search(0, 1000)] {
+        expect same_for_both(bo, "PUT", orders, order) == 200
+      }
+
+      for member in [ann, bo] {
+        expect same_for_both(member, "GET", "") == 200
+        expect same_for_both(member, "GET", "/debrief") == 409
+        for shown in 0..=8 {
+          status = if shown < round { 200 } else { 404 }
+          expect same_for_both(member, "GET", "/rounds/{shown}") == status
+          expect same_for_both(member, "GET", "/rounds/{shown}/chart.svg") == status
+        }
+      }
+
+      expect same_for_both(bo, "POST", "/rounds/{round}/close") == 403
+      expect same_for_both(ann, "POST", "/rounds/8/close") == 409
+      if round < 3 {
+        expect same_for_both(ann, "POST", "/rounds/{round}/close") == 200
+      }
+    }
+
+    listed = bo.get("/exercises")
+    expect listed.json_at("exercises.0").replace("twin", "real") == listed.json_at("exercises.1")
+
+    expect same_for_both(ann, "POST", "/call-off") == 204
+    (real, twin) = (bo.get("/exercises/real/debrief"), bo.get("/exercises/twin/debrief"))
+    expect real.json_at("drift") != twin.json_at("drift")
+    expect real.json_at("reports.0.was_dinghy") != twin.json_at("reports.0.was_dinghy")
   })
 }

@@ -9,6 +9,14 @@ fn State.start_as(edit self, name: Str, id: Str) {
   _ = @exercises.update(id, row => row.boats.push(Boat("Puffin", :inshore, person("bo"))))
 }
 
+// Starts an exercise from the seed "gull", whose dinghy is that seed's or else its twin.
+pub fn start_with_twin(edit state: State, id: Str, coordinator: Person, is_twin: Bool) {
+  _ = state.start_exercise(id, coordinator, "Tuesday", "gull")
+  if is_twin {
+    state.truths.put(id, truth.twin_of(Truth("gull"), rounds: 2))
+  }
+}
+
 const quiet_round = Round { sweeps: [] }
 
 // Returns whether the rules let `user_id` make this edit, where Ann coordinates exercise "0"

@@ -55,6 +55,20 @@ test "500 other seeds always give the same numbers, to the metre" {
   expect codec.hex(sha256.sha256(numbers)).first_bytes(16) == "7e6eb5365102c8f0"
 }
 
+// A dinghy that no crew could tell from this one in the first `rounds`, unless they found it. It
+// drifts elsewhere, the lookouts' luck is reversed, each report so far is true only if this one's
+// is false, and later reports differ.
+pub fn twin_of(real: Truth, rounds: Int) -> Truth {
+  var twin = Truth { ..truth_within(briefing.invent(real.seed), "twin"), seed: real.seed }
+  twin.luck = real.luck.map(luck => sweep.full_weight + 1 - luck)
+  for i in 0..rounds {
+    twin.sightings[i] =
+      real.sightings[i].map(heard => Sighting { ..heard, was_dinghy: not heard.was_dinghy })
+  }
+
+  twin
+}
+
 fn square_around(centre: Point, boat: Int, began: Int) -> Sweep {
   start = centre.on_chart() else panic("it's on the chart")
   shape = Pattern.expanding_square(ExpandingSquare { start, heading: 0, spacing: 900, legs: 10 })
