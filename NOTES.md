@@ -10,9 +10,10 @@
   search. They could then have played it before, so the crew is told that it was chosen.
 
 ## Rules that must always hold
-1. The dinghy drifts where the seed says. Nothing that we do moves it toward us or away.
+1. The dinghy drifts where the seed says. Nothing that we do moves it toward us or away. A seed
+   gives the same briefing and dinghy in every version of the service.
 2. The chart uses only the reports and sweeps that we know about. Nobody, not even the coordinator,
-   is shown the real dinghy until the exercise is over.
+   is shown the real dinghy until the exercise is over, and no reply or refusal hints at it.
 3. No boat is ever left without the fuel to get home, and a pattern that leaves enough isn't refused
    for fuel.
 4. The chart's odds are honest. They add up to 100%, and an empty sweep counts only against the

@@ -3,9 +3,9 @@
 An HTTP service for a slow search exercise. A lifeboat crew has eight rounds of 90 minutes, from
 06:00 to dusk, to find a dinghy that was last seen in the night. The coordinator assigns areas, the
 skippers send patterns, and the coordinator closes the round, however many real days later. The
-service drifts the real dinghy and 5,000 possible ones with the tide and wind, weighs those by what
-each sweep could have seen, and returns a new chart of chances and each boat's fuel. Some rounds
-also bring a passer-by's report, which may be mistaken.
+service drifts the real dinghy and thousands of possible ones with the tide and wind, weighs those
+by what each sweep could have seen, and returns a new chart of chances and each boat's fuel. Some
+rounds also bring a passer-by's report, which may be mistaken.
 
 ## Running it
 
@@ -79,18 +79,36 @@ Proved, for calls that return, and trusting the library's sign-in and store:
 - A boat always has the fuel to get home, both now and after its pattern, which is inside its area.
   It's charged for just the distance that it sails. A track that's in the area, fits in the round
   and leaves enough fuel is accepted.
-- A chosen seed alone decides the real dinghy. No request changes any dinghy's stored drift, and a
-  sweep only finds it at a point on that drift.
-- Each chart is drawn from the crew's log alone, and adds up to 100%. An empty sweep never adds
+- One seed, chosen or drawn, decides an exercise's briefing and its dinghy, and the debrief is made
+  from that seed and that dinghy. No request changes any dinghy's stored drift. A sweep only finds it
+  at a point on that drift, and within a lookout's sight.
+- While the search is on, no reply or refusal depends on the real dinghy, the lookouts' luck, a
+  later report or whether a report was true, except that closing a round tells its report and its
+  find. A new exercise holds nothing from its seed but the briefing.
+- A played round logs the sweeps that were planned, and its own report and find.
+- Each chart is drawn from the crew's log alone, and adds up to 100%. An empty look never adds
   weight to a possible dinghy, never rules one out, and leaves alone those that were out of sight.
+  Adding more dinghies after a report keeps their total weight.
 - An exercise or a chart is only looked up for its crew, and the debrief only once the search is over.
 - Only the coordinator changes an exercise, except that a skipper may change their own boat's order
   and skipper. Only its skipper sends a boat anywhere.
 - A played round and its chart are never rewritten, and a search that's over stays over.
 
-Only tested: the drift and tide, the patterns' shapes and timing, what lookouts see, that the log
-gains only the round's own sweeps, report and find, and how reports are weighed. So is the honesty
-of the odds, against thousands of simulated dinghies, where they're right to within a few points.
-Also tested are that each route keeps crews apart, the list of exercises, the JSON, the picture, and
-races, crashes and disk faults while a round closes. The limits of 100 exercises and 8 boats are
-checked at run time.
+The proofs that hide the dinghy (src/secrecy.stet) compare the functions in src/replies.stet, one by
+one, so a new function there needs a proof of its own. That the routes send just what those return
+is only tested. They say nothing of timing, of panics, or of the replies to starting an exercise and
+to the account routes. A crew that knows or guesses a chosen seed can play it elsewhere.
+
+Only tested:
+- The drift and tide, the patterns' shapes and timing, what lookouts see, that a chart counts every
+  look of each sweep, and how reports are weighed.
+- That a seed's briefing, drift, luck and reports stay the same from one version to the next. 501
+  seeds are pinned to known numbers.
+- The honesty of the odds, against a plain model of 50,000 to a million dinghies (src/odds.tests).
+  The cases include dusk, several reports, unlikely reports and eight boats, and in each the chart's
+  top 10, 40 and 100 squares are within 5 points. The chart is a sample, so that's no guarantee. Of
+  1,900 charts measured by hand, about 99 in 100 were within 4 points, and the worst was 8 out.
+- That each route keeps crews apart, the list of exercises, the JSON, the picture, and races,
+  crashes and disk faults while a round closes.
+
+The limits of 100 exercises and 8 boats are checked at run time.
