@@ -162,6 +162,32 @@ test "a skipper's boat outlasts their account, and an exercise goes with its coo
   })
 }
 
+// The real store writes at most 64 MiB in one change, which is about 1,000 of the largest
+// exercises.
+fn main_with_small_changes() -> u8 {
+  serve_tests(saved_state.Options { max_change_bytes: 16 << 10 }) catch _ { return 1 }
+  0
+}
+
+test "an account is deleted however many exercises have named it as a skipper" with scenarios {
+  scenarios.run(main_with_small_changes, () => {
+    (ann, bo, cy) = (sign_up("ann"), sign_up("bo"), sign_up("cy"))
+    own = start_exercise(bo)
+    _ = add_boat(bo, own, "cy")
+
+    named = json.object().put("name", "🛟".repeat(80)).put("class", "inshore").put("skipper", "bo")
+    boat = named.finish()
+    others = List.filled_by(12, _ => start_exercise(ann))
+    for path in others {
+      for _ in 1..=4 { expect ann.post("{path}/boats", boat).status() == 201 }
+    }
+
+    expect bo.delete("/me").status() == 204
+    expect becomes_true(1m, () => cy.get(own).status() == 404)
+    expect becomes_true(1m, () => others.all(path => not ann.get(path).contains(`"skipper"`)))
+  })
+}
+
 const whole_chart = `{"west":0,"south":0,"east":48000,"north":48000}`
 const go_home = `{"action":"return_home"}`
 
@@ -495,8 +521,9 @@ fn plant(caller: http.SignedIn<Text>, request: http.Request, id: Str) -> http.Re
   })
 }
 
-fn serve_with_planting() {
-  with saved_state.Store = database.open() {
+// The real routes and one for planting, on a store with these options.
+fn serve_tests(options: saved_state.Options) {
+  with saved_state.Store = database.open(options) {
     http.serve("127.0.0.1", scenarios.port, http.Config {}, sign_in, http.coded_errors, router => {
       add_routes(edit router)
       router.write("POST /plant/:id", plant)
@@ -505,7 +532,7 @@ fn serve_with_planting() {
 }
 
 fn main_with_planting() -> u8 {
-  serve_with_planting() catch _ { return 1 }
+  serve_tests(saved_state.Options {}) catch _ { return 1 }
   0
 }
 
