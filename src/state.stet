@@ -324,6 +324,15 @@ pub State is saved_state.Stored {
     kept_are_kept = tx.keeps_rule("a chart is never redrawn", are_kept)
     proved require kept_are_kept
 
+    // The store refuses a change that's too large, and nothing limits how many exercises a member
+    // is in. So work on several of them takes a change for each.
+    is_small = exercises.all_changes(before.exercises, (id, _, _) => {
+      exercises.all_changes(before.exercises, (other, _, _) => other == id)
+    })
+
+    kept_is_small = tx.keeps_rule("a change touches at most one exercise", is_small)
+    proved require kept_is_small
+
     count = exercises.count_by(it => it.coordinator, tx.user_id)
     tx.guard_rule(
       "a member coordinates at most 100 exercises",

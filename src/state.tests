@@ -122,13 +122,22 @@ test "a chart is never redrawn" {
   expect not is_allowed("ann", state => state.charts.remove(("0", 0)))
 }
 
+test "a change touches at most one exercise" {
+  expect is_allowed("ann", state => state.start_as("ann", "1"))
+  expect not is_allowed("ann", state => {
+    state.start_as("ann", "1")
+    _ = state.exercises.update("0", row => row.boats[0].hand_over(none))
+  })
+}
+
 test "a member coordinates at most 100 exercises" {
   count = each(100, 101)
-  is_saved = is_allowed("ann", state => {
-    for i in 1..count { state.start_as("ann", "{i}") }
-  })
-
-  expect is_saved == (count == 100)
+  var before = State {}, tx = saved_state.fake_tx("ann", Moment.epoch())
+  for i in 1..count { before.start_as("ann", "{i}") }
+  var after = copy before
+  after.start_as("ann", "last")
+  saved_state.run_rules(before, after, edit tx)
+  expect (tx.broken_rule is none) == (count == 100)
 }
 
 test "a removed member's exercises are deleted, and nobody else's are" {
