@@ -220,22 +220,22 @@ fn State.erase(edit self, id: Str) {
   _ = @charts.remove_range(:under(id))
 }
 
-// Deletes the exercises that a removed member coordinated, and leaves their boats without a
-// skipper. The library calls it as that member.
-pub fn State.remove_member(edit self, edit tx: Tx, _member_id: Str) {
-  for id in @exercises.all_with_key(it => it.crew, tx.user_id).keys() {
-    var exercise = @exercises.get(id) else panic("an index lists only rows that exist")
-    if exercise.coordinator.id == tx.user_id {
-      @erase(id)
-      continue
-    }
-
-    for edit theirs in exercise.boats {
-      if theirs.has_skipper(tx.user_id) { theirs.hand_over(none) }
-    }
-
-    @exercises.put(id, exercise)
+// Deletes one exercise that a removed member coordinated, or leaves their boats in it without a
+// skipper. The library calls it as that member, until it returns false because none is left.
+pub fn State.remove_member_from_one(edit self, edit tx: Tx, _member_id: Str) -> Bool {
+  [id] = @exercises.all_with_key(it => it.crew, tx.user_id).limit(1).keys() else return false
+  var exercise = @exercises.get(id) else panic("an index lists only rows that exist")
+  if exercise.coordinator.id == tx.user_id {
+    @erase(id)
+    return true
   }
+
+  for edit theirs in exercise.boats {
+    if theirs.has_skipper(tx.user_id) { theirs.hand_over(none) }
+  }
+
+  @exercises.put(id, exercise)
+  true
 }
 
 pub State is saved_state.Stored {

@@ -143,7 +143,8 @@ test "a member coordinates at most 100 exercises" {
 test "a removed member's exercises are deleted, and nobody else's are" {
   var state = State {}, tx = saved_state.fake_tx("ann", Moment.epoch())
   for name in ["ann", "bo"] { state.start_as(name, name) }
-  state.remove_member(edit tx, "ann")
+  expect state.remove_member_from_one(edit tx, "ann")
+  expect not state.remove_member_from_one(edit tx, "ann")
   expect state.exercises.all().keys() == ["bo"] and state.truths.all().keys() == ["bo"]
   expect state.charts.all().keys() == [("bo", 0)]
 }
