@@ -221,6 +221,15 @@ test "only the coordinator assigns an area, and only the skipper gives an order"
   })
 }
 
+test "a skipper who was stood down isn't shown their boat by repeating an order" with scenarios {
+  with_crew((ann, bo, path) => {
+    retrier = bo.with_header("idempotency-key", "k")
+    expect retrier.put("{path}/rounds/1/orders/1", go_home).status() == 200
+    expect ann.delete("{path}/boats/1/skipper").status() == 204
+    expect retrier.put("{path}/rounds/1/orders/1", go_home).status() == 404
+  })
+}
+
 test "a refused order says why" with scenarios {
   with_crew((ann, bo, path) => {
     orders = "{path}/rounds/1/orders"
