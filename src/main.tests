@@ -251,6 +251,46 @@ fn close(coordinator: TestClient, path: Str, round: Int) -> Reply {
   coordinator.post("{path}/rounds/{round}/close", "")
 }
 
+type Parting = stays | is_replaced | is_stood_down | steps_down | exercise_is_deleted
+
+test "a repeated write gets its first reply, but shows an exercise only to those still in its crew"
+    with scenarios {
+  parting = each(Parting.all)
+  with_crew((ann, bo, path) => {
+    writes: List<(TestClient, Text, Text, Text)> = [
+      (ann, "POST", "/boats", `{"name":"Tern","class":"inshore","skipper":"ann"}`),
+      (ann, "PUT", "/boats/2/skipper", `{"skipper":"bo"}`),
+      (bo, "DELETE", "/boats/2/skipper", ""),
+      (ann, "PUT", "/boats/1/area", whole_chart),
+      (bo, "PUT", "/rounds/1/orders/1", search(1000, 3000)),
+      (ann, "POST", "/rounds/1/close", ""),
+      (ann, "POST", "/call-off", ""),
+    ]
+
+    first = writes.map(((member, method, rest, body)) => {
+      member.with_header("idempotency-key", "{method}{rest}").call(method, "{path}{rest}", body)
+    })
+
+    match parting {
+      :stays => {}
+      :is_replaced => _ = ann.put("{path}/boats/1/skipper", `{"skipper":"ann"}`)
+      :is_stood_down => _ = ann.delete("{path}/boats/1/skipper")
+      :steps_down => _ = bo.delete("{path}/boats/1/skipper")
+      :exercise_is_deleted => _ = ann.delete(path)
+    }
+
+    expect (bo.get(path).status() == 200) == (parting is :stays)
+    for i, (member, method, rest, body) in writes {
+      expect first[i].status() < 300
+      shown = member.get(path)
+      expected = if shown.status() == 200 or first[i].body.is_empty() { first[i] } else { shown }
+      repeat =
+        member.with_header("idempotency-key", "{method}{rest}").call(method, "{path}{rest}", body)
+      expect repeat.status() == expected.status() and repeat.body == expected.body
+    }
+  })
+}
+
 test "a round returns a new chart and the fuel that's left" with scenarios {
   with_crew((ann, bo, path) => {
     _ = bo.put("{path}/rounds/1/orders/1", search(1000, 3000))
