@@ -2,14 +2,17 @@
 // acts in one change.
 import json { Json }
 import server/http { Request, Response, SignedIn }
+import server/saved_state { Edit }
 import server/verbs { Verbs }
 import ./orders { Order }
 import ./replies { NewBoat, NewExercise }
 import ./sea { Area }
-import ./state { database }
+import ./state { database, State }
 import ./views { DebriefView, ExercisePage, ExerciseView, RoundView }
 
 pub fn add_routes(edit router: http.Router<Text>) {
+  claim never uses saved_state.Database.write except [create, change]
+
   router.write("POST /exercises", create)
   router.read("GET /exercises", list)
   router.read("GET /exercises/:id", show)
@@ -24,6 +27,19 @@ pub fn add_routes(edit router: http.Router<Text>) {
   router.read("GET /exercises/:id/rounds/:round/chart.svg", show_picture)
   router.write("POST /exercises/:id/call-off", call_off)
   router.read("GET /exercises/:id/debrief", show_debrief)
+}
+
+// Changes the exercise `id`. The store answers a repeated write from what it kept, without running
+// `reply`, so this checks that the caller is still in the crew before showing them that.
+fn change(
+  request: Request,
+  caller: SignedIn<Text>,
+  id: Str,
+  reply: Edit<State, Response>,
+) -> Response {
+  response = database.write(request, caller, reply)
+  if response.is_repeat and response.status != 204 { _ = show(caller, request, id) }
+  response
 }
 
 fn create(caller: SignedIn<Text>, request: Request, new: NewExercise) -> Response {
@@ -41,11 +57,11 @@ fn show(caller: SignedIn<Text>, request: Request, id: Str) -> ExerciseView {
 }
 
 fn delete(caller: SignedIn<Text>, request: Request, id: Str) -> Response {
-  database.write(request, caller, (state, tx) => replies.delete(edit state, tx, id))
+  change(request, caller, id, (state, tx) => replies.delete(edit state, tx, id))
 }
 
 fn add_boat(caller: SignedIn<Text>, request: Request, id: Str, new: NewBoat) -> Response {
-  database.write(request, caller, (state, tx) => replies.add_boat(edit state, tx, id, new))
+  change(request, caller, id, (state, tx) => replies.add_boat(edit state, tx, id, new))
 }
 
 data Appointment is Json { skipper: Text }
@@ -57,15 +73,16 @@ fn appoint_skipper(
   number: Int,
   new: Appointment,
 ) -> Response {
-  database.write(
+  change(
     request,
     caller,
+    id,
     (state, tx) => replies.appoint_skipper(edit state, tx, id, number, new.skipper),
   )
 }
 
 fn stand_down(caller: SignedIn<Text>, request: Request, id: Str, number: Int) -> Response {
-  database.write(request, caller, (state, tx) => replies.stand_down(edit state, tx, id, number))
+  change(request, caller, id, (state, tx) => replies.stand_down(edit state, tx, id, number))
 }
 
 fn assign_area(
@@ -75,11 +92,7 @@ fn assign_area(
   number: Int,
   area: Area,
 ) -> Response {
-  database.write(
-    request,
-    caller,
-    (state, tx) => replies.assign_area(edit state, tx, id, number, area),
-  )
+  change(request, caller, id, (state, tx) => replies.assign_area(edit state, tx, id, number, area))
 }
 
 fn give_order(
@@ -90,15 +103,16 @@ fn give_order(
   number: Int,
   order: Order,
 ) -> Response {
-  database.write(
+  change(
     request,
     caller,
+    id,
     (state, tx) => replies.give_order(edit state, tx, id, round, number, order),
   )
 }
 
 fn close_round(caller: SignedIn<Text>, request: Request, id: Str, round: Int) -> Response {
-  database.write(request, caller, (state, tx) => replies.close_round(edit state, tx, id, round))
+  change(request, caller, id, (state, tx) => replies.close_round(edit state, tx, id, round))
 }
 
 fn show_round(caller: SignedIn<Text>, request: Request, id: Str, round: Int) -> RoundView {
@@ -111,7 +125,7 @@ fn show_picture(caller: SignedIn<Text>, request: Request, id: Str, round: Int) -
 }
 
 fn call_off(caller: SignedIn<Text>, request: Request, id: Str) -> Response {
-  database.write(request, caller, (state, tx) => replies.call_off(edit state, tx, id))
+  change(request, caller, id, (state, tx) => replies.call_off(edit state, tx, id))
 }
 
 fn show_debrief(caller: SignedIn<Text>, request: Request, id: Str) -> DebriefView {
