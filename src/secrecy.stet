@@ -3,8 +3,9 @@
 // seed, its drift, the lookouts' luck, and its reports. Refusals are compared too. Nothing calls
 // this code.
 //
-// Add a proof here for each new function in replies.stet. `create` has none, since it draws a new
-// truth, but `start_exercise` claims what its reply is made from.
+// Add a proof here for each new function in replies.stet, and then list it in package.stet so that
+// a route may call it. `create` has none, since it draws a new truth, but `start_exercise` claims
+// what its reply is made from.
 part of state
 
 // One world is `state`. In the second, the exercise `secret_id` has the `other` truth.
