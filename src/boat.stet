@@ -150,14 +150,8 @@ pub fn Boat.planned_sweep(self, number: Int, minute: Int, visibility: Visibility
 // Carries out the plan. A boat that goes home is refuelled.
 pub fn Boat.sail(edit self) {
   claim can_get_home(self) and @plan is :hold
-  claim match old @plan {
-    :hold => self == old self
-    :return_home => @position == sea.station and @fuel_ml == @class.tank_ml
-    :search(track) => @position == track.end()
-      and @fuel_ml
-        == old @fuel_ml
-          - ((old @position).distance(track.start()) + track.length()) * @class.ml_per_metre
-  }
+  claim if old @plan is :hold { self == old self }
+  claim @has_sailed(old self)
 
   match replace(edit @plan, :hold) {
     :hold => {}
@@ -170,6 +164,23 @@ pub fn Boat.sail(edit self) {
       @position = track.end()
     }
   }
+}
+
+// Whether it's where `earlier`'s plan ends, with the fuel that's then left. It's only for claims
+// and rules, so `sail` mustn't call it.
+pub fn Boat.has_sailed(self, earlier: Boat) -> Bool {
+  @class == earlier.class and match earlier.plan {
+    :hold => @has_stayed(earlier)
+    :return_home => @position == sea.station and @fuel_ml == @class.tank_ml
+    :search(track) => @position == track.end()
+      and @fuel_ml
+        == earlier.fuel_ml
+          - (earlier.position.distance(track.start()) + track.length()) * @class.ml_per_metre
+  }
+}
+
+pub fn Boat.has_stayed(self, earlier: Boat) -> Bool {
+  @class == earlier.class and @position == earlier.position and @fuel_ml == earlier.fuel_ml
 }
 
 // This is plain geometry, and shares no arithmetic with the code that refuses patterns.

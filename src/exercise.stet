@@ -86,13 +86,30 @@ pub fn Exercise.play(edit self, round: Int, real: Truth) {
       and played.find == real.find_in(@log.rounds.size, played.sweeps)
   }
 
+  // Every boat sails its plan, and the log has the place and the fuel that it's left with.
+  claim if succeeds {
+    @log.rounds.last() is some(played)
+      and played.boats.size == @boats.size == (old self).boats.size
+      and every i in 0..@boats.size {
+        @boats[i].has_sailed((old self).boats[i])
+          and played.boats[i] == Fix { position: @boats[i].position, fuel_ml: @boats[i].fuel_ml }
+      }
+  }
+
   @check_open(round)
   sweeps = @planned_sweeps()
   @sail_and_log(sweeps, real.report_in(round), real.find_in(round, sweeps))
 }
 
 fn Exercise.sail_and_log(edit self, sweeps: List<Sweep>, report: Report?, find: Find?) {
-  for edit each_boat in @boats { each_boat.sail() }
+  for i in 0..@boats.size {
+    invariant @boats.size == (old self).boats.size and @log == old @log
+    invariant every j in 0..i { @boats[j].has_sailed((old self).boats[j]) }
+    invariant every j in i..@boats.size { @boats[j] == (old self).boats[j] }
+
+    @boats[i].sail()
+  }
+
   boats = @boats.map(sailed => Fix { position: sailed.position, fuel_ml: sailed.fuel_ml })
   @log.rounds.push(Round { sweeps, report, find, boats })
 }

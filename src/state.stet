@@ -272,6 +272,11 @@ pub State is saved_state.Stored {
     kept_by_skipper = tx.keeps_rule("only its skipper sends a boat anywhere", by_skipper)
     proved require kept_by_skipper
 
+    by_sailing = all_edits(before, after, (earlier, later) => moves_only_by_sailing(earlier, later))
+    kept_by_sailing =
+      tx.keeps_rule("a boat's place and fuel change only as it sails in a round", by_sailing)
+    proved require kept_by_sailing
+
     // The truth comes and goes with its exercise, so it can't be swapped in two changes either.
     is_fixed = truths.all_changes(before.truths, (id, was, now) => {
       was == now
@@ -364,5 +369,13 @@ fn has_new_orders_only_from(member_id: Str, was: Exercise, now: Exercise) -> Boo
     now.boats[i].plan is :hold
       or (i < was.boats.size
         and (now.boats[i].plan == was.boats[i].plan or was.boats[i].has_skipper(member_id)))
+  }
+}
+
+fn moves_only_by_sailing(was: Exercise, now: Exercise) -> Bool {
+  is_played = now.log.rounds.size != was.log.rounds.size
+  now.boats.size >= was.boats.size and every i in 0..was.boats.size {
+    (later, earlier) = (now.boats[i], was.boats[i])
+    if is_played { later.has_sailed(earlier) } else { later.has_stayed(earlier) }
   }
 }

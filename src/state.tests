@@ -1,6 +1,8 @@
 // These tests break each rule in `State.rules` on purpose. The routes never do, so nothing else
 // would notice if a rule were weakened or removed.
 import ./logbook { Fix, Round }
+import ./sea { Position }
+import ./track { Track }
 
 fn person(name: Str) -> Person { Person { id: name, name } }
 
@@ -66,6 +68,31 @@ test "only its skipper sends a boat anywhere" {
   expect not may_edit("ann", row => row.boats[0].order(:return_home) catch _ {
     panic("it's never refused")
   })
+}
+
+test "a boat's place and fuel change only as it sails in a round" {
+  var before = State {}, tx = saved_state.fake_tx("ann", Moment.epoch())
+  before.start_as("ann", "0")
+  _ = before.exercises.update("0", row => {
+    row.boats[0].assign(Area { west: 0, south: 0, east: 9000, north: 48_000 })
+    out = Track { waypoints: [sea.station, Position { x: 1000, y: 24_000 }] }
+    row.boats[0].order(:search(out)) catch _ { panic("it's a short way") }
+  })
+
+  (sails, is_played) = (each(false, true), each(false, true))
+  var after = copy before
+  _ = after.exercises.update("0", row => {
+    if sails { row.boats[0].sail() }
+    if is_played { row.log.rounds.push(quiet_round) }
+  })
+
+  saved_state.run_rules(before, after, edit tx)
+  expect (tx.broken_rule is none) == (sails == is_played)
+}
+
+test "a boat is never removed, or swapped for another class" {
+  expect not may_edit("ann", row => row.boats.clear())
+  expect not may_edit("ann", row => row.boats[0] = Boat("Puffin", :all_weather, person("bo")))
 }
 
 test "the dinghy's drift never changes" {
