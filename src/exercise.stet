@@ -66,6 +66,14 @@ pub fn Exercise.add_boat(edit self, take added: Boat) -> Int {
 
 // The sweeps that the boats' plans make in the open round.
 pub fn Exercise.planned_sweeps(self) -> List<Sweep> {
+  // Each boat that searches has one, along its own track, and there are no others.
+  claim result.size == @boats.count(each_boat => each_boat.plan is :search(_))
+  claim every i in 0..@boats.size {
+    if @boats[i].plan is :search(track) {
+      any sailed in result { sailed.boat == i + 1 and sailed.track == track }
+    }
+  }
+
   var sweeps = List<Sweep>()
   for i, each_boat in @boats {
     if each_boat.planned_sweep(i + 1, @log.minute(), @log.briefing.visibility) is some(sailed) {

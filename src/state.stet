@@ -195,6 +195,16 @@ pub fn State.close_round(edit self, tx: Tx, id: Str, round: Int) {
       and @charts.row((id, round)) == chart.draw(stored.log)
   }
 
+  // The round that's saved has the planned sweeps, and the report and find of its own dinghy.
+  claim if succeeds {
+    (old self).exercises.row(id) is some(earlier)
+      and @truths.row(id) is some(real)
+      and @exercises.row(id)?.log.rounds.last() is some(played)
+      and played.sweeps == earlier.planned_sweeps()
+      and played.report == real.report_in(round)
+      and played.find == real.find_in(round, played.sweeps)
+  }
+
   var exercise = @coordinated_by(tx.user_id, id)
   exercise.play(round, @truth(id))
   @charts.insert((id, round), chart.draw(exercise.log))
