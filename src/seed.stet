@@ -5,7 +5,11 @@ import sha256
 
 pub type Seed = Text where 1 <= it.char_count() <= 80
 
-pub fn unguessable() -> Seed { codec.hex(Random.bytes(16)) }
+pub fn unguessable() -> Seed {
+  claim last Random.bytes(16) returned drawn and result == codec.hex(drawn)
+
+  codec.hex(Random.bytes(16))
+}
 
 pub type Purpose = briefing | dinghy
 

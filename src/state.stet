@@ -116,6 +116,10 @@ pub fn State.start_exercise(
   chosen: Seed?,
 ) -> Exercise {
   claim if chosen is some(given) { @truths.row(id) == Truth(given) }
+  claim if chosen is none {
+    last seed.unguessable returned drawn and @truths.row(id) == Truth(drawn)
+  }
+
   claim @truths.row(id) is some(real)
     and real.is_from_its_seed()
     and real.goes_with(result.log.briefing)
