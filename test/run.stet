@@ -1,6 +1,6 @@
-// Plays the largest exercise that the limits allow on the built server, and kills it halfway. It
-// starts in an empty folder, with the program's path in PROGRAM, a free port in PORT, and its
-// address in URL.
+// Plays the largest exercise that the limits allow on the built server, and kills it halfway. Then
+// it plays one whose charts are among the slowest to draw. It starts in an empty folder, with the
+// program's path in PROGRAM, a free port in PORT, and its address in URL.
 import exec
 import json { Json }
 import settings
@@ -11,7 +11,8 @@ data Joined is Json { token: Text }
 data Started is Json { id: Text }
 data Waypoint is Json { x: Int, y: Int }
 data Fix { fuel_litres: F64 }
-data Round is Json { boats: List<Fix> }
+data Chart { swept_percent: F64 }
+data Round is Json { boats: List<Fix>, chart: Chart }
 
 const boats = 8
 const rounds = 8
@@ -29,24 +30,12 @@ fn put(api: web.Client, path: Url, body: Text) {
   _ = api.request(path, web.Request { method: "PUT", body: :json(body) })
 }
 
-// 200 waypoints, to and fro beside the station. Eight of these nearly empty a tank.
-fn longest_order() -> Text {
-  waypoints = List.filled_by(200, i => Waypoint { x: i % 2 * 124, y: 24_000 })
-  route = json.object().put("type", "route").put("waypoints", waypoints)
-  json.object().put("action", "search").object("pattern", route).finish()
-}
-
-fn main() {
-  url = settings.url("URL") else panic("URL isn't set")
-  var api = web.Client { site: web.site(url) }, server = start()
-  login = Login { name: "ann", password: "a long password" }
-  token = api.post_json<Joined>("/join", json.encode(login)).token
-  api.auth = web.bearer_from_secret(copy token, url)
-
+// Starts an exercise whose boats are all Ann's and may go anywhere, and returns its id.
+fn launch(api: web.Client, seed: Str) -> Text {
   name = "🛟".repeat(80)
   id = api.post_json<Started>(
     "/exercises",
-    json.object().put("title", name).put("seed", "gull").finish(),
+    json.object().put("title", name).put("seed", seed).finish(),
   ).id
   for number in 1..=boats {
     boat = json.object().put("name", name).put("class", "all_weather").put("skipper", "ann")
@@ -58,19 +47,66 @@ fn main() {
     )
   }
 
-  for round in 1..=rounds {
-    for number in 1..=boats {
-      put(api, "/exercises/{id}/rounds/{round}/orders/{number}", longest_order())
-    }
+  id
+}
 
+fn send_every_boat(api: web.Client, id: Str, round: Int, waypoints: List<Waypoint>) {
+  route = json.object().put("type", "route").put("waypoints", waypoints)
+  order = json.object().put("action", "search").object("pattern", route).finish()
+  for number in 1..=boats {
+    put(api, "/exercises/{id}/rounds/{round}/orders/{number}", order)
+  }
+}
+
+fn close(api: web.Client, id: Str, round: Int) -> Round {
+  began = Clock.monotonic()
+  played = api.post_json<Round>("/exercises/{id}/rounds/{round}/close", "\{}")
+  Console.print("round {round} took {Clock.monotonic() - began}")
+  played
+}
+
+// This seed has a report in every round. These places are likely ones, but its dinghy is elsewhere.
+const busy_seed = "night 95265"
+
+const likely_places: List<(Int, Int)> = [
+  (32_500, 14_500),
+  (27_500, 16_500),
+  (29_500, 19_500),
+  (27_500, 22_500),
+  (31_500, 27_500),
+  (34_500, 30_500),
+  (31_500, 28_500),
+  (30_500, 24_500),
+]
+
+// A chart that passed the server's limit on time or memory would leave its round open for good.
+fn play_slowest_charts(api: web.Client) {
+  id = launch(api, busy_seed)
+  for i, (x, y) in likely_places {
+    across = [-1100, 1100, -1100, 1100, -1100].map(off => Waypoint { x: x + off, y: y + off })
+    send_every_boat(api, id, i + 1, across)
+    if close(api, id, i + 1).chart.swept_percent < 1.0 { panic("the sweeps were skipped") }
+  }
+}
+
+fn main() {
+  url = settings.url("URL") else panic("URL isn't set")
+  var api = web.Client { site: web.site(url) }, server = start()
+  login = Login { name: "ann", password: "a long password" }
+  token = api.post_json<Joined>("/join", json.encode(login)).token
+  api.auth = web.bearer_from_secret(copy token, url)
+
+  // 200 waypoints, to and fro beside the station. Eight of these nearly empty a tank.
+  longest = List.filled_by(200, i => Waypoint { x: i % 2 * 124, y: 24_000 })
+  id = launch(api, "gull")
+  for round in 1..=rounds {
+    send_every_boat(api, id, round, longest)
     if round == rounds / 2 {
       _ = exec.stop(server, :kill, 0s)
       server = start()
     }
 
-    began = Clock.monotonic()
-    _ = api.post_json<Round>("/exercises/{id}/rounds/{round}/close", "\{}")
-    Console.print("round {round} took {Clock.monotonic() - began}")
+    _ = close(api, id, round)
   }
 
   // Each round sails 199 legs, and each but the first goes one more to get back to the start.
@@ -82,5 +118,6 @@ fn main() {
   _ = api.get("/exercises/{id}/rounds/{rounds}/chart.svg")
   _ = api.get("/exercises/{id}/debrief")
 
+  play_slowest_charts(api)
   if exec.stop(server, :term, 10s) is not :exited(0) { panic("the server didn't stop cleanly") }
 }
