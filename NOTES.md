@@ -7,7 +7,16 @@
 - Does a round wait for every skipper? Here the coordinator closes it, whenever they like, so one
   absent volunteer can't stall the crew. There are no deadlines.
 - May the coordinator know the seed? Here they may choose one, so that two crews can try the same
-  search. They could then have played it before, so the crew is told that it was chosen.
+  search. They could then have played it before, so the crew is told that it was chosen. But anyone
+  who knows the seed, or guesses it from the briefing, can start a copy, call it off and read where
+  the dinghy was at each round that they closed. Only doing without chosen seeds would stop that.
+- Should a report from after a find be dropped? Here the round runs to its end, so a yacht can truly
+  see the dinghy at 07:16 though it was found at 06:33.
+- How close must the odds be after a long, empty search? Here they come from a sample of thousands,
+  and README.md says how far out they've been. Drifting more dinghies would make rounds slower.
+- Should joining, or being named as a skipper, need an invitation? Here neither does. So strangers
+  can fill a member's list with exercises, and enough accounts can fill the server's memory, at over
+  40 MB each.
 
 ## Rules that must always hold
 1. The dinghy drifts where the seed says. Nothing that we do moves it toward us or away. A seed
@@ -26,7 +35,10 @@
 - A coordinator may name any member as a skipper, including themselves, without asking. A member may
   skipper several boats, and may step down from one at any time.
 - A boat is never removed, but may be left without a skipper.
-- Deleting an account deletes the exercises that it coordinates. Its boats in other exercises stay.
+- Deleting an account deletes the exercises that it coordinates, shortly after the reply. Its boats
+  in other exercises stay.
+- A write that's repeated within a day under its `idempotency-key` gets its first reply. If that was
+  a boat or a round, and the sender has left the crew or the exercise is deleted, it gets 404.
 - An order replaces the boat's last one for that round, and a refused order changes nothing. A new
   skipper, or a new area that doesn't contain the pattern, puts the boat back to holding.
 - A boat keeps its area from round to round. Areas may overlap.

@@ -71,21 +71,23 @@ home, or is `too_long` for the round.
 
 A chart's `cells` are 1 km squares, named by their centres, with the likeliest first. They show the
 end of the round, and the dinghy keeps moving, so aim ahead: `drift_ahead` is how far it's expected
-to go in the next one. `swept_percent` is the chance that the round's sweeps had.
+to go in the next one. `swept_percent` is the chance that the round's sweeps had. A square whose
+chance rounds to 0.000% is left out, though the dinghy could still be there.
 
 ## What's proved, and what's tested
 
 Proved, for calls that return, and trusting the library's sign-in and store:
 - A boat always has the fuel to get home, both now and after its pattern, which is inside its area.
-  It's charged for just the distance that it sails. A track that's in the area, fits in the round
-  and leaves enough fuel is accepted.
+  A boat accepts any track that's in the area, fits in the round and leaves enough fuel.
+- Every boat sails its order when a round is played, and is charged for just that distance, or is
+  refuelled at home. Nothing else moves a boat, changes its fuel or removes it.
 - One seed, chosen or drawn, decides an exercise's briefing and its dinghy, and the debrief is made
-  from that seed and that dinghy. No request changes any dinghy's stored drift. A sweep only finds it
-  at a point on that drift, and within a lookout's sight.
+  from that seed and that dinghy. A drawn seed is 16 random bytes. No request changes any dinghy's
+  stored drift. A sweep only finds it at a point on that drift, and within a lookout's sight.
 - While the search is on, no reply or refusal depends on the real dinghy, the lookouts' luck, a
   later report or whether a report was true, except that closing a round tells its report and its
   find. A new exercise holds nothing from its seed but the briefing.
-- A played round logs the sweeps that were planned, and its own report and find.
+- A saved round has a sweep along each searching boat's track, and its own report and find.
 - Each chart is drawn from the crew's log alone, and adds up to 100%. An empty look never adds
   weight to a possible dinghy, never rules one out, and leaves alone those that were out of sight.
   Adding more dinghies after a report keeps their total weight.
@@ -93,22 +95,32 @@ Proved, for calls that return, and trusting the library's sign-in and store:
 - Only the coordinator changes an exercise, except that a skipper may change their own boat's order
   and skipper. Only its skipper sends a boat anywhere.
 - A played round and its chart are never rewritten, and a search that's over stays over.
+- A change to the store touches at most one exercise, so being in many can't make one too large.
 
 The proofs that hide the dinghy (src/secrecy.stet) compare the functions in src/replies.stet, one by
-one, so a new function there needs a proof of its own. That the routes send just what those return
-is only tested. They say nothing of timing, of panics, or of the replies to starting an exercise and
-to the account routes. A crew that knows or guesses a chosen seed can play it elsewhere.
+one. A route can call only those that package.stet lists, but it's up to whoever lists a new one to
+write its proof. That the routes send just what those return is only tested. The proofs say nothing
+of timing, of panics, or of the replies to starting an exercise and to the account routes. A crew
+that knows or guesses a chosen seed can play it elsewhere.
 
 Only tested:
 - The drift and tide, the patterns' shapes and timing, what lookouts see, that a chart counts every
-  look of each sweep, and how reports are weighed.
+  look of each sweep, that an empty look lowers the odds at all, and how reports are weighed.
+- What counts as inside an area, within sight and short enough for a round. The proofs use the
+  code's own tests of those.
+- That a skipper's request becomes their boat's order, and that a round's reply shows the saved
+  chart and fuel.
 - That a seed's briefing, drift, luck and reports stay the same from one version to the next. 501
   seeds are pinned to known numbers.
 - The honesty of the odds, against a plain model of 50,000 to a million dinghies (src/odds.tests).
   The cases include dusk, several reports, unlikely reports and eight boats, and in each the chart's
   top 10, 40 and 100 squares are within 5 points. The chart is a sample, so that's no guarantee. Of
-  1,900 charts measured by hand, about 99 in 100 were within 4 points, and the worst was 8 out.
-- That each route keeps crews apart, the list of exercises, the JSON, the picture, and races,
-  crashes and disk faults while a round closes.
+  1,900 charts measured by hand, about 99 in 100 were within 4 points, and the worst was 8 out. It's
+  worse after a long, thorough search that finds nothing. Of 192 charts from rounds 3 to 8 with eight
+  all-weather boats on the likeliest squares, 28 were over 5 points out, and the worst was 14.
+- That each route keeps crews apart, even when a write is repeated, and that a deleted account
+  leaves all its exercises.
+- The list of exercises, the JSON, the picture, and races, crashes and disk faults while a round
+  closes.
 
 The limits of 100 exercises and 8 boats are checked at run time.
