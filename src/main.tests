@@ -389,11 +389,15 @@ test "the picture escapes names, and shows the real drift only once the search i
 fn square_on_course(debrief: Reply, round: Int) -> Text {
   step = debrief.int_at("drift.size") - 1 - 9 * (9 - round) + 4
   centre = Point { x: debrief.int_at("drift.{step}.at.x"), y: debrief.int_at("drift.{step}.at.y") }
+  square_from(centre, spacing: 700)
+}
+
+fn square_from(start: Point, spacing: Int) -> Text {
   square = json.object()
     .put("type", "expanding_square")
-    .put("start", centre)
+    .put("start", start)
     .put("heading", 0)
-    .put("spacing", 700)
+    .put("spacing", spacing)
     .put("legs", 9)
   json.object().put("action", "search").object("pattern", square).finish()
 }
@@ -424,6 +428,102 @@ test "boats find the dinghy on the very course that it takes when nobody looks" 
     }
 
     expect close(ann, path, latest.int_at("round") + 1).text_at("error") == "over"
+  })
+}
+
+// Starts an exercise with one inshore boat, which is Ann's own and may search anywhere.
+fn launch(ann: TestClient, seed: Str) -> Text {
+  started = ann.post("/exercises", json.object().put("title", "Tuesday").put("seed", seed).finish())
+  path = "/exercises/{started.text_at("id")}"
+  _ = add_boat(ann, path, "ann")
+  expect ann.put("{path}/boats/1/area", whole_chart).status() == 200
+  path
+}
+
+// Sends that boat on an expanding square, and closes the round.
+fn play_square(ann: TestClient, path: Str, round: Int, x: Int, y: Int) -> Reply {
+  order = square_from(Point { x, y }, spacing: 500)
+  expect ann.put("{path}/rounds/{round}/orders/1", order).status() == 200
+  close(ann, path, round)
+}
+
+test "a report from after the find isn't in the round, the picture or the debrief" with scenarios {
+  with_server(() => {
+    ann = sign_up("ann")
+    path = launch(ann, "n54")
+    closed = play_square(ann, path, 1, 19_000, 31_000)
+    expect closed.json_at("found") == `{"boat":1,"time":"06:29","at":{"x":18508,"y":31140}}`
+    expect closed.json_at("boats.0.fuel_litres") == "174.502"
+    expect not closed.contains(`"report"`) and ann.get("{path}/rounds/1").body == closed.body
+
+    picture = ann.get("{path}/rounds/1/chart.svg").body
+    expect picture.contains("found 06:29") and not picture.contains("yacht")
+    expect ann.get("{path}/debrief").json_at("reports") == "[]"
+  })
+}
+
+test "that report comes in if nobody has found the dinghy" with scenarios {
+  with_server(() => {
+    ann = sign_up("ann")
+    path = launch(ann, "n54")
+    closed = close(ann, path, 1)
+    expect not closed.contains(`"found"`)
+    expect closed.text_at("report.witness") == "yacht" and closed.text_at("report.time") == "07:16"
+    expect closed.json_at("report.near") == `{"x":22535,"y":34493}`
+
+    expect ann.post("{path}/call-off", "").status() == 204
+    expect_only_report(ann.get("{path}/debrief"), closed, was_dinghy: true)
+  })
+}
+
+fn expect_only_report(debrief: Reply, round: Reply, was_dinghy: Bool) {
+  expect debrief.int_at("reports.size") == 1
+  expect debrief.json_at("reports.0.report") == round.json_at("report")
+  expect debrief.json_at("reports.0.was_dinghy") == "{was_dinghy}"
+}
+
+// The ferry's report in "n5" is of 07:11, and the yacht's in "n96" is of 06:39.
+test "a mistaken report doesn't come in after the find either, even by a minute" with scenarios {
+  (seed, x, y, found) = each(("n5", 25_000, 25_000, "06:28"), ("n96", 27_500, 18_500, "06:38"))
+  with_server(() => {
+    ann = sign_up("ann")
+    path = launch(ann, seed)
+    closed = play_square(ann, path, 1, x, y)
+    expect closed.text_at("found.time") == found and not closed.contains(`"report"`)
+    expect ann.get("{path}/debrief").json_at("reports") == "[]"
+  })
+}
+
+test "a report from before the find, or from the same minute, comes in" with scenarios {
+  (seed, x, y, found, witness, seen, was_dinghy) = each(
+    ("n26", 29_000, 16_000, "06:31", "trawler", "06:27", true),
+    ("n96", 27_000, 18_000, "06:39", "yacht", "06:39", false),
+  )
+
+  with_server(() => {
+    ann = sign_up("ann")
+    path = launch(ann, seed)
+    closed = play_square(ann, path, 1, x, y)
+    expect closed.text_at("found.time") == found
+    expect closed.text_at("report.witness") == witness and closed.text_at("report.time") == seen
+    expect_only_report(ann.get("{path}/debrief"), closed, was_dinghy)
+  })
+}
+
+// The second round's report would have been of 08:09.
+test "a find leaves the reports of earlier rounds alone" with scenarios {
+  with_server(() => {
+    ann = sign_up("ann")
+    path = launch(ann, "n54")
+    _ = close(ann, path, 1)
+    second = play_square(ann, path, 2, 20_000, 35_000)
+    expect second.text_at("found.time") == "07:56" and not second.contains(`"report"`)
+
+    first = ann.get("{path}/rounds/1")
+    expect first.text_at("report.time") == "07:16"
+    picture = ann.get("{path}/rounds/2/chart.svg").body
+    expect picture.count("<circle class='report'") == 1 and picture.contains("yacht 07:16")
+    expect_only_report(ann.get("{path}/debrief"), first, was_dinghy: true)
   })
 }
 
