@@ -93,6 +93,13 @@ pub fn State.debrief_for(self, member_id: Str, id: Str) -> Debrief? {
       and revealed == real.debrief(stored.log.rounds.size)
   }
 
+  // Its reports are exactly those of the rounds, in order.
+  claim if succeeds and result is some(revealed) {
+    @exercises.row(id) is some(stored)
+      and revealed.sightings.map(heard => heard.report)
+        == stored.log.rounds.filter_map(played => played.report)
+  }
+
   exercise = @exercise_for(member_id, id)
   if exercise.status() is :searching { return none }
   @truth(id).debrief(exercise.log.rounds.size)
@@ -328,6 +335,15 @@ pub State is saved_state.Stored {
       tx.keeps_rule("a log only gains a round at a time, until the exercise is over", only_grows)
     proved require kept_only_grows
 
+    // Only new rounds are judged. One that's already saved may have a later report, and keeps it.
+    ends_at_find = exercises.all_changes(before.exercises, (_, was, now) => match now {
+      some(later) => ends_at_find_from(was?.log.rounds.size else 0, later.log)
+      none => true
+    })
+
+    kept_ends_at_find = tx.keeps_rule("no report comes in after the find", ends_at_find)
+    proved require kept_ends_at_find
+
     // Its crew may have seen the debrief.
     stays_over = all_edits(before, after, (earlier, later) => {
       earlier.status() is :searching or later.status() is not :searching
@@ -391,5 +407,14 @@ fn moves_only_by_sailing(was: Exercise, now: Exercise) -> Bool {
   now.boats.size >= was.boats.size and every i in 0..was.boats.size {
     (later, earlier) = (now.boats[i], was.boats[i])
     if is_played { later.has_sailed(earlier) } else { later.has_stayed(earlier) }
+  }
+}
+
+fn ends_at_find_from(first_new: Size, log: Logbook) -> Bool {
+  every i in first_new..log.rounds.size {
+    match (log.rounds[i].report, log.rounds[i].find) {
+      (some(heard), some(find)) => heard.minute <= find.minute
+      else => true
+    }
   }
 }

@@ -1,6 +1,7 @@
 // These tests break each rule in `State.rules` on purpose. The routes never do, so nothing else
 // would notice if a rule were weakened or removed.
-import ./logbook { Fix, Round }
+import ./logbook { Find, Fix, Round }
+import ./report { Report }
 import ./sea { Position }
 import ./track { Track }
 
@@ -132,6 +133,17 @@ test "a log only gains a round at a time, until the exercise is over" {
     state => _ = state.exercises.update("0", row => row.log.rounds.push(quiet_round)),
     rounds_played: 8,
   )
+}
+
+test "no report comes in after the find" {
+  (minute, at) = (each(499, 500, 501), sea.station.point())
+  played = Round {
+    sweeps: [],
+    report: Report { witness: :yacht, minute, near: at },
+    find: Find { boat: 1, minute: 500, at },
+  }
+
+  expect may_edit("ann", row => row.log.rounds.push(played)) == (minute <= 500)
 }
 
 test "an exercise that's over stays over" {
