@@ -90,7 +90,7 @@ pub fn Exercise.play(edit self, round: Int, real: Truth) {
   claim if succeeds {
     @log.rounds.last() is some(played)
       and played.sweeps == (old self).planned_sweeps()
-      and played.report == real.report_in(@log.rounds.size)
+      and played.report == real.report_in(@log.rounds.size, played.find)
       and played.find == real.find_in(@log.rounds.size, played.sweeps)
   }
 
@@ -106,7 +106,8 @@ pub fn Exercise.play(edit self, round: Int, real: Truth) {
 
   @check_open(round)
   sweeps = @planned_sweeps()
-  @sail_and_log(sweeps, real.report_in(round), real.find_in(round, sweeps))
+  find = real.find_in(round, sweeps)
+  @sail_and_log(sweeps, real.report_in(round, find), find)
 }
 
 fn Exercise.sail_and_log(edit self, sweeps: List<Sweep>, report: Report?, find: Find?) {

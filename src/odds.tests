@@ -118,7 +118,7 @@ fn fruitless_search(from: seed.Seed, boats: Int, rounds: Int) -> Logbook {
   for round in 1..=rounds {
     var sweeps = List<Sweep>()
     if boats > 0 { sweeps = sweeps_for(chart.draw(log), log.minute(), boats) }
-    log.rounds.push(Round { sweeps, report: truth.report_in(round) })
+    log.rounds.push(Round { sweeps, report: truth.report_in(round, find: none) })
   }
 
   log

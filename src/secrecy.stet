@@ -143,8 +143,8 @@ pub fn Worlds.call_off(self, tx: Tx, id: Str) -> ProofOnly<Bool> fails nothing {
   @write_alike(state => replies.call_off(edit state, tx, id))
 }
 
-// Closing a round tells the crew its report and its find, and nothing more. A close that's refused
-// doesn't even tell those.
+// Closing a round tells the crew its find and the report that came in, and nothing more. A close
+// that's refused doesn't even tell those.
 pub fn Worlds.close_round(self, tx: Tx, id: Str, round: Int) -> ProofOnly<Bool> fails nothing {
   claim result
 
@@ -166,6 +166,7 @@ fn Worlds.differ_in_news(self, round: Int) -> Bool {
   stored = @state.exercises.get(@secret_id) else return false
   real = @state.truths.get(@secret_id) else return false
   sweeps = stored.planned_sweeps()
-  real.report_in(round) != @other.report_in(round)
-    or real.find_in(round, sweeps) != @other.find_in(round, sweeps)
+  find = real.find_in(round, sweeps)
+  find != @other.find_in(round, sweeps)
+    or real.report_in(round, find) != @other.report_in(round, find)
 }

@@ -90,7 +90,7 @@ pub fn State.debrief_for(self, member_id: Str, id: Str) -> Debrief? {
   claim if succeeds and result is some(revealed) {
     @exercises.row(id) is some(stored)
       and @truths.row(id) is some(real)
-      and revealed == real.debrief(stored.log.rounds.size)
+      and revealed == real.debrief(stored.log.rounds)
   }
 
   // Its reports are exactly those of the rounds, in order.
@@ -102,7 +102,7 @@ pub fn State.debrief_for(self, member_id: Str, id: Str) -> Debrief? {
 
   exercise = @exercise_for(member_id, id)
   if exercise.status() is :searching { return none }
-  @truth(id).debrief(exercise.log.rounds.size)
+  @truth(id).debrief(exercise.log.rounds)
 }
 
 fn State.truth(self, id: Str) -> Truth { @truths.get(id) else panic("every exercise has a truth") }
@@ -212,7 +212,7 @@ pub fn State.close_round(edit self, tx: Tx, id: Str, round: Int) {
       and @truths.row(id) is some(real)
       and @exercises.row(id)?.log.rounds.last() is some(played)
       and played.sweeps == earlier.planned_sweeps()
-      and played.report == real.report_in(round)
+      and played.report == real.report_in(round, played.find)
       and played.find == real.find_in(round, played.sweeps)
   }
 

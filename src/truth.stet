@@ -4,7 +4,7 @@ import server/store
 import ./briefing { Briefing }
 import ./day
 import ./drift { Course, Drifter }
-import ./logbook { Find }
+import ./logbook { Find, Round }
 import ./report { Report, Sighting }
 import ./seed { Seed }
 import ./sweep { Sweep, Weight }
@@ -39,8 +39,18 @@ pub spec fn Truth.is_from_its_seed(self) -> Bool { self == Truth(@seed) }
 // Whether its seed gives this briefing.
 pub fn Truth.goes_with(self, known: Briefing) -> Bool { known == briefing.invent(@seed) }
 
-// The report that comes in during this round, wherever the boats are.
-pub fn Truth.report_in(self, round: Int) -> Report? { @sightings[round - 1]?.report }
+// The report that comes in during this round, which has this find. The search ends at the find.
+pub fn Truth.report_in(self, round: Int, find: Find?) -> Report? {
+  // It's only ever the seed's report. That comes in wherever the boats are, unless they found the
+  // dinghy in an earlier minute.
+  claim result is none or result == @sightings[round - 1]?.report
+  claim if result is none and @sightings[round - 1] is some(missed) {
+    find is some(found) and found.minute < missed.report.minute
+  }
+
+  heard = try @sightings[round - 1]?.report
+  if find is some(found) and heard.minute > found.minute { none } else { heard }
+}
 
 // Returns the first look of this round's sweeps that spots the dinghy.
 pub fn Truth.find_in(self, round: Int, sweeps: [Sweep]) -> Find? {
@@ -79,7 +89,7 @@ pub proof fn news_is_of_its_own_round(a: Truth, b: Truth, round: Int, sweeps: [S
     round <= a.luck.size,
     round <= b.luck.size
   claim if a.sightings[round - 1]?.report == b.sightings[round - 1]?.report {
-    a.report_in(round) == b.report_in(round)
+    every find: Find? { a.report_in(round, find) == b.report_in(round, find) }
   }
 
   claim if a.course == b.course and a.luck[round - 1] == b.luck[round - 1] {
@@ -90,12 +100,16 @@ pub proof fn news_is_of_its_own_round(a: Truth, b: Truth, round: Int, sweeps: [S
 // The truth, for a crew whose exercise is over.
 pub data Debrief { seed: Text, course: Course, sightings: List<Sighting> }
 
-pub fn Truth.debrief(self, rounds_played: Int) -> Debrief {
+// The reports are taken from the rounds, since not all of the seed's come in.
+pub fn Truth.debrief(self, rounds: [Round]) -> Debrief {
   claim result.seed == @seed and result.course == @course
 
-  Debrief {
-    seed: @seed,
-    course: @course,
-    sightings: @sightings[..rounds_played].filter_map(heard => heard),
+  var sightings = List<Sighting>()
+  for i, played in rounds {
+    heard = played.report else continue
+    seen = @sightings[i] else panic("a round's report is its seed's")
+    sightings.push(Sighting { report: heard, was_dinghy: seen.was_dinghy })
   }
+
+  Debrief { seed: @seed, course: @course, sightings }
 }
