@@ -1,6 +1,8 @@
 // These tests break each rule in `State.rules` on purpose. The routes never do, so nothing else
 // would notice if a rule were weakened or removed.
+import json
 import ./logbook { Find, Fix, Round }
+import ./pattern { ExpandingSquare, Pattern }
 import ./report { Report }
 import ./sea { Position }
 import ./track { Track }
@@ -144,6 +146,44 @@ test "no report comes in after the find" {
   }
 
   expect may_edit("ann", row => row.log.rounds.push(played)) == (minute <= 500)
+}
+
+// Earlier versions saved a round's report even if it was timed after the find. This is such a
+// store, where Bo's boat found the dinghy of "n54" at 06:29 and a yacht reported it at 07:16.
+fn state_with_late_report() -> State {
+  var state = State {}
+  var exercise = state.start_exercise("0", person("ann"), "Tuesday", "n54")
+  start = Position { x: 19_000, y: 31_000 }
+  square = Pattern.expanding_square(ExpandingSquare { start, heading: 0, spacing: 500, legs: 9 })
+  _ = exercise.add_boat(Boat("Puffin", :inshore, person("bo")))
+  exercise.boats[0].assign(Area { west: 0, south: 0, east: 48_000, north: 48_000 })
+  exercise.boats[0].order(:search(square.track() else panic("it's on the chart")))
+  exercise.play(1, Truth("n54"))
+  exercise.log.rounds[0].report = Truth("n54").report_in(1, find: none)
+  state.charts.insert(("0", 1), chart.draw(exercise.log))
+  state.exercises.put("0", exercise)
+  state
+}
+
+test "a round that was saved with a report from after its find still shows it" {
+  state = state_with_late_report()
+  round = json.parse(json.encode(replies.show_round(state, "bo", "0", 1)))
+  expect round.at("found").at("time").text() == "06:29"
+  expect round.at("report").at("time").text() == "07:16"
+  expect round.at("chart").at("swept_percent").json() == "2.425"
+  expect replies.show_picture(state, "bo", "0", 1).contains("yacht 07:16")
+
+  debrief = json.parse(json.encode(replies.show_debrief(state, "bo", "0")))
+  expect debrief.at("reports").json()
+    == "[\{\"report\":{round.at("report").json()},\"was_dinghy\":true}]"
+}
+
+test "a skipper can still leave an exercise that has such a round" {
+  before = state_with_late_report()
+  var after = copy before, tx = saved_state.fake_tx("bo", Moment.epoch())
+  expect after.remove_member_from_one(edit tx, "bo")
+  saved_state.run_rules(before, after, edit tx)
+  expect tx.broken_rule is none
 }
 
 test "an exercise that's over stays over" {
