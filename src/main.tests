@@ -527,6 +527,23 @@ test "a find leaves the reports of earlier rounds alone" with scenarios {
   })
 }
 
+test "a whole day's debrief lists the rounds' reports in order, and says which were true"
+    with scenarios {
+  with_server(() => {
+    ann = sign_up("ann")
+    path = start_exercise(ann)
+    heard = List
+      .filled_by(8, i => close(ann, path, i + 1))
+      .filter(round => round.contains(`"report"`))
+      .map(round => round.json_at("report"))
+
+    debrief = ann.get("{path}/debrief")
+    listed = List.filled_by(debrief.int_at("reports.size"), i => "reports.{i}")
+    expect listed.map(item => debrief.json_at("{item}.report")) == heard
+    expect listed.map(item => debrief.json_at("{item}.was_dinghy")) == ["true", "false", "true"]
+  })
+}
+
 test "the exercise ends at dusk" with scenarios {
   with_crew((ann, bo, path) => {
     for round in 1..=8 { expect close(ann, path, round).status() == 200 }
