@@ -10,8 +10,6 @@
   search. They could then have played it before, so the crew is told that it was chosen. But anyone
   who knows the seed, or guesses it from the briefing, can start a copy, call it off and read where
   the dinghy was at each round that they closed. Only doing without chosen seeds would stop that.
-- Should a report from after a find be dropped? Here the round runs to its end, so a yacht can truly
-  see the dinghy at 07:16 though it was found at 06:33.
 - How close must the odds be after a long, empty search? Here they come from a sample of thousands,
   and README.md says how far out they've been. Drifting more dinghies would make rounds slower.
 - Should joining, or being named as a skipper, need an invitation? Here neither does. So strangers
@@ -30,6 +28,9 @@
 5. Only our crew sees our exercise. Only the coordinator assigns areas and closes rounds, and only
    a boat's skipper gives it orders.
 6. A round is played once, and what happened in it is never rewritten.
+7. No round is played with a report that's timed after its find, whether true or mistaken.
+8. The debrief's reports are exactly those that we were given in the rounds, in order.
+9. Up to the find, a seed brings the same reports wherever the boats go.
 
 ## Other rules
 - A coordinator may name any member as a skipper, including themselves, without asking. A member may
@@ -44,6 +45,9 @@
 - A boat keeps its area from round to round. Areas may overlap.
 - A boat may be added in any round, and starts at the station with a full tank.
 - In the round of a find, every boat is still charged for its whole pattern.
+- A report from the same minute as the find comes in. A later one plays no part in the chart.
+- A round that an earlier version saved may have a report from after its find. The round, the
+  picture and the debrief all still show it.
 - Once an exercise is over, only its skippers can be changed.
 - Lookouts search only along a pattern, and not on the way to it or home. Moderate visibility cuts
   their sight to 80%, and poor to 60%. The tide and wind don't move a lifeboat.

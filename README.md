@@ -5,7 +5,8 @@ An HTTP service for a slow search exercise. A lifeboat crew has eight rounds of 
 skippers send patterns, and the coordinator closes the round, however many real days later. The
 service drifts the real dinghy and thousands of possible ones with the tide and wind, weighs those
 by what each sweep could have seen, and returns a new chart of chances and each boat's fuel. Some
-rounds also bring a passer-by's report, which may be mistaken.
+rounds also bring a passer-by's report, which may be mistaken. The search ends at the find, so a
+report that's timed after it never comes in.
 
 ## Running it
 
@@ -50,7 +51,7 @@ is at (0, 24000). Headings are compass degrees. Rounds and boats are numbered fr
 | `GET …/rounds/:round` | crew | The chart, the fuel, and any report or find. Round 0 is the launch |
 | `GET …/rounds/:round/chart.svg` | crew | The same as a picture |
 | `POST …/call-off` | coordinator | Ends the search early |
-| `GET …/debrief` | crew | Once it's over: the seed, the real drift, and which reports were true |
+| `GET …/debrief` | crew | Once it's over: the seed, the real drift, and which of the rounds' reports were true |
 
 | Pattern `type` | Fields |
 |-|-|
@@ -85,9 +86,12 @@ Proved, for calls that return, and trusting the library's sign-in and store:
   from that seed and that dinghy. A drawn seed is 16 random bytes. No request changes any dinghy's
   stored drift. A sweep only finds it at a point on that drift, and within a lookout's sight.
 - While the search is on, no reply or refusal depends on the real dinghy, the lookouts' luck, a
-  later report or whether a report was true, except that closing a round tells its report and its
-  find. A new exercise holds nothing from its seed but the briefing.
-- A saved round has a sweep along each searching boat's track, and its own report and find.
+  report that hasn't come in or whether one was true, except that closing a round tells its report
+  and its find. A new exercise holds nothing from its seed but the briefing.
+- A saved round has a sweep along each searching boat's track, and its own find.
+- No new round has a report that's timed after its find. Otherwise it has just the report that its
+  seed gives, wherever the boats went.
+- The debrief is made from exactly the reports of the saved rounds, in order.
 - Each chart is drawn from the crew's log alone, and adds up to 100%. An empty look never adds
   weight to a possible dinghy, never rules one out, and leaves alone those that were out of sight.
   Adding more dinghies after a report keeps their total weight.
@@ -110,6 +114,8 @@ Only tested:
   code's own tests of those.
 - That a skipper's request becomes their boat's order, and that a round's reply shows the saved
   chart and fuel.
+- That a round's reply, its picture and the debrief's reply show the saved reports, and that the
+  debrief is right about which were true.
 - That a seed's briefing, drift, luck and reports stay the same from one version to the next. 501
   seeds are pinned to known numbers.
 - The honesty of the odds, against a plain model of 50,000 to a million dinghies (src/odds.tests).
