@@ -1,26 +1,14 @@
 # Notes
 
 ## Open questions about the spec
-- Is a pattern that strays out of its boat's area wrong, or only unwise? Here it's refused, since
-  otherwise an assignment would mean nothing. So is one that can't be finished within the round.
-- Does "too little fuel to get home" include a reserve? Here it doesn't: a boat may arrive dry.
-- Does a round wait for every skipper? Here the coordinator closes it, whenever they like, so one
-  absent volunteer can't stall the crew. There are no deadlines.
-- May the coordinator know the seed? Here they may choose one, so that two crews can try the same
-  search. They could then have played it before, so the crew is told that it was chosen. But anyone
-  who knows the seed, or guesses it from the briefing, can start a copy, call it off and read where
-  the dinghy was at each round that they closed. Only doing without chosen seeds would stop that.
-- How close must the odds be after a long, empty search? Here they come from a sample of thousands,
-  and README.md says how far out they've been. Drifting more dinghies would make rounds slower.
-- Should joining, or being named as a skipper, need an invitation? Here neither does. So strangers
-  can fill a member's list with exercises, and enough accounts can fill the server's memory, at over
-  40 MB each.
+None.
 
 ## Rules that must always hold
 1. The dinghy drifts where the seed says. Nothing that we do moves it toward us or away. A seed
    gives the same briefing and dinghy in every version of the service.
 2. The chart uses only the reports and sweeps that we know about. Nobody, not even the coordinator,
-   is shown the real dinghy until the exercise is over, and no reply or refusal hints at it.
+   is shown the real dinghy until the exercise is over, and no reply or refusal hints at it. A drawn
+   seed stays secret until then too.
 3. No boat is ever left without the fuel to get home, and a pattern that leaves enough isn't refused
    for fuel.
 4. The chart's odds are honest. They add up to 100%, and an empty sweep counts only against the
@@ -33,6 +21,17 @@
 9. Up to the find, a seed brings the same reports wherever the boats go.
 
 ## Other rules
+- A pattern that leaves its boat's area, or doesn't fit in the round, is refused.
+- There's no fuel reserve. A boat may get home dry.
+- The coordinator closes a round whenever they like, without waiting for orders. There are no
+  deadlines.
+- A coordinator may choose the seed, and the crew is told so. A seed that's known or guessed can be
+  played elsewhere, which shows its dinghy. The owner accepts that.
+- The odds come from a sample of thousands of dinghies, which is close enough. README.md says how
+  far out they've been, with three boats and with eight.
+- There are no invitations. Anyone who can reach the service can join, name members as skippers and
+  use up its memory, so it belongs on a network that only the crew can reach. README.md has to say
+  so where it says how to run it.
 - A coordinator may name any member as a skipper, including themselves, without asking. A member may
   skipper several boats, and may step down from one at any time.
 - A boat is never removed, but may be left without a skipper.

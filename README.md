@@ -13,6 +13,9 @@ report that's timed after it never comes in.
     stet build && tmp/main
 
 It listens on `HOST` and `PORT` (127.0.0.1:8080), and saves its data in the folder `DATA` (data/).
+There are no invitations. Anyone who can reach it can join, name members as skippers and use up its
+memory, so it belongs on a network that only the crew can reach.
+
 Here Ann plays a round by herself:
 
     url=http://127.0.0.1:8080
@@ -124,6 +127,7 @@ Only tested:
   1,900 charts measured by hand, about 99 in 100 were within 4 points, and the worst was 8 out. It's
   worse after a long, thorough search that finds nothing. Of 192 charts from rounds 3 to 8 with eight
   all-weather boats on the likeliest squares, 28 were over 5 points out, and the worst was 14.
+  Late in long, empty searches by three boats, the top 40 squares of 71 charts were all within 3.5.
 - That each route keeps crews apart, even when a write is repeated, and that a deleted account
   leaves all its exercises.
 - The list of exercises, the JSON, the picture, and races, crashes and disk faults while a round
