@@ -19,6 +19,11 @@ None.
 7. No round is played with a report that's timed after its find, whether true or mistaken.
 8. The debrief's reports are exactly those that we were given in the rounds, in order.
 9. Up to the find, a seed brings the same reports wherever the boats go.
+10. The chance that we're promised for a plan is exactly the chance that its round records.
+11. A trial changes nothing, and answers exactly as the outlook would once its areas and orders were
+    really given.
+12. Outlooks and trials use only what the crew already knows. However many we ask for, they tell
+    nothing of the real dinghy, or of a report or a find that's still to come.
 
 ## Other rules
 - A pattern that leaves its boat's area, or doesn't fit in the round, is refused.
@@ -51,4 +56,15 @@ None.
 - Lookouts search only along a pattern, and not on the way to it or home. Moderate visibility cuts
   their sight to 80%, and poor to 60%. The tide and wind don't move a lifeboat.
 - A dinghy that's washed ashore stays there. One that drifts off the chart may drift back.
+- A round that an earlier version closed keeps its `swept_percent`, which allowed a little for that
+  round's own report.
+- An outlook's squares at minute 0 are the saved chart's, even if an earlier version drew it. Later
+  minutes come from the open round's larger sample, so minute 1 differs by more than a minute's drift.
+- An outlook or a trial refuses in this order: someone outside the crew (404), a bad `minute` or body
+  (400), `over`, `wrong_round`, the first boat that's unknown or listed again, and the first refused
+  pattern.
+- A trial's refusal of a pattern starts with the boat's number and name. An order's doesn't.
+- A trial may list no boats, or a boat with neither an area nor an order. Its body may be as large as
+  eight orders' bodies.
+- A pattern that's refused with `no_area` has a `legs_that_fit` of 0.
 - A member may have eight requests open at once, and gets 429 beyond that.
