@@ -1,14 +1,14 @@
 // The chart of chances. It drifts thousands of possible dinghies and adds up where they are. It's
 // given only what the crew knows: neither the seed nor the real dinghy comes near it.
 import json { Json }
-import ./possibles { Possible, total_weight }
+import ./possibles { Possible, Stock, total_weight }
 import ./day
 import ./grid { Cell, Grid, Percent }
 import ./logbook { Logbook }
 import ./report { Report }
 import ./sea { Point }
 import ./stretch
-import ./sweep { Chance }
+import ./sweep { Chance, Sweep, Weight }
 
 // `cells` has the likeliest first, and leaves out those whose chance rounds to nothing.
 // `swept_percent` is the chance that the last round's sweeps had of finding the dinghy, and
@@ -24,19 +24,12 @@ pub fn draw(log: Logbook) -> Chart uses nothing {
   claim result.cells.sum(cell => cell.percent.units) + result.off_chart_percent.units
     == Percent(100).units
 
-  reports = log.rounds.filter_map(round => round.report)
-  var cloud = possibles.release(log.briefing, log.rounds.size, reports), swept_percent = Percent(0)
-  doubts =
-    log.rounds.map(round => round.report.map(heard => (heard, possibles.doubt(cloud, heard))))
-  for i, round in log.rounds {
-    before = total_weight(cloud)
-    stretches = stretch.all_of(round.sweeps)
-    for edit possible in cloud { possible.discount(stretches) }
-    swept_percent = Percent(100).mul_div(before - total_weight(cloud), before, :half_even)
-      else panic("no dinghy is ever ruled out")
-    if doubts[i] is some((heard, doubt)) { allow_for(edit cloud, heard, doubt) }
+  // The last round's sweeps had just the chance that was promised, whatever that round brought.
+  claim if log.rounds.last() is some(played) {
+    result.swept_percent == Prospect(log.as_of(log.rounds.size - 1)).chance_of(played.sweeps)
   }
 
+  (cloud, swept_percent) = after_last_round(log)
   var places = Grid {}, drift_ahead = Point { x: 0, y: 0 }
   if log.find() is some(find) {
     places.add(find.at, 1)
@@ -50,6 +43,62 @@ pub fn draw(log: Logbook) -> Chart uses nothing {
 
   (cells, off_chart_percent) = places.shares()
   Chart { cells, off_chart_percent, swept_percent, drift_ahead }
+}
+
+// The possible dinghies as they stand, and the chance that the last round's sweeps had.
+fn after_last_round(log: Logbook) -> (List<Possible>, Percent) {
+  played = log.rounds.last() else return (weighed(Stock(log.briefing, 0, []), log), Percent(0))
+  earlier = log.as_of(log.rounds.size - 1)
+  stock = next_stock(earlier)
+
+  // A report adds dinghies that the promise didn't have, so the two are weighed apart.
+  if played.report is not none {
+    promised = Prospect { cloud: weighed(stock, earlier) }.chance_of(played.sweeps)
+    return (weighed(stock, log), promised)
+  }
+
+  var prospect = Prospect { cloud: weighed(stock, earlier) }
+  left = prospect.weights_after(played.sweeps)
+  promised = prospect.share_lost(left)
+  for i, weight in left { prospect.cloud[i].weight = weight }
+  (take prospect.cloud, promised)
+}
+
+// The possible dinghies of the round after a log's last, before anything happens in it.
+pub type Prospect { cloud: List<Possible> }
+
+pub fn Prospect.new(log: Logbook) -> Prospect uses nothing {
+  Prospect { cloud: weighed(next_stock(log), log) }
+}
+
+fn next_stock(log: Logbook) -> Stock { Stock(log.briefing, log.rounds.size + 1, log.reports()) }
+
+// The chance that these sweeps find the dinghy.
+pub fn Prospect.chance_of(self, sweeps: [Sweep]) -> Percent { @share_lost(@weights_after(sweeps)) }
+
+fn Prospect.weights_after(self, sweeps: [Sweep]) -> List<Weight> {
+  stretches = stretch.all_of(sweeps)
+  @cloud.map(possible => possible.weight_after(stretches))
+}
+
+fn Prospect.share_lost(self, left: [Weight]) -> Percent {
+  before = total_weight(@cloud)
+  Percent(100).mul_div(before - left.sum(weight => Int(weight)), before, :half_even)
+    else panic("no dinghy is ever ruled out")
+}
+
+// The stock's dinghies, weighed by every sweep and report in the log.
+fn weighed(take stock: Stock, log: Logbook) -> List<Possible> {
+  var cloud = stock.release(log.reports())
+  doubts =
+    log.rounds.map(played => played.report.map(heard => (heard, possibles.doubt(cloud, heard))))
+  for i, played in log.rounds {
+    stretches = stretch.all_of(played.sweeps)
+    for edit possible in cloud { possible.discount(stretches) }
+    if doubts[i] is some((heard, doubt)) { allow_for(edit cloud, heard, doubt) }
+  }
+
+  cloud
 }
 
 fn allow_for(edit cloud: [Possible], heard: Report, doubt: Chance) {

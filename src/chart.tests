@@ -3,7 +3,6 @@ import ./briefing { Briefing, Hour, LastSeen }
 import ./drift { Course, Drifter }
 import ./logbook { Find, Round }
 import ./sea { Position }
-import ./sweep { Sweep, Weight }
 import ./track { Track }
 
 // A dinghy that goes east at `speed` metres a minute.
@@ -77,6 +76,14 @@ test "a report draws the chances toward it, without emptying the rest of the cha
   expect told.column(23_500) > 2.0 * idle.column(23_500)
   expect 0.0 < told.column(16_500) < 0.7 * idle.column(16_500)
   expect told.swept_percent == 0
+}
+
+test "a round's own report or find doesn't change the chance that its sweeps had" {
+  heard = Report { witness: :ferry, minute: 400, near: Point { x: 18_500, y: 20_000 } }
+  find = Find { boat: 1, minute: 410, at: Point { x: 18_200, y: 15_900 } }
+  quiet = swept_along(18_500)
+  eventful = Round { ..quiet, report: each(none, some(heard)), find: each(none, some(find)) }
+  expect calm_day([eventful]).swept_percent == calm_day([quiet]).swept_percent > 0
 }
 
 test "a report from where no dinghy could be changes nothing" {

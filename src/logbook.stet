@@ -25,6 +25,8 @@ pub fn Logbook.minute(self) -> Int { day.end_of_round(@rounds.size) }
 
 pub fn Logbook.find(self) -> Find? { (try @rounds.last()).find }
 
+pub fn Logbook.reports(self) -> List<Report> { @rounds.filter_map(round => round.report) }
+
 // The minutes at which to mark the dinghy's course, up to the find or else the present.
 pub fn Logbook.minutes_adrift(self) -> List<Int> {
   end = @find()?.minute else @minute()

@@ -556,6 +556,16 @@ test "the exercise ends at dusk" with scenarios {
   })
 }
 
+test "a day with a report in every round is played to its end" with scenarios {
+  with_server(() => {
+    ann = sign_up("ann")
+    path = launch(ann, "night 95265")
+    for round in 1..=8 {
+      expect play_square(ann, path, round, 2000, 24_000).contains(`"report"`)
+    }
+  })
+}
+
 test "when two closes and an order race, the round is played once, with the order only if it was taken"
     with scenarios {
   with_crew((ann, bo, path) => {

@@ -124,12 +124,10 @@ fn fruitless_search(from: seed.Seed, boats: Int, rounds: Int) -> Logbook {
   log
 }
 
-fn Logbook.reports(self) -> Int { @rounds.count(round => round.report is not none) }
-
 // Night 6's top 40 squares were once given 9 points too many.
 test "the odds are honest late in the day, after several reports" {
   log = fruitless_search("night 6", boats: 0, rounds: each(5, 8))
-  expect log.reports() >= 3
+  expect log.reports().size >= 3
   expect worst_error(log, 100_000) < 3.5
 }
 

@@ -30,15 +30,26 @@ pub fn Possible.discount(edit self, stretches: [Stretch]) {
     @weight == old @weight
   }
 
-  for part in stretches { @weight = part.discount(@weight, @course) }
+  @weight = @weight_after(stretches)
+}
+
+// What it would weigh if these looks saw nothing.
+pub fn Possible.weight_after(self, stretches: [Stretch]) -> Weight {
+  var left = @weight
+  for part in stretches { left = part.discount(left, @course) }
+  left
 }
 
 pub fn total_weight(cloud: [Possible]) -> Int { cloud.sum(possible => Int(possible.weight)) }
 
-// The weights don't yet allow for the reports. Every chart starts from the same random numbers, so
-// two charts of an exercise differ only by time and by what has been learned.
-pub fn release(known: Briefing, rounds_played: Int, reports: [Report]) -> List<Possible> {
-  count = dinghies_at_launch + more_each_round * rounds_played
+// A round's dinghies, split for the first `reports_used` reports. That's most of the work, and one
+// more report wouldn't change it.
+pub type Stock { rng: Rng, drifter: Drifter, cloud: List<Possible>, reports_used: Int = 0 }
+
+// Every chart starts from the same random numbers, so two charts of an exercise differ only by time
+// and by what has been learned.
+pub fn Stock.new(known: Briefing, round: Int, reports: [Report]) -> Stock {
+  count = dinghies_at_launch + more_each_round * round
   weight = sweep.full_weight * dinghies_at_launch / count  // so that their total can't overflow
   drifter = Drifter(known)
   var rng = random.new(0), cloud = List<Possible>()
@@ -48,12 +59,25 @@ pub fn release(known: Briefing, rounds_played: Int, reports: [Report]) -> List<P
     cloud.push(Possible { dinghy, course, weight })
   }
 
-  for heard in 1..=reports.size {
-    parts = if heard == reports.size { parts_after_latest } else { parts_after_earlier }
-    cloud = split_heavy(edit rng, drifter, cloud, reports[..heard], parts)
-  }
+  var stock = Stock { rng, drifter, cloud }
+  stock.split_for_all_but_latest(reports)
+  stock
+}
 
-  cloud
+fn Stock.split_for_all_but_latest(edit self, reports: [Report]) {
+  while @reports_used + 1 < reports.size {
+    @reports_used += 1
+    earlier = reports[..@reports_used]
+    @cloud =
+      split_heavy(edit @rng, @drifter, replace(edit @cloud, []), earlier, parts_after_earlier)
+  }
+}
+
+// `reports` are those that it was made for, and any since. The weights don't yet allow for them.
+pub fn Stock.release(take self, reports: [Report]) -> List<Possible> {
+  @split_for_all_but_latest(reports)
+  if reports.is_empty() { return take @cloud }
+  split_heavy(edit @rng, @drifter, take @cloud, reports, parts_after_latest)
 }
 
 // How much weight a dinghy keeps if it doesn't fit the report. The cloud has to be as it was

@@ -1,21 +1,28 @@
 import ./sea { Point }
 
-test "reports add dinghies that fit them, but drop none and add no weight" {
-  known = briefing.invent("gull")
-  reports = [
-    Report { witness: :trawler, minute: 519, near: Point { x: 26_412, y: 31_723 } },
-    Report { witness: :ferry, minute: 683, near: Point { x: 23_624, y: 29_657 } },
-  ]
+const sighted = [
+  Report { witness: :trawler, minute: 519, near: Point { x: 26_412, y: 31_723 } },
+  Report { witness: :ferry, minute: 683, near: Point { x: 23_624, y: 29_657 } },
+  Report { witness: :yacht, minute: 700, near: Point { x: 22_000, y: 29_000 } },
+]
 
-  (plain, finer) = (release(known, 0, []), release(known, 0, reports))
+fn stock_for(heard: [Report]) -> Stock { Stock(briefing.invent("gull"), 0, heard) }
+
+test "reports add dinghies that fit them, but drop none and add no weight" {
+  (plain, finer) = (stock_for([]).release([]), stock_for(sighted[..2]).release(sighted[..2]))
   ends = Set.of(finer.map(possible => possible.course.points.map(at => (at.x, at.y))))
   expect plain.all(possible => ends.has(possible.course.points.map(at => (at.x, at.y))))
   expect total_weight(finer) == total_weight(plain)
-  expect doubt(finer, reports[0]) == doubt(plain, reports[0])
+  expect doubt(finer, sighted[0]) == doubt(plain, sighted[0])
 
   fitting = [plain, finer].map(cloud => {
-    cloud.count(possible => reports.all(heard => heard.fits(possible.course)))
+    cloud.count(possible => sighted[..2].all(heard => heard.fits(possible.course)))
   })
 
   expect fitting[1] > 2 * fitting[0]
+}
+
+test "a stock that was made before a report gives the same dinghies as one made after it" {
+  heard = sighted[..each(1..=3)]
+  expect stock_for(heard[..heard.size - 1]).release(heard) == stock_for(heard).release(heard)
 }

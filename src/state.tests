@@ -160,7 +160,9 @@ fn state_with_late_report() -> State {
   exercise.boats[0].order(:search(square.track() else panic("it's on the chart")))
   exercise.play(1, Truth("n54"))
   exercise.log.rounds[0].report = Truth("n54").report_in(1, find: none)
-  state.charts.insert(("0", 1), chart.draw(exercise.log))
+
+  // They also let the report sway the sweep's chance, which would now be 2.461.
+  state.charts.insert(("0", 1), Chart { ..chart.draw(exercise.log), swept_percent: 2.425 })
   state.exercises.put("0", exercise)
   state
 }
