@@ -34,15 +34,18 @@ pub fn draw(log: Logbook) -> Chart uses nothing {
   if log.find() is some(find) {
     places.add(find.at, 1)
   } else {
-    for possible in cloud {
-      places.spread(possible.course.at(log.minute()), possible.weight)
-    }
-
+    places = places_at(cloud, log.minute())
     drift_ahead = mean_drift(cloud, log.minute())
   }
 
   (cells, off_chart_percent) = places.shares()
   Chart { cells, off_chart_percent, swept_percent, drift_ahead }
+}
+
+fn places_at(cloud: [Possible], minute: Int) -> Grid {
+  var places = Grid {}
+  for possible in cloud { places.spread(possible.course.at(minute), possible.weight) }
+  places
 }
 
 // The possible dinghies as they stand, and the chance that the last round's sweeps had.
@@ -72,6 +75,11 @@ pub fn Prospect.new(log: Logbook) -> Prospect uses nothing {
 }
 
 fn next_stock(log: Logbook) -> Stock { Stock(log.briefing, log.rounds.size + 1, log.reports()) }
+
+// A chart's squares for this minute, and the share that's off the chart.
+pub fn Prospect.shares_at(self, minute: Int) -> (List<Cell>, Percent) {
+  places_at(@cloud, minute).shares()
+}
 
 // The chance that these sweeps find the dinghy.
 pub fn Prospect.chance_of(self, sweeps: [Sweep]) -> Percent { @share_lost(@weights_after(sweeps)) }

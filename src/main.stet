@@ -33,6 +33,7 @@ claim never uses state.State.close_round except [replies.close_round]
 fn add_routes(edit router: http.Router<Text>) {
   accounts.add_routes(edit router)
   routes.add_routes(edit router)
+  routes.add_planning_routes(edit router)
   router.health("/healthz", () => true)
 }
 

@@ -1,5 +1,7 @@
 // These tests run the real server on a simulated network, disk and clock.
+import codec
 import json
+import sha256
 import tasks
 import server/access_test { Customer }
 import server/request_search
@@ -8,6 +10,7 @@ import server/scenarios {
 }
 import server/two_worlds
 import server/verbs { Verbs }
+import ./grid { Cell, Percent }
 import ./sea { Point }
 import ./state { start_with_twin }
 import ./person
@@ -392,13 +395,13 @@ fn square_on_course(debrief: Reply, round: Int) -> Text {
   square_from(centre, spacing: 700)
 }
 
-fn square_from(start: Point, spacing: Int) -> Text {
+fn square_from(start: Point, spacing: Int, legs: Int = 9) -> Text {
   square = json.object()
     .put("type", "expanding_square")
     .put("start", start)
     .put("heading", 0)
     .put("spacing", spacing)
-    .put("legs", 9)
+    .put("legs", legs)
   json.object().put("action", "search").object("pattern", square).finish()
 }
 
@@ -544,6 +547,137 @@ test "a whole day's debrief lists the rounds' reports in order, and says which w
   })
 }
 
+// Ann coordinates the exercise at `path`. Bo has boat 1, which is inshore, and Cy has boat 2, which
+// is all-weather. Both may search anywhere.
+data Planners { ann: TestClient, bo: TestClient, cy: TestClient, path: Text }
+
+fn with_planners(seed: Str, scene: fn(Planners)) {
+  with_server(() => {
+    (ann, bo, cy) = (sign_up("ann"), sign_up("bo"), sign_up("cy"))
+    path = launch(ann, seed)
+    _ = ann.put("{path}/boats/1/skipper", `{"skipper":"bo"}`)
+    _ = ann.post("{path}/boats", `{"name":"Tern","class":"all_weather","skipper":"cy"}`)
+    crew = Planners { ann, bo, cy, path }
+    crew.assign(2, whole_chart)
+    scene(crew)
+  })
+}
+
+fn Planners.assign(self, boat: Int, area: Str) {
+  expect @ann.put("{@path}/boats/{boat}/area", area).status() == 200
+}
+
+fn Planners.ask(self, round: Int, boat: Int, order: Str) -> Reply {
+  skipper = if boat == 1 { @bo } else { @cy }
+  skipper.put("{@path}/rounds/{round}/orders/{boat}", order)
+}
+
+fn Planners.order(self, round: Int, boat: Int, order: Str) {
+  expect @ask(round, boat, order).status() == 200
+}
+
+fn Planners.close(self, round: Int) -> Reply { close(@ann, @path, round) }
+
+fn Planners.outlook(self, round: Int, query: Str = "") -> Reply {
+  @bo.get("{@path}/rounds/{round}/outlook{query}")
+}
+
+fn pattern_a(legs: Int = 9) -> Text { square_from(Point { x: 25_000, y: 33_000 }, 800, legs) }
+fn pattern_b(legs: Int = 8) -> Text { square_from(Point { x: 24_000, y: 32_000 }, 1000, legs) }
+
+fn percent_at(reply: Reply, field: Str) -> Percent { json.decode<Percent>(reply.json_at(field)) }
+
+fn alone_and_added(outlook: Reply, boat: Int) -> (Percent, Percent) {
+  figures = "boats.{boat - 1}"
+  (percent_at(outlook, "{figures}.alone_percent"), percent_at(outlook, "{figures}.adds_percent"))
+}
+
+test "an outlook starts from the latest chart, and adds up each boat's area" with scenarios {
+  with_planners("gull", crew => {
+    crew.assign(1, `{"west":18500,"south":26500,"east":24500,"north":39500}`)
+    crew.assign(2, `{"west":24500,"south":26500,"east":31500,"north":39500}`)
+    _ = add_boat(crew.ann, crew.path, "bo")
+    (outlook, launched) = (crew.outlook(1, "?minute=0"), crew.bo.get("{crew.path}/rounds/0"))
+    expect outlook.int_at("round") == 1 and outlook.text_at("time") == "06:00"
+    for field in ["cells", "off_chart_percent"] {
+      expect outlook.json_at(field) == launched.json_at("chart.{field}")
+    }
+
+    expect percent_at(outlook, "plan_percent") == 0
+    figures = [`"area_percent":36.508,`, `"area_percent":44.338,`, ""]
+    for i, area in figures {
+      shown = crew.bo.get(crew.path).json_at("boats.{i}")
+      expect outlook.json_at("boats.{i}")
+        == "{shown[..shown.size - 1]},{area}" + `"alone_percent":0.000,"adds_percent":0.000}`
+    }
+
+    for minute in ["91", "-1", "4.5", "noon", ""] {
+      expect crew.outlook(1, "?minute={minute}").status() == 400
+    }
+  })
+}
+
+test "an outlook follows the drift through the round, and adds up to 100%" with scenarios {
+  (query, time, least, most) = each(
+    ("?minute=0", "06:00", Percent.units(7404), Percent.units(7404)),
+    ("", "06:45", Percent(19), Percent(25)),
+    ("?minute=90", "07:30", Percent(33), Percent(39)),
+  )
+
+  with_planners("n54", crew => {
+    crew.assign(1, `{"west":0,"south":30000,"east":48000,"north":48000}`)
+    outlook = crew.outlook(1, query)
+    expect outlook.text_at("time") == time
+    expect least <= percent_at(outlook, "boats.0.area_percent") <= most
+    cells = json.decode<List<Cell>>(outlook.json_at("cells"))
+    expect cells.sum(cell => cell.percent) + percent_at(outlook, "off_chart_percent") == 100
+  })
+}
+
+test "an outlook says what the orders are worth, together and boat by boat" with scenarios {
+  with_planners("gull", crew => {
+    _ = crew.close(1)
+    expect crew.close(2).text_at("report.witness") == "trawler"
+    idle = crew.outlook(3)
+    crew.order(3, 1, pattern_a())
+    crew.order(3, 2, pattern_b())
+    expect crew.outlook(3).json_at("cells") == idle.json_at("cells")
+
+    for minute in [0, 1, 45, 90] {
+      outlook = crew.outlook(3, "?minute={minute}")
+      expect percent_at(outlook, "plan_percent") == 10.933
+      expect alone_and_added(outlook, 1) == (3.431, 1.719)
+      expect alone_and_added(outlook, 2) == (9.214, 7.502)
+    }
+
+    expect percent_at(crew.close(3), "chart.swept_percent") == 10.933
+  })
+}
+
+test "an outlook's end is the next chart, if that round has no sweep or report" with scenarios {
+  with_planners("gull", crew => {
+    crew.order(1, 2, pattern_b())
+    for round in 1..=2 { _ = crew.close(round) }
+    expect crew.outlook(3, "?minute=90").json_at("cells") == crew.close(3).json_at("chart.cells")
+  })
+}
+
+test "a round with a report records the chance that was promised" with scenarios {
+  with_planners("gull", crew => {
+    _ = crew.close(1)
+    crew.order(2, 1, pattern_a())
+    crew.order(2, 2, pattern_b())
+    promised = percent_at(crew.outlook(2), "plan_percent")
+    closed = crew.close(2)
+    expect closed.text_at("report.time") == "08:39"
+    expect 7 < promised < 9 and percent_at(closed, "chart.swept_percent") == promised
+
+    // These are the squares that it had before there were outlooks.
+    expect codec.hex(sha256.sha256(closed.json_at("chart.cells")))
+      == "18f4d269326aa8d27beb8a819d08e8e72faa1e62f139aafe6f52d8d1c00b18a9"
+  })
+}
+
 test "the exercise ends at dusk" with scenarios {
   with_crew((ann, bo, path) => {
     for round in 1..=8 { expect close(ann, path, round).status() == 200 }
@@ -606,7 +740,7 @@ test "whatever fails, a closed round is kept, and a retry doesn't burn its fuel 
 test "nobody else can tell that Ann has an exercise" with scenarios {
   set_time_limit(10m)
   two_worlds.run(
-    with_server,
+    scene => scenarios.run(routes.main, scene),
     worlds => {
       (ann, bo) = (sign_up("ann"), sign_up("bo"))
       started = worlds.secretly(
@@ -626,6 +760,22 @@ test "nobody else can tell that Ann has an exercise" with scenarios {
       }
     },
     except: ["POST /login", "PUT /exercises/:id/rounds/:round/orders/:number"],
+  )
+}
+
+test "nor can they tell by looking ahead" with scenarios {
+  set_time_limit(10m)
+  two_worlds.run(
+    scene => scenarios.run(routes.main, settings: ["ROUTES=planning"], scene),
+    worlds => {
+      (ann, bo) = (sign_up("ann"), sign_up("bo"))
+      _ = worlds.secretly(
+        owner: ann,
+        outsiders: [bo, anonymous()],
+        () => ann.post("/exercises", `{"title":"Tuesday"}`),
+      )
+    },
+    except: ["POST /login"],
   )
 }
 
@@ -760,6 +910,9 @@ test "the crew can't tell which dinghy they're looking for, until the debrief" w
           expect same_for_both(member, "GET", "/rounds/{shown}") == status
           expect same_for_both(member, "GET", "/rounds/{shown}/chart.svg") == status
         }
+
+        expect same_for_both(member, "GET", "/rounds/{round}/outlook") == 200
+        expect same_for_both(member, "GET", "/rounds/{round + 1}/outlook") == 409
       }
 
       expect same_for_both(bo, "POST", "/rounds/{round}/close") == 403

@@ -5,13 +5,16 @@ import json { Json }
 import server/http { Created, Reply, Response }
 import server/saved_state { Tx }
 import ./boat { Boat, Class }
+import ./chart { Chart }
+import ./exercise { Exercise }
 import ./orders { Order }
+import ./outlook { MinutesIn, Outlook }
 import ./person { Name, Person }
 import ./picture
 import ./sea { Area }
 import ./seed { Seed }
 import ./state { State }
-import ./views { DebriefView, ExercisePage, ExerciseView, RoundView }
+import ./views { DebriefView, ExercisePage, ExerciseView, OutlookView, RoundView }
 
 pub data NewExercise is Json { title: Name, seed: Seed? }
 
@@ -93,6 +96,24 @@ pub fn show_picture(state: State, member_id: Str, id: Str, round: Int) -> Text {
   chances = state.chart_for(member_id, id, round)
   real = state.debrief_for(member_id, id)?.course
   picture.draw(state.exercise_for(member_id, id), round, chances, real).xml()
+}
+
+// The exercise and its latest chart, if this is its open round.
+fn open_round(state: State, member_id: Str, id: Str, round: Int) -> (Exercise, Chart) {
+  planned = state.exercise_for(member_id, id)
+  planned.check_open(round)
+  (planned, state.chart_for(member_id, id, round - 1))
+}
+
+pub fn show_outlook(
+  state: State,
+  member_id: Str,
+  id: Str,
+  round: Int,
+  minutes_in: MinutesIn,
+) -> OutlookView {
+  (planned, latest) = open_round(state, member_id, id, round)
+  views.outlook(planned, Outlook(planned, latest, minutes_in))
 }
 
 pub fn call_off(edit state: State, tx: Tx, id: Str) -> Response {

@@ -1,14 +1,15 @@
 // The routes of an exercise. Each only passes its inputs to replies.stet. Each write checks and
 // acts in one change.
 import json { Json }
-import server/http { Request, Response, SignedIn }
+import server/http { Later, Request, Response, SignedIn }
 import server/saved_state { Edit }
 import server/verbs { Verbs }
 import ./orders { Order }
+import ./outlook { MinutesIn }
 import ./replies { NewBoat, NewExercise }
 import ./sea { Area }
 import ./state { database, State }
-import ./views { DebriefView, ExercisePage, ExerciseView, RoundView }
+import ./views { DebriefView, ExercisePage, ExerciseView, OutlookView, RoundView }
 
 pub fn add_routes(edit router: http.Router<Text>) {
   claim never uses saved_state.Database.write except [create, change]
@@ -32,6 +33,13 @@ pub fn add_routes(edit router: http.Router<Text>) {
   router.with(http.Options { cpu: 2s }, group => {
     group.write("POST /exercises/:id/rounds/:round/close", close_round)
   })
+}
+
+// The routes that look ahead into the open round.
+pub fn add_planning_routes(edit router: http.Router<Text>) {
+  claim never uses saved_state.Database.write
+
+  router.read("GET /exercises/:id/rounds/:round/outlook", show_outlook)
 }
 
 // Changes the exercise `id`. The store answers a repeated write from what it kept, without running
@@ -127,6 +135,25 @@ fn show_round(caller: SignedIn<Text>, request: Request, id: Str, round: Int) -> 
 fn show_picture(caller: SignedIn<Text>, request: Request, id: Str, round: Int) -> Response {
   svg = database.read(request, state => replies.show_picture(state, caller.id, id, round))
   http.bytes(200, "image/svg+xml", svg.into_bytes())
+}
+
+data Ahead is http.Query { minute: MinutesIn = 45 }
+
+// Someone outside the crew gets 404, whatever they ask for.
+fn minutes_in(caller: SignedIn<Text>, request: Request, id: Str, ahead: Later<Ahead>) -> MinutesIn {
+  _ = show(caller, request, id)
+  ahead.read().minute
+}
+
+fn show_outlook(
+  caller: SignedIn<Text>,
+  request: Request,
+  id: Str,
+  round: Int,
+  ahead: Later<Ahead>,
+) -> OutlookView {
+  minute = minutes_in(caller, request, id, ahead)
+  database.read(request, state => replies.show_outlook(state, caller.id, id, round, minute))
 }
 
 fn call_off(caller: SignedIn<Text>, request: Request, id: Str) -> Response {

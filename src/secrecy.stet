@@ -85,6 +85,18 @@ pub fn Worlds.show_picture(self, member_id: Str, id: Str, round: Int) -> ProofOn
   @read_alike(state => replies.show_picture(state, member_id, id, round))
 }
 
+pub fn Worlds.show_outlook(
+  self,
+  member_id: Str,
+  id: Str,
+  round: Int,
+  minutes_in: MinutesIn,
+) -> ProofOnly<Bool> fails nothing {
+  claim result
+
+  @read_alike(state => replies.show_outlook(state, member_id, id, round, minutes_in))
+}
+
 pub fn Worlds.show_debrief(self, member_id: Str, id: Str) -> ProofOnly<Bool> fails nothing {
   claim result
 

@@ -13,6 +13,7 @@ import ./day
 import ./exercise { Exercise }
 import ./logbook { Logbook }
 import ./orders { Order }
+import ./outlook { MinutesIn }
 import ./person { Name, Person }
 import ./replies
 import ./sea { Area }

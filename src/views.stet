@@ -1,5 +1,6 @@
 // What the service sends. Replies have their own types, so that a field added to a stored row
 // isn't sent by accident.
+import format { Flat }
 import json { Json }
 import server/store
 import ./boat { Boat, Class, Litres }
@@ -7,7 +8,9 @@ import ./briefing { Briefing, Hour, Knots, LastSeen, Visibility }
 import ./chart { Chart }
 import ./day { time_text }
 import ./exercise { Exercise, Status }
+import ./grid { Cell, Percent }
 import ./logbook { Find, Round }
+import ./outlook { Outlook }
 import ./report { Report, Witness }
 import ./sea { Area, Point, Position }
 import ./truth { Debrief }
@@ -170,6 +173,40 @@ pub fn round(within: Exercise, number: Int, chances: Chart) -> RoundView {
     found: played.find.map(find_view),
     boats,
     chart: chances,
+  }
+}
+
+data WorthView {
+  boat: Flat<BoatView>,
+  area_percent: Percent?,
+  alone_percent: Percent,
+  adds_percent: Percent,
+}
+
+pub data OutlookView is Json {
+  round: Int,
+  time: Text,
+  cells: List<Cell>,
+  off_chart_percent: Percent,
+  plan_percent: Percent,
+  boats: List<WorthView>,
+}
+
+pub fn outlook(planned: Exercise, ahead: Outlook) -> OutlookView {
+  boats = List.filled_by(ahead.boats.size, i => WorthView {
+    boat: Flat(boat(planned, i + 1)),
+    area_percent: ahead.boats[i].area_percent,
+    alone_percent: ahead.boats[i].alone_percent,
+    adds_percent: ahead.boats[i].adds_percent,
+  })
+
+  OutlookView {
+    round: ahead.round,
+    time: time_text(ahead.minute),
+    cells: ahead.cells,
+    off_chart_percent: ahead.off_chart_percent,
+    plan_percent: ahead.plan_percent,
+    boats,
   }
 }
 
