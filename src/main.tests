@@ -678,6 +678,42 @@ test "a round with a report records the chance that was promised" with scenarios
   })
 }
 
+fn refusal(reply: Reply) -> (Text, Int) {
+  expect reply.status() == 422
+  (reply.text_at("error"), reply.int_at("legs_that_fit"))
+}
+
+test "a refused pattern says how many legs would fit" with scenarios {
+  with_planners("gull", crew => {
+    expect refusal(crew.ask(1, 1, pattern_a(legs: 20))) == ("short_of_fuel", 10)
+    expect refusal(crew.ask(1, 1, pattern_a(legs: 100))) == ("off_chart", 10)
+    expect refusal(crew.ask(1, 2, pattern_b(legs: 12))) == ("too_long", 8)
+    for round in 1..=2 {
+      crew.order(round, 1, pattern_a())
+      _ = crew.close(round)
+    }
+
+    expect refusal(crew.ask(3, 1, pattern_a(legs: 12))) == ("short_of_fuel", 9)
+  })
+}
+
+test "only a refused pattern that has legs says so" with scenarios {
+  with_planners("gull", crew => {
+    _ = add_boat(crew.ann, crew.path, "cy")
+    ploughed = every_pattern[0]
+    expect crew.ask(1, 3, ploughed).body
+      == `{"error":"no_area","message":"The coordinator hasn't given this boat an area.","legs_that_fit":0}`
+    expect crew.ask(1, 3, pattern_order(`"type":"sector","radius":1000`)).body
+      == `{"error":"no_area","message":"The coordinator hasn't given this boat an area."}`
+    expect not crew.ask(1, 3, search(0, 1000)).contains("legs_that_fit")
+    expect crew.ask(2, 3, ploughed).body
+      == `{"error":"wrong_round","message":"The open round is 1."}`
+
+    crew.assign(3, `{"west":8500,"south":0,"east":9000,"north":48000}`)
+    expect refusal(crew.ask(1, 3, ploughed)) == ("outside_area", 2)
+  })
+}
+
 test "the exercise ends at dusk" with scenarios {
   with_crew((ann, bo, path) => {
     for round in 1..=8 { expect close(ann, path, round).status() == 200 }

@@ -1,17 +1,51 @@
 // Turns what a skipper asks for into their boat's plan, and says why if it's refused.
 import error
 import json { Json }
+import server/http { Request, Response }
 import ./boat { Boat, Litres, Plan, Refusal }
 import ./day
-import ./pattern { Pattern }
+import ./pattern { Legs, Pattern }
 
 pub data Search { pattern: Pattern }
 pub type Order = search(Search) | return_home | hold
 pub Order is Json { tag = :member("action") }
 
 pub fn give(edit ordered: Boat, order: Order) {
+  carry_out(edit ordered, order) catch refusal {
+    if order is :search(asked) and legs_that_fit(ordered, asked.pattern) is some(legs) {
+      fail error.with_attachment(refusal, legs_field, "{legs}".into_bytes())
+    }
+
+    fail refusal
+  }
+}
+
+fn carry_out(edit ordered: Boat, order: Order) {
   plan = plan_for(order)
   ordered.order(plan) catch refusal { fail explain(refusal) }
+}
+
+// The most legs with which the boat would take this pattern, or 0 if no number would do.
+fn legs_that_fit(ordered: Boat, asked: Pattern) -> Int? {
+  claim (result is not none) == (asked is :parallel_track(_) | :expanding_square(_))
+  claim if result is some(most) {
+    (most == 0 or (1 <= most <= 100 and takes(ordered, asked, most)))
+      and every more in most + 1..=100 { not takes(ordered, asked, more) }
+  }
+
+  if asked.with_legs(1) is none { return none }
+  for legs in reverse 1..=pattern.max_legs {
+    if takes(copy ordered, asked, legs) { return legs }
+  }
+
+  0
+}
+
+// This gives the order to a copy of the boat, so it can't disagree with a real one.
+fn takes(take stand_in: Boat, asked: Pattern, legs: Legs) -> Bool {
+  resized = asked.with_legs(legs) else return false
+  carry_out(edit stand_in, :search(Search { pattern: resized })) catch _ { return false }
+  true
 }
 
 fn plan_for(order: Order) -> Plan {
@@ -40,4 +74,21 @@ fn explain(refusal: Refusal) -> error.Error {
       code: "too_long",
     )
   }
+}
+
+const legs_field = "legs_that_fit"
+
+data RefusalView is Json { error: Text, message: Text, legs_that_fit: Int? }
+
+// The usual response to a failure, with what `give` adds to a refused pattern.
+pub fn respond_to(request: Request, failure: error.Error) -> Response {
+  (_, legs) = failure.attachments().first_where(((name, _)) => name == legs_field)
+    else return http.coded_errors(request, failure)
+  shown = RefusalView {
+    error: failure.client_code(),
+    message: failure.public_message(),
+    legs_that_fit: legs.to_int(),
+  }
+
+  http.json(failure.status, json.encode(shown))
 }

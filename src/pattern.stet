@@ -5,7 +5,8 @@ import ./track { Track, Waypoints }
 
 type Heading = Int where 0 <= it <= 360
 type Metres = Int where 1 <= it <= sea.longest_distance
-type Legs = Int where 1 <= it <= 100
+pub const max_legs = 100
+pub type Legs = Int where 1 <= it <= max_legs
 
 pub table Turn | degrees: Int {
   left         | -90
@@ -46,6 +47,15 @@ pub fn Pattern.track(self) -> Track? {
     :expanding_square(shape) => laid_from(shape.start, shape.corners())
     :sector(shape) => laid_from(shape.start, shape.corners())
     :route(shape) => Track { waypoints: shape.waypoints }
+  }
+}
+
+// Returns none for a kind of pattern that has no `legs`.
+pub fn Pattern.with_legs(self, legs: Legs) -> Pattern? {
+  match self {
+    :parallel_track(shape) => :parallel_track(ParallelTrack { ..shape, legs })
+    :expanding_square(shape) => :expanding_square(ExpandingSquare { ..shape, legs })
+    :sector(_) | :route(_) => none
   }
 }
 

@@ -22,11 +22,14 @@ pub fn add_routes(edit router: http.Router<Text>) {
   router.write("PUT /exercises/:id/boats/:number/skipper", appoint_skipper)
   router.write("DELETE /exercises/:id/boats/:number/skipper", stand_down)
   router.write("PUT /exercises/:id/boats/:number/area", assign_area)
-  router.write("PUT /exercises/:id/rounds/:round/orders/:number", give_order)
   router.read("GET /exercises/:id/rounds/:round", show_round)
   router.read("GET /exercises/:id/rounds/:round/chart.svg", show_picture)
   router.write("POST /exercises/:id/call-off", call_off)
   router.read("GET /exercises/:id/debrief", show_debrief)
+
+  router.with_errors(orders.respond_to, group => {
+    group.write("PUT /exercises/:id/rounds/:round/orders/:number", give_order)
+  })
 
   // A round with a report is weighed twice, so it gets twice a change's usual second. One that ran
   // out of time could never be closed.
