@@ -582,6 +582,17 @@ fn Planners.outlook(self, round: Int, query: Str = "") -> Reply {
   @bo.get("{@path}/rounds/{round}/outlook{query}")
 }
 
+// Bo tries these changes.
+fn Planners.trial(self, round: Int, changes: [Text], query: Str = "") -> Reply {
+  @bo.post("{@path}/rounds/{round}/trial{query}", trial_of(changes))
+}
+
+fn trial_of(changes: [Text]) -> Text { `{"boats":[` + changes.join(",") + "]}" }
+
+fn change(boat: Int, area: Str = "null", order: Str = "null") -> Text {
+  "\{\"number\":{boat},\"area\":{area},\"order\":{order}}"
+}
+
 fn pattern_a(legs: Int = 9) -> Text { square_from(Point { x: 25_000, y: 33_000 }, 800, legs) }
 fn pattern_b(legs: Int = 8) -> Text { square_from(Point { x: 24_000, y: 32_000 }, 1000, legs) }
 
@@ -683,17 +694,24 @@ fn refusal(reply: Reply) -> (Text, Int) {
   (reply.text_at("error"), reply.int_at("legs_that_fit"))
 }
 
+// The refusal of this order, which is the same in a trial.
+fn Planners.refusal(self, round: Int, boat: Int, order: Str) -> (Text, Int) {
+  refused = refusal(@ask(round, boat, order))
+  expect refusal(@trial(round, [change(boat, order: order)])) == refused
+  refused
+}
+
 test "a refused pattern says how many legs would fit" with scenarios {
   with_planners("gull", crew => {
-    expect refusal(crew.ask(1, 1, pattern_a(legs: 20))) == ("short_of_fuel", 10)
-    expect refusal(crew.ask(1, 1, pattern_a(legs: 100))) == ("off_chart", 10)
-    expect refusal(crew.ask(1, 2, pattern_b(legs: 12))) == ("too_long", 8)
+    expect crew.refusal(1, 1, pattern_a(legs: 20)) == ("short_of_fuel", 10)
+    expect crew.refusal(1, 1, pattern_a(legs: 100)) == ("off_chart", 10)
+    expect crew.refusal(1, 2, pattern_b(legs: 12)) == ("too_long", 8)
     for round in 1..=2 {
       crew.order(round, 1, pattern_a())
       _ = crew.close(round)
     }
 
-    expect refusal(crew.ask(3, 1, pattern_a(legs: 12))) == ("short_of_fuel", 9)
+    expect crew.refusal(3, 1, pattern_a(legs: 12)) == ("short_of_fuel", 9)
   })
 }
 
@@ -711,6 +729,155 @@ test "only a refused pattern that has legs says so" with scenarios {
 
     crew.assign(3, `{"west":8500,"south":0,"east":9000,"north":48000}`)
     expect refusal(crew.ask(1, 3, ploughed)) == ("outside_area", 2)
+  })
+}
+
+test "a skipper tries another's boat, and the order then does just what the trial said"
+    with scenarios {
+  with_planners("gull", crew => {
+    crew.order(1, 1, pattern_a())
+    before = crew.outlook(1)
+    expect percent_at(before, "plan_percent") == 3.037
+
+    tried = crew.trial(1, [change(2, order: pattern_b())])
+    expect percent_at(tried, "plan_percent") == 8.593
+    expect alone_and_added(tried, 1) == (3.037, 1.905)
+    expect alone_and_added(tried, 2) == (6.688, 5.556)
+    expect tried.int_at("boats.1.order.minutes") == 88
+    expect tried.json_at("boats.1.order.litres") == "408.618"
+
+    expect crew.cy.get(crew.path).text_at("boats.1.order.action") == "hold"
+    expect crew.outlook(1).body == before.body and crew.trial(1, []).body == before.body
+
+    crew.order(1, 2, pattern_b())
+    expect crew.outlook(1).body == tried.body
+    expect percent_at(crew.close(1), "chart.swept_percent") == 8.593
+  })
+}
+
+test "a trial of several areas and orders is the outlook once they're all given" with scenarios {
+  west = `{"west":0,"south":0,"east":20000,"north":48000}`
+  query = "?minute={each(0, 90)}"
+  with_planners("gull", crew => {
+    for round in 1..=2 { _ = crew.close(round) }
+    for _ in 3..=4 { _ = add_boat(crew.ann, crew.path, "cy") }
+    crew.order(3, 1, pattern_a())
+    crew.order(3, 2, pattern_b())
+    changes = [
+      change(4, small_area, pattern_a(legs: 4)),
+      change(1, area: west),
+      change(3, order: go_home),
+    ]
+    tried = crew.trial(3, changes, query)
+
+    crew.assign(4, small_area)
+    crew.assign(1, west)
+    crew.order(3, 4, pattern_a(legs: 4))
+    crew.order(3, 3, go_home)
+    expect crew.outlook(3, query).body == tried.body
+    expect [1, 3].all(boat => alone_and_added(tried, boat) == (0, 0))
+  })
+}
+
+const small_area = `{"west":24000,"south":32000,"east":26000,"north":34000}`
+
+test "a trial's area withdraws or refuses a pattern, as a real one would" with scenarios {
+  with_planners("gull", crew => {
+    crew.order(1, 1, pattern_a())
+    before = crew.bo.get(crew.path)
+    tried = crew.trial(1, [change(1, area: small_area)])
+    expect tried.text_at("boats.0.order.action") == "hold"
+      and percent_at(tried, "plan_percent") == 0
+
+    corner = `{"west":0,"south":0,"east":10000,"north":10000}`
+    expect refusal(crew.trial(1, [change(1, small_area, pattern_a())])) == ("outside_area", 4)
+    expect refusal(crew.trial(1, [change(1, corner, pattern_a())])) == ("outside_area", 0)
+    expect crew.bo.get(crew.path).body == before.body
+  })
+}
+
+test "a trial names the first boat that's refused, and checks its list" with scenarios {
+  with_planners("gull", crew => {
+    (thirsty, slow) = (change(1, order: pattern_a(legs: 20)), change(2, order: pattern_b(legs: 12)))
+    reason = crew.ask(1, 2, pattern_b(legs: 12)).text_at("message")
+    expect crew.trial(1, [slow, thirsty]).text_at("message") == "Boat 2 (Tern): {reason}"
+    expect crew.trial(1, [thirsty, slow]).text_at("message").starts_with("Boat 1 (Puffin): ")
+
+    route = crew.trial(1, [change(2, order: search(0, 48_000))])
+    expect route.text_at("error") == "too_long" and not route.contains("legs_that_fit")
+    expect route.text_at("message").starts_with("Boat 2 (Tern): ")
+
+    for unknown in [-1, 0, 3] {
+      expect crew.trial(1, [slow, change(unknown)]).status() == 404
+    }
+
+    expect crew.trial(1, [slow, change(1), change(2)]).status() == 400
+    expect crew.trial(1, [change(1, area: `{"west":9,"south":0,"east":9,"north":9}`)]).status()
+      == 400
+    expect crew.trial(1, [], "?minute=91").status() == 400
+  })
+}
+
+test "a boat without a skipper can be tried" with scenarios {
+  with_planners("gull", crew => {
+    expect crew.cy.delete("{crew.path}/boats/2/skipper").status() == 204
+    expect percent_at(crew.trial(1, [change(2, order: pattern_b())]), "plan_percent") == 6.688
+  })
+}
+
+// What each of the planning routes says to this member.
+fn look_ahead(member: TestClient, path: Str, round: Int, query: Str = "") -> List<Reply> {
+  at = "{path}/rounds/{round}"
+  [member.get("{at}/outlook{query}"), member.post("{at}/trial{query}", trial_of([]))]
+}
+
+test "a trial doesn't find the dinghy, and only the crew looks ahead into the open round"
+    with scenarios {
+  with_planners("n54", crew => {
+    (square, outsider) = (square_from(Point { x: 19_000, y: 31_000 }, spacing: 500), sign_up("di"))
+    expect percent_at(crew.trial(1, [change(1, order: square)]), "plan_percent") == 2.461
+    expect crew.bo.get(crew.path).text_at("status") == "searching"
+    for round in 0..=2 {
+      for reply in look_ahead(crew.ann, crew.path, round) {
+        expect if round == 1 { reply.status() == 200 } else { is_conflict(reply, "wrong_round") }
+      }
+
+      for query in ["", "?minute=91"] {
+        expect look_ahead(outsider, crew.path, round, query).all(reply => reply.status() == 404)
+      }
+    }
+
+    crew.order(1, 1, square)
+    closed = crew.close(1)
+    expect closed.text_at("found.time") == "06:29"
+    expect percent_at(closed, "chart.swept_percent") == 2.461
+    for round in 0..=2 {
+      expect look_ahead(crew.bo, crew.path, round).all(reply => is_conflict(reply, "over"))
+      expect look_ahead(outsider, crew.path, round).all(reply => reply.status() == 404)
+    }
+  })
+}
+
+fn is_conflict(reply: Reply, code: Str) -> Bool {
+  reply.status() == 409 and reply.text_at("error") == code
+}
+
+test "a trial that races an order and a close sees the round before or after each" with scenarios {
+  with_planners("gull", crew => {
+    replies = simulate(only: [], () => tasks.map_index(3, i => match i {
+      0 => crew.trial(1, [change(2, order: pattern_b())])
+      1 => crew.ask(1, 1, pattern_a())
+      else => crew.close(1)
+    }))
+
+    is_ordered = replies[1].status() == 200
+    if not is_conflict(replies[0], "wrong_round") {
+      saw_order = replies[0].text_at("boats.0.order.action") == "search"
+      expect is_ordered or not saw_order
+      expect replies[0].json_at("plan_percent") == if saw_order { "8.593" } else { "6.688" }
+    }
+
+    expect replies[2].json_at("chart.swept_percent") == if is_ordered { "3.037" } else { "0.000" }
   })
 }
 
@@ -799,19 +966,28 @@ test "nobody else can tell that Ann has an exercise" with scenarios {
   )
 }
 
+// An outlook has too many numbers to pair up for several routes. So the requests about an open
+// round are written out, and the search is called off before the made-up ones.
 test "nor can they tell by looking ahead" with scenarios {
   set_time_limit(10m)
   two_worlds.run(
     scene => scenarios.run(routes.main, settings: ["ROUTES=planning"], scene),
     worlds => {
       (ann, bo) = (sign_up("ann"), sign_up("bo"))
-      _ = worlds.secretly(
-        owner: ann,
-        outsiders: [bo, anonymous()],
-        () => ann.post("/exercises", `{"title":"Tuesday"}`),
-      )
+      outsiders = [bo, anonymous()]
+      started =
+        worlds.secretly(owner: ann, outsiders, () => ann.post("/exercises", `{"title":"Tuesday"}`))
+      path = "/exercises/{started.text_at("id")}"
+      for round in 0..=2 {
+        for query in ["", "?minute=0", "?minute=90", "?minute=91"] {
+          expect look_ahead(bo, path, round, query).all(reply => reply.status() == 404)
+          expect look_ahead(anonymous(), path, round, query).all(reply => reply.status() == 401)
+        }
+      }
+
+      _ = worlds.secretly(owner: ann, outsiders, () => ann.post("{path}/call-off", ""))
     },
-    except: ["POST /login"],
+    except: ["POST /login", "POST /exercises/:id/rounds/:round/trial"],
   )
 }
 
@@ -838,6 +1014,9 @@ fn set_up_crew(name: Str) -> Customer {
   for order in every_pattern {
     expect skipper.put("{path}/rounds/2/orders/1", order).status() == 200
   }
+
+  tried = trial_of([change(2, whole_chart, every_pattern[0])])
+  expect skipper.post("{path}/rounds/2/trial", tried).status() == 200
 
   named = json.object().put("title", name).put("seed", name).finish()
   ended = "/exercises/{coordinator.post("/exercises", named).text_at("id")}"
@@ -949,6 +1128,10 @@ test "the crew can't tell which dinghy they're looking for, until the debrief" w
 
         expect same_for_both(member, "GET", "/rounds/{round}/outlook") == 200
         expect same_for_both(member, "GET", "/rounds/{round + 1}/outlook") == 409
+        for (legs, status) in [(6, 200), (100, 422)] {
+          tried = trial_of([change(2, whole_chart, pattern_a(legs))])
+          expect same_for_both(member, "POST", "/rounds/{round}/trial", tried) == status
+        }
       }
 
       expect same_for_both(bo, "POST", "/rounds/{round}/close") == 403

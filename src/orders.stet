@@ -13,7 +13,7 @@ pub Order is Json { tag = :member("action") }
 pub fn give(edit ordered: Boat, order: Order) {
   carry_out(edit ordered, order) catch refusal {
     if order is :search(asked) and legs_that_fit(ordered, asked.pattern) is some(legs) {
-      fail error.with_attachment(refusal, legs_field, "{legs}".into_bytes())
+      fail error.with_attachment(refusal, legs_key, "{legs}".into_bytes())
     }
 
     fail refusal
@@ -76,18 +76,30 @@ fn explain(refusal: Refusal) -> error.Error {
   }
 }
 
-const legs_field = "legs_that_fit"
+// An error's own message can't hold a name, and it has no field for the legs. So these are attached
+// to it, for `respond_to`.
+const legs_key = "legs_that_fit"
+const boat_key = "boat"
+
+pub fn naming_boat(refusal: error.Error, number: Int, name: Str) -> error.Error {
+  error.with_attachment(refusal, boat_key, "Boat {number} ({name})".into_bytes())
+}
+
+fn attached(failure: error.Error, key: Str) -> Text? {
+  (_, value) = try failure.attachments().first_where(((name, _)) => name == key)
+  copy try value.utf8()
+}
 
 data RefusalView is Json { error: Text, message: Text, legs_that_fit: Int? }
 
-// The usual response to a failure, with what `give` adds to a refused pattern.
+// The usual response to a failure, with whatever was attached to a refused pattern.
 pub fn respond_to(request: Request, failure: error.Error) -> Response {
-  (_, legs) = failure.attachments().first_where(((name, _)) => name == legs_field)
-    else return http.coded_errors(request, failure)
+  if failure.attachments().is_empty() { return http.coded_errors(request, failure) }
+  reason = failure.public_message()
   shown = RefusalView {
     error: failure.client_code(),
-    message: failure.public_message(),
-    legs_that_fit: legs.to_int(),
+    message: if attached(failure, boat_key) is some(which) { "{which}: {reason}" } else { reason },
+    legs_that_fit: attached(failure, legs_key)?.to_int(),
   }
 
   http.json(failure.status, json.encode(shown))

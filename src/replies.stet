@@ -14,6 +14,7 @@ import ./picture
 import ./sea { Area }
 import ./seed { Seed }
 import ./state { State }
+import ./trial { Trial }
 import ./views { DebriefView, ExercisePage, ExerciseView, OutlookView, RoundView }
 
 pub data NewExercise is Json { title: Name, seed: Seed? }
@@ -114,6 +115,19 @@ pub fn show_outlook(
 ) -> OutlookView {
   (planned, latest) = open_round(state, member_id, id, round)
   views.outlook(planned, Outlook(planned, latest, minutes_in))
+}
+
+pub fn try_plan(
+  state: State,
+  member_id: Str,
+  id: Str,
+  round: Int,
+  minutes_in: MinutesIn,
+  changes: Trial,
+) -> OutlookView {
+  (planned, latest) = open_round(state, member_id, id, round)
+  tried = changes.applied_to(planned)
+  views.outlook(tried, Outlook(tried, latest, minutes_in))
 }
 
 pub fn call_off(edit state: State, tx: Tx, id: Str) -> Response {

@@ -9,6 +9,7 @@ import ./outlook { MinutesIn }
 import ./replies { NewBoat, NewExercise }
 import ./sea { Area }
 import ./state { database, State }
+import ./trial { Trial }
 import ./views { DebriefView, ExercisePage, ExerciseView, OutlookView, RoundView }
 
 pub fn add_routes(edit router: http.Router<Text>) {
@@ -43,6 +44,13 @@ pub fn add_planning_routes(edit router: http.Router<Text>) {
   claim never uses saved_state.Database.write
 
   router.read("GET /exercises/:id/rounds/:round/outlook", show_outlook)
+
+  // A trial may hold an order for each of eight boats.
+  router.with(http.Options { max_body: 8 * 65_536 }, roomy => {
+    roomy.with_errors(orders.respond_to, group => {
+      group.read("POST /exercises/:id/rounds/:round/trial", try_plan)
+    })
+  })
 }
 
 // Changes the exercise `id`. The store answers a repeated write from what it kept, without running
@@ -157,6 +165,19 @@ fn show_outlook(
 ) -> OutlookView {
   minute = minutes_in(caller, request, id, ahead)
   database.read(request, state => replies.show_outlook(state, caller.id, id, round, minute))
+}
+
+fn try_plan(
+  caller: SignedIn<Text>,
+  request: Request,
+  id: Str,
+  round: Int,
+  ahead: Later<Ahead>,
+  body: Later<Trial>,
+) -> OutlookView {
+  minute = minutes_in(caller, request, id, ahead)
+  changes = body.read()
+  database.read(request, state => replies.try_plan(state, caller.id, id, round, minute, changes))
 }
 
 fn call_off(caller: SignedIn<Text>, request: Request, id: Str) -> Response {

@@ -17,14 +17,18 @@ pub fn main() {
       router => {
         accounts.add_routes(edit router)
         router.health("/healthz", () => true)
-        if is_planning {
-          router.write("POST /exercises", create)
-          add_planning_routes(edit router)
-        } else {
-          add_routes(edit router)
-        }
+        if is_planning { add_for_planning(edit router) } else { add_routes(edit router) }
       },
       store: database.upkeep(),
     )
   }
+}
+
+fn add_for_planning(edit router: http.Router<Text>) {
+  router.write("POST /exercises", create)
+  router.write("POST /exercises/:id/call-off", call_off)
+  router.read("GET /exercises/:id/rounds/:round/outlook", show_outlook)
+
+  // Made-up trials are too many even alone, and only a write can be excepted from those.
+  router.write("POST /exercises/:id/rounds/:round/trial", try_plan)
 }

@@ -97,6 +97,19 @@ pub fn Worlds.show_outlook(
   @read_alike(state => replies.show_outlook(state, member_id, id, round, minutes_in))
 }
 
+pub fn Worlds.try_plan(
+  self,
+  member_id: Str,
+  id: Str,
+  round: Int,
+  minutes_in: MinutesIn,
+  changes: Trial,
+) -> ProofOnly<Bool> fails nothing {
+  claim result
+
+  @read_alike(state => replies.try_plan(state, member_id, id, round, minutes_in, changes))
+}
+
 pub fn Worlds.show_debrief(self, member_id: Str, id: Str) -> ProofOnly<Bool> fails nothing {
   claim result
 

@@ -18,6 +18,7 @@ import ./person { Name, Person }
 import ./replies
 import ./sea { Area }
 import ./seed { Seed }
+import ./trial { Trial }
 import ./truth { Debrief, Truth }
 
 const max_exercises = 100
