@@ -67,4 +67,6 @@ None.
 - A trial may list no boats, or a boat with neither an area nor an order. Its body may be as large as
   eight orders' bodies.
 - A pattern that's refused with `no_area` has a `legs_that_fit` of 0.
+- The outlook's picture rounds its figures to one decimal place, as a round's does. It draws boats
+  that are in the same place side by side.
 - A member may have eight requests open at once, and gets 429 beyond that.

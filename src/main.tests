@@ -825,10 +825,78 @@ test "a boat without a skipper can be tried" with scenarios {
   })
 }
 
+fn Planners.picture(self, round: Int, query: Str = "") -> Text {
+  reply = @bo.get("{@path}/rounds/{round}/outlook.svg{query}")
+  expect reply.header("content-type").starts_with("image/svg+xml")
+  reply.body
+}
+
+// The points of each line that a picture draws in this style.
+fn lines_in(picture: Str, class: Str) -> List<Text> {
+  picture.split_text("<polyline class='{class}'")
+    .list()[1..]
+    .map(rest => { copy rest.split('\'').list()[3] })
+}
+
+test "the outlook's picture has the plan, the reports and every earlier sweep" with scenarios {
+  with_planners("gull", crew => {
+    for round in 1..=2 { _ = crew.close(round) }
+    crew.order(3, 1, pattern_a())
+    crew.order(3, 2, pattern_b())
+    picture = crew.picture(3)
+    for words in [
+      "Outlook for 09:45, round 3 of 8",
+      "These orders have a 10.9% chance",
+      "Searches: 3.4% alone, adds 1.7%",
+      "Searches: 9.2% alone, adds 7.5%",
+      "<circle class='report'",
+      "trawler 08:39",
+    ] {
+      expect picture.contains(words)
+    }
+
+    planned = lines_in(picture, "planned")
+    expect planned.size == 2 and lines_in(picture, "area").size == 2
+    expect planned[0].starts_with("400,240 400,228 ") and planned[1].starts_with("384,256 384,240 ")
+    expect lines_in(picture, "earlier").is_empty()
+    for minute in [0, 90] {
+      expect crew.picture(3, "?minute={minute}").count("width='16' height='16'")
+        == crew.outlook(3, "?minute={minute}").int_at("cells.size")
+    }
+
+    expect crew.bo.get("{crew.path}/rounds/3/outlook.svg?minute=91").status() == 400
+
+    for round in 4..=5 {
+      _ = crew.close(round - 1)
+      later = crew.picture(round)
+      expect lines_in(later, "earlier") == planned and lines_in(later, "planned").is_empty()
+    }
+  })
+}
+
+test "the outlook's picture shows every boat, with its name escaped and shortened" with scenarios {
+  with_planners("gull", crew => {
+    boat = json.object().put("name", "<b>" + "n".repeat(77)).put("class", "inshore")
+    _ = crew.ann.post("{crew.path}/boats", boat.put("skipper", "bo").finish())
+    crew.assign(1, `{"west":18500,"south":26500,"east":24500,"north":39500}`)
+    crew.order(1, 2, go_home)
+    picture = crew.picture(1, "?minute=0")
+    for words in ["Its area has 36.5%", "Holds", "Returns home", "No area", "&lt;b&gt;nnn", "n…<"] {
+      expect picture.contains(words)
+    }
+
+    for x in [8, 24, 40] { expect picture.contains("<circle cx='{x}' cy='384'") }
+  })
+}
+
 // What each of the planning routes says to this member.
 fn look_ahead(member: TestClient, path: Str, round: Int, query: Str = "") -> List<Reply> {
   at = "{path}/rounds/{round}"
-  [member.get("{at}/outlook{query}"), member.post("{at}/trial{query}", trial_of([]))]
+  [
+    member.get("{at}/outlook{query}"),
+    member.get("{at}/outlook.svg{query}"),
+    member.post("{at}/trial{query}", trial_of([])),
+  ]
 }
 
 test "a trial doesn't find the dinghy, and only the crew looks ahead into the open round"
@@ -1127,6 +1195,7 @@ test "the crew can't tell which dinghy they're looking for, until the debrief" w
         }
 
         expect same_for_both(member, "GET", "/rounds/{round}/outlook") == 200
+        expect same_for_both(member, "GET", "/rounds/{round}/outlook.svg") == 200
         expect same_for_both(member, "GET", "/rounds/{round + 1}/outlook") == 409
         for (legs, status) in [(6, 200), (100, 422)] {
           tried = trial_of([change(2, whole_chart, pattern_a(legs))])

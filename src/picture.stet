@@ -1,12 +1,17 @@
 // A round's chart as an SVG picture, with north at the top.
+part outlook_picture
+
 import markup
+import unicode
 import ./chart { Chart }
 import ./day { time_text }
 import ./drift { Course }
 import ./exercise { Exercise }
 import ./grid { Cell }
 import ./logbook { Logbook, Round }
+import ./outlook { Outlook }
 import ./sea { Point }
+import ./sweep { Sweep }
 
 const style: Html = embed "picture-style.html"
 
@@ -35,12 +40,17 @@ pub fn draw(shown: Exercise, round: Int, chances: Chart, real: Course?) -> Html 
     outcome(log, real),
   ]
 
+  sheet(layers, [heading(shown, log, chances), fuel(shown, log)])
+}
+
+// The layers go on the sea, and the panel beside it.
+fn sheet(layers: [Html], panel: [Html]) -> Html {
   """
     <svg xmlns="http://www.w3.org/2000/svg" viewBox="-64 -16 1130 820" width="1130" height="820">
     {style}<rect x="-64" y="-16" width="1130" height="820" fill="#fff"/>
     <rect x="-56" width="56" height="{side}" fill="#e9dfbd"/>
     <svg width="{side}" height="{side}"><rect width="{side}" height="{side}" fill="#eef6fa"/>{layers}</svg>
-    {scales()}<g transform="translate(792 0)">{heading(shown, log, chances)}{fuel(shown, log)}</g></svg>
+    {scales()}<g transform="translate(792 0)">{panel}</g></svg>
     """
 }
 
@@ -130,18 +140,22 @@ fn areas(shown: Exercise, round: Int) -> Html {
 // The last round's sweeps, and where the boats ended it.
 fn boats(log: Logbook) -> Html {
   round = log.rounds.last() else return ""
-  var marks = Html.join(round.sweeps.map(sailed => {
-    line(sailed.track.waypoints.map(at => at.point()), "sweep", boat_colours[sailed.boat - 1])
-  }))
-
+  var marks = tracks(round.sweeps, "sweep")
   for i, fix in round.boats {
-    (x, y) = (across(fix.position.point()), down(fix.position.point()))
-    marks.add(
-      "<circle cx='{x}' cy='{y}' r='8' fill='{boat_colours[i]}'/><text class='tag boat' x='{x}' y='{y + 4}'>{i + 1}</text>"
-    )
+    marks.add(marker(i + 1, across(fix.position.point()), down(fix.position.point())))
   }
 
   marks
+}
+
+fn tracks(sweeps: [Sweep], class: Str) -> Html {
+  Html.join(sweeps.map(sailed => {
+    line(sailed.track.waypoints.map(at => at.point()), class, boat_colours[sailed.boat - 1])
+  }))
+}
+
+fn marker(boat: Int, x: Int, y: Int) -> Html {
+  "<circle cx='{x}' cy='{y}' r='8' fill='{boat_colours[boat - 1]}'/><text class='tag boat' x='{x}' y='{y + 4}'>{boat}</text>"
 }
 
 fn outcome(log: Logbook, real: Course?) -> Html {
@@ -172,14 +186,18 @@ fn heading(shown: Exercise, log: Logbook, chances: Chart) -> Html {
 
   var panel: Html = "<text class='title' y='20'>{shown.title}</text><text y='44'>{stage}, {time_text(log.minute())}</text>"
   for i, fact in facts { panel.add("<text y='{80 + 20 * i}'>{fact}</text>") }
-  if chances.cells.first() is some(best) {
-    panel.add("<text y='204'>Chance per square, up to {rounded(best.percent)}</text>")
-    for i, shade in shades {
-      panel.add("<rect x='{35 * i}' y='212' width='35' height='14' fill='{shade}'/>")
-    }
+  panel.add(key(chances.cells))
+  panel
+}
+
+fn key(cells: [Cell]) -> Html {
+  best = cells.first() else return ""
+  var marks: Html = "<text y='204'>Chance per square, up to {rounded(best.percent)}</text>"
+  for i, shade in shades {
+    marks.add("<rect x='{35 * i}' y='212' width='35' height='14' fill='{shade}'/>")
   }
 
-  panel
+  marks
 }
 
 fn rounded(percent: grid.Percent) -> Text { "{F64(percent).to_fixed(1)}%" }

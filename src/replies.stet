@@ -117,6 +117,17 @@ pub fn show_outlook(
   views.outlook(planned, Outlook(planned, latest, minutes_in))
 }
 
+pub fn show_outlook_picture(
+  state: State,
+  member_id: Str,
+  id: Str,
+  round: Int,
+  minutes_in: MinutesIn,
+) -> Text {
+  (planned, latest) = open_round(state, member_id, id, round)
+  picture.draw_outlook(planned, Outlook(planned, latest, minutes_in)).xml()
+}
+
 pub fn try_plan(
   state: State,
   member_id: Str,

@@ -44,6 +44,7 @@ pub fn add_planning_routes(edit router: http.Router<Text>) {
   claim never uses saved_state.Database.write
 
   router.read("GET /exercises/:id/rounds/:round/outlook", show_outlook)
+  router.read("GET /exercises/:id/rounds/:round/outlook.svg", show_outlook_picture)
 
   // A trial may hold an order for each of eight boats.
   router.with(http.Options { max_body: 8 * 65_536 }, roomy => {
@@ -165,6 +166,21 @@ fn show_outlook(
 ) -> OutlookView {
   minute = minutes_in(caller, request, id, ahead)
   database.read(request, state => replies.show_outlook(state, caller.id, id, round, minute))
+}
+
+fn show_outlook_picture(
+  caller: SignedIn<Text>,
+  request: Request,
+  id: Str,
+  round: Int,
+  ahead: Later<Ahead>,
+) -> Response {
+  minute = minutes_in(caller, request, id, ahead)
+  svg = database.read(request, state => {
+    replies.show_outlook_picture(state, caller.id, id, round, minute)
+  })
+
+  http.bytes(200, "image/svg+xml", svg.into_bytes())
 }
 
 fn try_plan(

@@ -97,6 +97,18 @@ pub fn Worlds.show_outlook(
   @read_alike(state => replies.show_outlook(state, member_id, id, round, minutes_in))
 }
 
+pub fn Worlds.show_outlook_picture(
+  self,
+  member_id: Str,
+  id: Str,
+  round: Int,
+  minutes_in: MinutesIn,
+) -> ProofOnly<Bool> fails nothing {
+  claim result
+
+  @read_alike(state => replies.show_outlook_picture(state, member_id, id, round, minutes_in))
+}
+
 pub fn Worlds.try_plan(
   self,
   member_id: Str,

@@ -1,0 +1,106 @@
+// The outlook as a picture, on the same sheet as a round's chart.
+part of picture
+
+const outlook_style: Html = embed "outlook-style.html"
+
+// The room beside the chart, in pixels.
+const panel_width = 266
+
+pub fn draw_outlook(planned: Exercise, ahead: Outlook) -> Html {
+  earlier = planned.log.rounds.flat_map(played => played.sweeps)
+  layers = [
+    outlook_style,
+    heat(ahead.cells),
+    graticule(),
+    tracks(earlier, "earlier"),
+    reports(planned.log),
+    areas(planned, planned.log.rounds.size),
+    tracks(planned.planned_sweeps(), "planned"),
+    waiting_boats(planned),
+  ]
+
+  sheet(layers, [outlook_heading(planned, ahead), figures(planned, ahead)])
+}
+
+// Boats that are in one place, as they all are at the launch, are drawn side by side. They run
+// toward the middle of the chart, so that none is pushed off it.
+fn waiting_boats(planned: Exercise) -> Html {
+  Html.join(List.filled_by(planned.boats.size, i => {
+    at = planned.boats[i].position
+    alongside = planned.boats[..i].count(other => other.position == at)
+    inward = if at.x < sea.chart_size / 2 { 1 } else { -1 }
+    marker(i + 1, inset(across(at.point())) + inward * 16 * alongside, inset(down(at.point())))
+  }))
+}
+
+// The chart's edge would hide half of a marker, and its number.
+fn inset(pixel: Int) -> Int { pixel.clamp(8, side - 8) }
+
+fn outlook_heading(planned: Exercise, ahead: Outlook) -> Html {
+  """
+    <text class="title" y="20">{shortened(planned.title, font_size: 20, room: panel_width)}</text>
+    <text y="44">Outlook for {time_text(ahead.minute)}, round {ahead.round} of {day.round_count}</text>
+    <text y="80">These orders have a {rounded(ahead.plan_percent)} chance</text>
+    <text y="100">Off the chart: {rounded(ahead.off_chart_percent)}</text>
+    <text class="small" y="140">Dashed boxes are the boats' areas.</text>
+    <text class="small" y="156">Bold lines are their planned tracks.</text>
+    <text class="small" y="172">Faint lines are earlier sweeps.</text>{key(ahead.cells)}
+    """
+}
+
+fn figures(planned: Exercise, ahead: Outlook) -> Html {
+  indent = 22
+  var rows: Html = ""
+  for i, worth in ahead.boats {
+    (shown, y) = (planned.boats[i], 270 + 60 * i)
+    area = worth.area_percent.map(share => "Its area has {rounded(share)}") else "No area"
+    order = match shown.plan {
+      :hold => "Holds"
+      :return_home => "Returns home"
+      :search(_) =>
+        "Searches: {rounded(worth.alone_percent)} alone, adds {rounded(worth.adds_percent)}"
+    }
+
+    rows.add("""
+      {marker(i + 1, 8, y - 5)}<text x="{indent}" y="{y}">{shortened(shown.name, font_size: 14, room: panel_width - indent)}</text>
+      <text class="small" x="{indent}" y="{y + 17}">{area}</text>
+      <text class="small" x="{indent}" y="{y + 32}">{order}</text>
+      """)
+  }
+
+  rows
+}
+
+// Cuts a name to fit in `room` pixels, and marks the cut.
+fn shortened(name: Str, font_size: Int, room: Int) -> Text {
+  tenths = room * 10 / font_size
+  letters = unicode.graphemes(name).list()
+  if letters.sum(letter => tenths_wide(letter)) <= tenths { return name }
+
+  var kept = "", width = tenths_wide("…")
+  for letter in letters {
+    width += tenths_wide(letter)
+    if width > tenths { break }
+    kept.add(letter)
+  }
+
+  "{kept}…"
+}
+
+// In tenths of the font's size. The viewer chooses the font, so this allows for a wide, bold one.
+fn tenths_wide(letter: Str) -> Int {
+  if letter.size > 1 { return 14 }
+  match letter[0] {
+    ' ' | '.' | ',' | 'i' | 'j' | 'l' | 'I' => 4
+    'm' | 'w' | 'M' | 'W' | '@' | '%' => 11
+    'a'..='z' | '0'..='9' => 7
+    else => 9
+  }
+}
+
+test "a name is only cut if it's too wide, and never inside a letter" {
+  expect shortened("Margaret and John Mills", 14, 244) == "Margaret and John Mills"
+  expect shortened("n".repeat(80), 14, 244) == "n".repeat(22) + "…"
+  expect shortened("W".repeat(80), 14, 244) == "W".repeat(14) + "…"
+  expect shortened("🇮🇪".repeat(40), 14, 244) == "🇮🇪".repeat(11) + "…"
+}
