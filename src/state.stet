@@ -1,6 +1,6 @@
 // The stored data, and the rules that every change to it follows. The tables are private, so the
 // methods here are the only way to an exercise, and each says who may use it.
-part secrecy
+part promises, secrecy
 
 import error
 import server/http { Response }
@@ -8,7 +8,7 @@ import server/saved_state { Tx }
 import server/store
 import ./boat { Boat }
 import ./briefing
-import ./chart { Chart }
+import ./chart { Chart, Prospect }
 import ./day
 import ./exercise { Exercise }
 import ./logbook { Logbook }
@@ -18,7 +18,7 @@ import ./person { Name, Person }
 import ./replies
 import ./sea { Area }
 import ./seed { Seed }
-import ./trial { Trial }
+import ./trial { Change, Trial }
 import ./truth { Debrief, Truth }
 
 const max_exercises = 100
@@ -216,6 +216,13 @@ pub fn State.close_round(edit self, tx: Tx, id: Str, round: Int) {
       and played.sweeps == earlier.planned_sweeps()
       and played.report == real.report_in(round, played.find)
       and played.find == real.find_in(round, played.sweeps)
+  }
+
+  // Its chart records the chance that the orders had beforehand.
+  claim if succeeds {
+    (old self).exercises.row(id) is some(earlier)
+      and @charts.row((id, round))?.swept_percent
+        == Prospect(earlier.log).chance_of(earlier.planned_sweeps())
   }
 
   var exercise = @coordinated_by(tx.user_id, id)

@@ -188,6 +188,82 @@ test "a skipper can still leave an exercise that has such a round" {
   expect tx.broken_rule is none
 }
 
+const some_areas: List<Area> = [
+  Area { west: 0, south: 0, east: 48_000, north: 48_000 },
+  Area { west: 24_000, south: 32_000, east: 26_000, north: 34_000 },
+]
+
+fn square_order(legs: pattern.Legs) -> Order {
+  shape = ExpandingSquare {
+    start: Position { x: 25_000, y: 33_000 },
+    heading: 0,
+    spacing: 800,
+    legs,
+  }
+
+  :search(orders.Search { pattern: :expanding_square(shape) })
+}
+
+// Gives all of the areas and then all of the orders, and returns the exercise that results.
+fn State.really_give(edit self, changes: [Change]) -> Exercise {
+  [ann, bo] =
+    ["ann", "bo"].map(name => saved_state.fake_tx(name, Moment.epoch())) else panic("there are two")
+  for change in changes {
+    if change.area is some(area) { @assign_area(ann, "0", change.number, area) }
+  }
+
+  for change in changes {
+    if change.order is some(order) { @give_order(bo, "0", 1, change.number, order) }
+  }
+
+  @exercise_for("ann", "0")
+}
+
+// Boat 1 already has an area and a pattern, and boat 2 has neither.
+test "any trial of two boats ends as the real requests do, even if it's refused" {
+  var prepared = State {}
+  prepared.start_as("ann", "0")
+  _ = prepared.exercises.update(
+    "0",
+    row => row.boats.push(Boat("Tern", :all_weather, person("bo"))),
+  )
+  actual = prepared.really_give([Change { number: 1, area: some_areas[0], order: square_order(9) }])
+
+  areas: List<Area?> = [none, some_areas[0], some_areas[1]]
+  given: List<Order?> = [
+    none,
+    some(:return_home),
+    square_order(4),
+    square_order(20),
+    square_order(100),
+  ]
+  choices = areas.flat_map(area => given.map(order => Change { number: 1, area, order }))
+  for first in choices {
+    for second in choices {
+      changes = [Change { ..first, number: 2 }, second]
+      var state = copy prepared
+
+      // allow(lost-edit): Each case starts again from `prepared`.
+      real = outcome(() => state.really_give(changes))
+      match (outcome(() => Trial { boats: changes }.applied_to(actual)), real) {
+        (:replied(tried), :replied(done)) => expect tried == done
+        (:refused(tried), :refused(done)) => {
+          expect tried.status == done.status and tried.code == done.code
+          expect tried.reason == done.reason and tried.attachments()[0] == done.attachments()[0]
+        }
+        else => panic("only one of them was refused")
+      }
+    }
+  }
+}
+
+test "an outlook starts from the saved chart, even if an earlier version drew it" {
+  var state = State {}
+  state.start_as("ann", "0")
+  _ = state.charts.update(("0", 0), row => row.cells.reverse())
+  expect replies.show_outlook(state, "bo", "0", 1, 0).cells == state.chart_for("bo", "0", 0).cells
+}
+
 test "an exercise that's over stays over" {
   var before = State {}, tx = saved_state.fake_tx("ann", Moment.epoch())
   before.start_as("ann", "0")
