@@ -1,6 +1,7 @@
 // Plays the largest exercise that the limits allow on the built server, and kills it halfway. Then
-// it plays one whose charts are among the slowest to draw. It starts in an empty folder, with the
-// program's path in PROGRAM, a free port in PORT, and its address in URL.
+// it plays one whose charts are among the slowest to draw. Each round is tried before it's ordered.
+// It starts in an empty folder, with the program's path in PROGRAM, a free port in PORT, and its
+// address in URL.
 import exec
 import json { Json }
 import settings
@@ -12,6 +13,7 @@ data Started is Json { id: Text }
 data Waypoint is Json { x: Int, y: Int }
 data Fix { fuel_litres: F64 }
 data Chart { swept_percent: F64 }
+data Outlook is Json { plan_percent: F64 }
 data Round is Json { boats: List<Fix>, chart: Chart }
 
 const boats = 8
@@ -53,15 +55,28 @@ fn launch(api: web.Client, seed: Str) -> Text {
 fn send_every_boat(api: web.Client, id: Str, round: Int, waypoints: List<Waypoint>) {
   route = json.object().put("type", "route").put("waypoints", waypoints)
   order = json.object().put("action", "search").object("pattern", route).finish()
+  changes = List.filled_by(boats, i => "\{\"number\":{i + 1},\"order\":{order}}").join(",")
+  trial: Text = "\{\"boats\":[{changes}]}"
+  began = Clock.monotonic()
+  tried = api.post_json<json.RawJson>("/exercises/{id}/rounds/{round}/trial", trial)
+  Console.print("trying round {round} took {Clock.monotonic() - began}")
+
   for number in 1..=boats {
     put(api, "/exercises/{id}/rounds/{round}/orders/{number}", order)
+  }
+
+  if api.get_json<json.RawJson>("/exercises/{id}/rounds/{round}/outlook") != tried {
+    panic("the outlook isn't what the trial said")
   }
 }
 
 fn close(api: web.Client, id: Str, round: Int) -> Round {
+  _ = api.get("/exercises/{id}/rounds/{round}/outlook.svg")
+  promised = api.get_json<Outlook>("/exercises/{id}/rounds/{round}/outlook").plan_percent
   began = Clock.monotonic()
   played = api.post_json<Round>("/exercises/{id}/rounds/{round}/close", "\{}")
   Console.print("round {round} took {Clock.monotonic() - began}")
+  if played.chart.swept_percent != promised { panic("the round didn't keep its promise") }
   played
 }
 
