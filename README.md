@@ -6,7 +6,8 @@ skippers send patterns, and the coordinator closes the round, however many real 
 service drifts the real dinghy and thousands of possible ones with the tide and wind, weighs those
 by what each sweep could have seen, and returns a new chart of chances and each boat's fuel. Some
 rounds also bring a passer-by's report, which may be mistaken. The search ends at the find, so a
-report that's timed after it never comes in.
+report that's timed after it never comes in. Before a round is closed, the crew can look ahead into
+it, and try out areas and patterns.
 
 ## Running it
 
@@ -27,8 +28,12 @@ Here Ann plays a round by herself:
     ann $it/rounds/0/chart.svg > launch.svg
     ann $it/boats --json '{"name":"Puffin","class":"inshore","skipper":"ann"}'
     ann $it/boats/1/area -X PUT --json '{"west":18000,"south":26000,"east":32000,"north":40000}'
-    ann $it/rounds/1/orders/1 -X PUT --json '{"action":"search","pattern":{"type":"expanding_square",
+    order='{"action":"search","pattern":{"type":"expanding_square",
       "start":{"x":25000,"y":33000},"heading":0,"spacing":800,"legs":9}}'
+    ann $it/rounds/1/trial --json '{"boats":[{"number":1,"order":'"$order"'}]}' |
+      grep -o '"plan_percent":[0-9.]*'
+    ann $it/rounds/1/orders/1 -X PUT --json "$order"
+    ann $it/rounds/1/outlook.svg > plan-1.svg
     ann $it/rounds/1/close -X POST
     ann $it/rounds/1/chart.svg > round-1.svg
 
@@ -50,6 +55,9 @@ is at (0, 24000). Headings are compass degrees. Rounds and boats are numbered fr
 | `DELETE …/boats/:n/skipper` | coordinator or its skipper | Leaves the boat without one |
 | `PUT …/boats/:n/area` | coordinator | `{west, south, east, north}` |
 | `PUT …/rounds/:round/orders/:n` | its skipper | `{action}` is `search` with a `pattern`, `hold` or `return_home` |
+| `GET …/rounds/:round/outlook` | crew | The open round at `?minute=` (0 to 90, or 45), and what its orders are worth |
+| `GET …/rounds/:round/outlook.svg` | crew | The same as a picture, with the planned tracks and earlier sweeps |
+| `POST …/rounds/:round/trial` | crew | `{boats: [{number, area?, order?}]}` gives the outlook that those would have. It takes `?minute=`, and saves nothing |
 | `POST …/rounds/:round/close` | coordinator | Plays the round, and returns it |
 | `GET …/rounds/:round` | crew | The chart, the fuel, and any report or find. Round 0 is the launch |
 | `GET …/rounds/:round/chart.svg` | crew | The same as a picture |
@@ -71,12 +79,27 @@ is at (0, 24000). Headings are compass degrees. Rounds and boats are numbered fr
 A boat cruises to its pattern's start, searches along it, and waits at its end. One with no order
 holds its position and burns nothing. Going home takes a round, and fills the tank. A pattern gets
 422 if it's `off_chart`, has `no_area`, is `outside_area`, leaves the boat `short_of_fuel` to get
-home, or is `too_long` for the round.
+home, or is `too_long` for the round. If it has `legs`, the refusal has `legs_that_fit`, which is the
+most that would be accepted, or 0.
 
 A chart's `cells` are 1 km squares, named by their centres, with the likeliest first. They show the
 end of the round, and the dinghy keeps moving, so aim ahead: `drift_ahead` is how far it's expected
-to go in the next one. `swept_percent` is the chance that the round's sweeps had. A square whose
-chance rounds to 0.000% is left out, though the dinghy could still be there.
+to go in the next one. `swept_percent` is the chance that the round's sweeps had, which is
+the `plan_percent` of its last outlook. A square whose chance rounds to 0.000% is left out, though
+the dinghy could still be there.
+
+An outlook has the `round`, the minute's `time`, and the `cells` and `off_chart_percent` for then.
+Those allow for the closed rounds, but not for the open round's orders. `plan_percent` is the chance
+that those orders find the dinghy in this round. Each of its `boats` is as the exercise shows it, with:
+
+| Figure | What |
+|-|-|
+| `area_percent` | The squares whose centres are in its area, if it has one. The west and south edges count, but not the east and north |
+| `alone_percent` | What `plan_percent` would be if every other boat held |
+| `adds_percent` | How much `plan_percent` would fall if this boat held |
+
+A trial assigns each area and then gives each order, for any boats, and is refused as those would
+be. With eight boats in round 8, an outlook or a trial took about 0.12 s, and a close about 0.18 s.
 
 ## What's proved, and what's tested
 
@@ -98,6 +121,13 @@ Proved, for calls that return, and trusting the library's sign-in and store:
 - Each chart is drawn from the crew's log alone, and adds up to 100%. An empty look never adds
   weight to a possible dinghy, never rules one out, and leaves alone those that were out of sight.
   Adding more dinghies after a report keeps their total weight.
+- A round records exactly the `plan_percent` that its outlook had just before the close, at any
+  minute, and whatever report or find it brings.
+- An outlook's squares are the latest chart's at minute 0, and add up to 100% at other minutes.
+- Outlooks and trials save nothing, and don't depend on the real dinghy or on news that's to come.
+- If a trial of one boat is answered, and its area and order are then really given, the outlook is
+  the same as that answer. A longer trial changes each listed boat in that way, and nothing else.
+- `legs_that_fit` is a number of legs that the boat accepts, or 0, and it accepts no more.
 - An exercise or a chart is only looked up for its crew, and the debrief only once the search is over.
 - Only the coordinator changes an exercise, except that a skipper may change their own boat's order
   and skipper. Only its skipper sends a boat anywhere.
@@ -117,6 +147,10 @@ Only tested:
   code's own tests of those.
 - That a skipper's request becomes their boat's order, and that a round's reply shows the saved
   chart and fuel.
+- That an outlook's reply and picture show its squares, that those are in the right places after
+  minute 0, and each boat's three figures.
+- That a trial is refused just when the real requests would be, and with the same error. That a
+  refusal's reply carries `legs_that_fit` and, in a trial, the boat's name.
 - That a round's reply, its picture and the debrief's reply show the saved reports, and that the
   debrief is right about which were true.
 - That a seed's briefing, drift, luck and reports stay the same from one version to the next. 501
@@ -130,7 +164,7 @@ Only tested:
   Late in long, empty searches by three boats, the top 40 squares of 71 charts were all within 3.5.
 - That each route keeps crews apart, even when a write is repeated, and that a deleted account
   leaves all its exercises.
-- The list of exercises, the JSON, the picture, and races, crashes and disk faults while a round
+- The list of exercises, the JSON, the pictures, and races, crashes and disk faults while a round
   closes.
 
 The limits of 100 exercises and 8 boats are checked at run time.
