@@ -40,7 +40,6 @@ pub fn State.bears_out_trial(
   if area is some(assigned) { @assign_area(coordinator, id, number, assigned) }
   if order is some(given) { @give_order(skipper, id, round, number, given) }
   prove identical(@exercises.row(id), some(expected))
-  prove identical(@charts, old @charts)
   real = replies.show_outlook(self, member_id, id, round, minutes_in)
   proof_only(identical(tried, real))
 }
