@@ -1,7 +1,10 @@
 # Notes
 
 ## Open questions about the spec
-None.
+- Should an exercise with a drawn seed be run again while its search is still on? The ticket says
+  "however far that one got", but that would break rule 2: the coordinator could call the rerun off,
+  and read the original's seed and dinghy in its debrief. Even playing it would show the reports to
+  come. So rule 2 is kept, and that one request is refused until the original is over or called off.
 
 ## Rules that must always hold
 1. The dinghy drifts where the seed says. Nothing that we do moves it toward us or away. A seed
@@ -24,6 +27,10 @@ None.
     really given.
 12. Outlooks and trials use only what the crew already knows. However many we ask for, they tell
     nothing of the real dinghy, or of a report or a find that's still to come.
+13. A rerun is the same search as its original: the same boats, areas and orders bring the same
+    charts, reports and find.
+14. Running an exercise again changes nothing in the original, and nothing that we later do to either
+    one, even deleting it, changes the other.
 
 ## Other rules
 - A pattern that leaves its boat's area, or doesn't fit in the round, is refused.
@@ -31,7 +38,8 @@ None.
 - The coordinator closes a round whenever they like, without waiting for orders. There are no
   deadlines.
 - A coordinator may choose the seed, and the crew is told so. A seed that's known or guessed can be
-  played elsewhere, which shows its dinghy. The owner accepts that.
+  played elsewhere, which shows its dinghy. The owner accepts that. So an exercise whose
+  `is_seed_chosen` is true, as a rerun's is, may be run again while its search is still on.
 - The odds come from a sample of thousands of dinghies, which is close enough. README.md says how
   far out they've been, with three boats and with eight.
 - There are no invitations. Anyone who can reach the service can join, name members as skippers and
@@ -69,4 +77,10 @@ None.
 - A pattern that's refused with `no_area` has a `legs_that_fit` of 0.
 - The outlook's picture rounds its figures to one decimal place, as a round's does. It draws boats
   that are in the same place side by side.
+- A rerun refuses in this order: a bad body (400), someone outside the crew (404), `not_coordinator`,
+  `still_searching`, and the limit of 100.
+- A rerun's round 0 is its original's saved chart. Its later rounds are played by today's rules, even
+  if an earlier version played the original's.
+- A rerun that's repeated under its `idempotency-key` gets its first reply, even once either exercise
+  is deleted.
 - A member may have eight requests open at once, and gets 429 beyond that.
