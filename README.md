@@ -47,6 +47,7 @@ is at (0, 24000). Headings are compass degrees. Rounds and boats are numbered fr
 | `POST /join`, `POST /login` | anyone | `{name, password}` gives a bearer `token` |
 | `POST /logout`, `DELETE /me` | member | Logs out, or deletes the account |
 | `POST /exercises` | member | `{title, seed?}` starts one, as its coordinator (100 each) |
+| `POST /exercises/:id/rerun` | coordinator | `{title}` starts a new one with the same dinghy, boats and skippers |
 | `GET /exercises` | member | Theirs, newest first. Pass a page's `next` as `?from=` |
 | `GET /exercises/:id` | crew | The status, the boats and their orders, and the briefing |
 | `DELETE /exercises/:id` | coordinator | Deletes it |
@@ -100,6 +101,12 @@ that those orders find the dinghy in this round. Each of its `boats` is as the e
 
 A trial assigns each area and then gives each order, for any boats, and is refused as those would
 be. With eight boats in round 8, an outlook or a trial took about 0.12 s, and a close about 0.18 s.
+
+A rerun is a second go at the same dinghy. It starts at 06:00 with the original's briefing, boats and
+present skippers. Each boat is at the station with a full tank, has no area, and holds. From then on
+it's an ordinary exercise, whose `is_seed_chosen` is true. An exercise can be run again at any
+point, unless its seed was drawn and its search is still on. That gets 409 `still_searching`, since
+the rerun would give its dinghy away, so finish it or call it off first.
 
 ## What's proved, and what's tested
 

@@ -64,7 +64,7 @@ pub type Boat {
 
 pub Boat is store.Row
 
-pub fn Boat.new(name: Name, class: Class, skipper: Person) -> Boat {
+pub fn Boat.new(name: Name, class: Class, skipper: Person?) -> Boat {
   Boat { name, class, skipper, position: sea.station, fuel_ml: class.tank_ml }
 }
 

@@ -53,6 +53,17 @@ pub fn Exercise.check_open(self, round: Int) {
   }
 }
 
+// The same search from the launch, with the same boats and their present skippers.
+pub fn Exercise.afresh(self, title: Name) -> Exercise {
+  Exercise {
+    title,
+    coordinator: @coordinator,
+    is_seed_chosen: true,
+    log: Logbook { briefing: @log.briefing },
+    boats: @boats.map(used => Boat(used.name, used.class, used.skipper)),
+  }
+}
+
 // Returns the boat's number.
 pub fn Exercise.add_boat(edit self, take added: Boat) -> Int {
   @check_searching()

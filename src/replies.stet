@@ -26,6 +26,10 @@ pub fn create(edit state: State, edit tx: Tx, new: NewExercise) -> Response {
   Created(views.exercise(id, exercise)).respond()
 }
 
+pub fn rerun(edit state: State, tx: Tx, id: Str, new_id: Str, title: Name) -> Response {
+  Created(views.exercise(new_id, state.rerun(tx, id, new_id, title))).respond()
+}
+
 pub fn list(state: State, member_id: Str, cursor: Str) -> ExercisePage {
   views.exercise_page(state.exercises_for(member_id, cursor))
 }

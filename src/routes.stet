@@ -6,6 +6,7 @@ import server/saved_state { Edit }
 import server/verbs { Verbs }
 import ./orders { Order }
 import ./outlook { MinutesIn }
+import ./person { Name }
 import ./replies { NewBoat, NewExercise }
 import ./sea { Area }
 import ./state { database, State }
@@ -13,9 +14,10 @@ import ./trial { Trial }
 import ./views { DebriefView, ExercisePage, ExerciseView, OutlookView, RoundView }
 
 pub fn add_routes(edit router: http.Router<Text>) {
-  claim never uses saved_state.Database.write except [create, change]
+  claim never uses saved_state.Database.write except [create, rerun, change]
 
   router.write("POST /exercises", create)
+  router.write("POST /exercises/:id/rerun", rerun)
   router.read("GET /exercises", list)
   router.read("GET /exercises/:id", show)
   router.write("DELETE /exercises/:id", delete)
@@ -69,6 +71,16 @@ fn change(
 
 fn create(caller: SignedIn<Text>, request: Request, new: NewExercise) -> Response {
   database.write(request, caller, (state, tx) => replies.create(edit state, edit tx, new))
+}
+
+data Rerun is Json { title: Name }
+
+// This doesn't use `change`, since a repeat should get the new exercise even if `id` is gone.
+fn rerun(caller: SignedIn<Text>, request: Request, id: Str, new: Rerun) -> Response {
+  database.write(request, caller, (state, tx) => {
+    new_id = tx.new_id()
+    replies.rerun(edit state, tx, id, new_id, new.title)
+  })
 }
 
 data Cursor is http.Query { from: Text = "" }

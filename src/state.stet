@@ -160,6 +160,28 @@ pub fn State.start_exercise(
   exercise
 }
 
+// Starts the exercise `new_id`, with its own copy of the original's dinghy and first chart.
+pub fn State.rerun(edit self, tx: Tx, id: Str, new_id: Str, title: Name) -> Exercise {
+  original = @coordinated_by(tx.user_id, id)
+
+  // The rerun's reports and debrief would give away a dinghy that's still a secret.
+  if not original.is_seed_chosen and original.status() is :searching {
+    fail error.conflict(
+      "Its seed is secret while the search is on. Finish it or call it off first.",
+      code: "still_searching",
+    )
+  }
+
+  real = @truth(id)
+  if not real.goes_with(original.log.briefing) { panic("a seed always gives the same briefing") }
+  launch = @charts.get((id, 0)) else panic("every exercise has a chart for the launch")
+  exercise = original.afresh(title)
+  @exercises.insert(new_id, exercise)
+  @truths.insert(new_id, real)
+  @charts.insert((new_id, 0), launch)
+  exercise
+}
+
 // Returns the boat's number.
 pub fn State.add_boat(edit self, tx: Tx, id: Str, take added: Boat) -> Int {
   var exercise = @coordinated_by(tx.user_id, id)
