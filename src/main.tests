@@ -1156,6 +1156,54 @@ test "reruns count toward the coordinator's 100" with scenarios {
   })
 }
 
+test "whatever fails, a retried rerun is started once and whole, even once its original is gone"
+    with scenarios {
+  set_time_limit(3m)
+  with_crew((ann, bo, original) => {
+    launched = bo.get("{original}/rounds/0").body
+    retrier = ann.with_header("idempotency-key", "k")
+    first = simulate(() => rerun(retrier, original))
+    second = rerun(retrier, original)
+    if first.end is :status(201) { expect second.body == first.body }
+
+    expect ann.delete(original).status() == 204
+    expect rerun(retrier, original).body == second.body
+    again = path_of(second)
+    expect listed_paths(bo) == [again] and bo.get("{again}/rounds/0").body == launched
+    expect close(ann, again, 1).status() == 200
+  })
+}
+
+test "a rerun that races its original's deletion is either whole or not started" with scenarios {
+  with_crew((ann, bo, original) => {
+    replies = simulate(only: [], () => tasks.map_index(3, i => {
+      if i == 0 { ann.delete(original) } else { rerun(ann, original) }
+    }))
+
+    expect replies[0].status() == 204
+    started = replies[1..].filter(reply => reply.status() != 404).map(reply => path_of(reply))
+    expect listed_paths(bo).sorted() == started.sorted()
+    for again in started {
+      expect ann.post("{again}/call-off", "").status() == 204
+      expect bo.get("{again}/debrief").text_at("seed") == "gull"
+    }
+  })
+}
+
+test "a skipper who deletes their account during a rerun is left in neither exercise"
+    with scenarios {
+  with_crew((ann, bo, original) => {
+    replies = simulate(only: [], () => tasks.map_index(2, i => {
+      if i == 0 { bo.delete("/me") } else { rerun(ann, original) }
+    }))
+
+    expect replies[0].status() == 204
+    for path in [original, path_of(replies[1])] {
+      expect becomes_true(10s, () => not ann.get(path).contains(`"skipper"`))
+    }
+  })
+}
+
 test "the exercise ends at dusk" with scenarios {
   with_crew((ann, bo, path) => {
     for round in 1..=8 { expect close(ann, path, round).status() == 200 }

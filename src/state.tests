@@ -188,6 +188,34 @@ test "a skipper can still leave an exercise that has such a round" {
   expect tx.broken_rule is none
 }
 
+test "its rerun is played by today's rules, and leaves that round as it was" {
+  before = state_with_late_report()
+  var after = copy before, tx = saved_state.fake_tx("ann", Moment.epoch())
+  _ = after.rerun(tx, "0", "1", "Thursday")
+  saved_state.run_rules(before, after, edit tx)
+  expect tx.broken_rule is none
+
+  start = Position { x: 19_000, y: 31_000 }
+  square = Pattern.expanding_square(ExpandingSquare { start, heading: 0, spacing: 500, legs: 9 })
+  after.assign_area(tx, "1", 1, some_areas[0])
+  skipper = saved_state.fake_tx("bo", Moment.epoch())
+  after.give_order(skipper, "1", 1, 1, :search(orders.Search { pattern: square }))
+  after.close_round(tx, "1", 1)
+
+  original = before.exercise_for("bo", "0")
+  expect after.exercise_for("bo", "0") == original
+  expect after.exercise_for("bo", "1").log.rounds
+    == [Round { ..original.log.rounds[0], report: none }]
+}
+
+test "a rerun starts from the saved chart, even if an earlier version drew it" {
+  var state = State {}
+  state.start_as("ann", "0")
+  _ = state.charts.update(("0", 0), row => row.cells.reverse())
+  _ = state.rerun(saved_state.fake_tx("ann", Moment.epoch()), "0", "1", "Thursday")
+  expect state.chart_for("bo", "1", 0) == state.chart_for("bo", "0", 0)
+}
+
 const some_areas: List<Area> = [
   Area { west: 0, south: 0, east: 48_000, north: 48_000 },
   Area { west: 24_000, south: 32_000, east: 26_000, north: 34_000 },

@@ -1,5 +1,6 @@
-// Plays the largest exercise that the limits allow on the built server, and kills it halfway. Then
-// it plays one whose charts are among the slowest to draw. Each round is tried before it's ordered.
+// Plays the largest exercise that the limits allow on the built server, kills it halfway, and
+// runs it again. Then it plays one whose charts are among the slowest to draw. Each round is tried
+// before it's ordered.
 // It starts in an empty folder, with the program's path in PROGRAM, a free port in PORT, and its
 // address in URL.
 import exec
@@ -18,6 +19,7 @@ data Round is Json { boats: List<Fix>, chart: Chart }
 
 const boats = 8
 const rounds = 8
+const whole_chart = `{"west":0,"south":0,"east":48000,"north":48000}`
 
 // Starts the server, and waits until it says that it's ready.
 fn start() -> exec.Child {
@@ -42,11 +44,7 @@ fn launch(api: web.Client, seed: Str) -> Text {
   for number in 1..=boats {
     boat = json.object().put("name", name).put("class", "all_weather").put("skipper", "ann")
     _ = api.post("/exercises/{id}/boats", :json(boat.finish()))
-    put(
-      api,
-      "/exercises/{id}/boats/{number}/area",
-      `{"west":0,"south":0,"east":48000,"north":48000}`,
-    )
+    put(api, "/exercises/{id}/boats/{number}/area", whole_chart)
   }
 
   id
@@ -78,6 +76,22 @@ fn close(api: web.Client, id: Str, round: Int) -> Round {
   Console.print("round {round} took {Clock.monotonic() - began}")
   if played.chart.swept_percent != promised { panic("the round didn't keep its promise") }
   played
+}
+
+// Reruns an exercise, in whose first round every boat followed these waypoints.
+fn run_again(api: web.Client, original: Str, waypoints: List<Waypoint>) {
+  titled = json.object().put("title", "🛟".repeat(80)).finish()
+  began = Clock.monotonic()
+  id = api.post_json<Started>("/exercises/{original}/rerun", titled).id
+  Console.print("the rerun took {Clock.monotonic() - began}")
+
+  for number in 1..=boats { put(api, "/exercises/{id}/boats/{number}/area", whole_chart) }
+  send_every_boat(api, id, 1, waypoints)
+  _ = close(api, id, 1)
+  first = api.get_json<json.RawJson>("/exercises/{original}/rounds/1")
+  if api.get_json<json.RawJson>("/exercises/{id}/rounds/1") != first {
+    panic("the rerun's round isn't the original's")
+  }
 }
 
 // This seed has a report in every round. These places are likely ones, but its dinghy is elsewhere.
@@ -133,6 +147,7 @@ fn main() {
   _ = api.get("/exercises/{id}/rounds/{rounds}/chart.svg")
   _ = api.get("/exercises/{id}/debrief")
 
+  run_again(api, id, longest)
   play_slowest_charts(api)
   if exec.stop(server, :term, 10s) is not :exited(0) { panic("the server didn't stop cleanly") }
 }
