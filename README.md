@@ -120,7 +120,8 @@ Proved, for calls that return, and trusting the library's sign-in and store:
   stored drift. A sweep only finds it at a point on that drift, and within a lookout's sight.
 - While the search is on, no reply or refusal depends on the real dinghy, the lookouts' luck, a
   report that hasn't come in or whether one was true, except that closing a round tells its report
-  and its find. A new exercise holds nothing from its seed but the briefing.
+  and its find. A new exercise holds nothing from its seed but the briefing. No request copies the
+  dinghy to another exercise then, except a rerun of a chosen seed.
 - A saved round has a sweep along each searching boat's track, and its own find.
 - No new round has a report that's timed after its find. Otherwise it has just the report that its
   seed gives, wherever the boats went.
@@ -135,6 +136,12 @@ Proved, for calls that return, and trusting the library's sign-in and store:
 - If a trial of one boat is answered, and its area and order are then really given, the outlook is
   the same as that answer. A longer trial changes each listed boat in that way, and nothing else.
 - `legs_that_fit` is a number of legs that the boat accepts, or 0, and it accepts no more.
+- A rerun has its original's briefing, dinghy and first chart, and no rounds. It has the same boats
+  and skippers, each holding at the station with a full tank and no area. Starting it changes nothing
+  that was already saved, and a refusal saves nothing. Apart from the title and the limit of 100, the
+  coordinator is refused only for a drawn seed whose search is still on.
+- Two exercises with the same dinghy, log and boats, areas and orders included, get the same round
+  and chart when they're closed, and are still alike afterward.
 - An exercise or a chart is only looked up for its crew, and the debrief only once the search is over.
 - Only the coordinator changes an exercise, except that a skipper may change their own boat's order
   and skipper. Only its skipper sends a boat anywhere.
@@ -145,7 +152,8 @@ The proofs that hide the dinghy (src/secrecy.stet) compare the functions in src/
 one. A route can call only those that package.stet lists, but it's up to whoever lists a new one to
 write its proof. That the routes send just what those return is only tested. The proofs say nothing
 of timing, of panics, or of the replies to starting an exercise and to the account routes. A crew
-that knows or guesses a chosen seed can play it elsewhere.
+that knows or guesses a chosen seed can play it elsewhere. A rerun counts as one: its dinghy is also
+in the debrief of its original, or of another rerun, once that one is over.
 
 Only tested:
 - The drift and tide, the patterns' shapes and timing, what lookouts see, that a chart counts every
@@ -169,9 +177,11 @@ Only tested:
   worse after a long, thorough search that finds nothing. Of 192 charts from rounds 3 to 8 with eight
   all-weather boats on the likeliest squares, 28 were over 5 points out, and the worst was 14.
   Late in long, empty searches by three boats, the top 40 squares of 71 charts were all within 3.5.
+- That a rerun's reply shows what was saved, and that later requests to it or its original leave the
+  other one alone.
 - That each route keeps crews apart, even when a write is repeated, and that a deleted account
   leaves all its exercises.
 - The list of exercises, the JSON, the pictures, and races, crashes and disk faults while a round
-  closes.
+  closes or an exercise is run again.
 
 The limits of 100 exercises and 8 boats are checked at run time.

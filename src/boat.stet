@@ -183,6 +183,22 @@ pub fn Boat.has_stayed(self, earlier: Boat) -> Bool {
   @class == earlier.class and @position == earlier.position and @fuel_ml == earlier.fuel_ml
 }
 
+// Whether it's `earlier` after a round. This leaves none of its fields open.
+pub spec fn Boat.is_round_after(self, earlier: Boat) -> Bool {
+  @has_sailed(earlier)
+    and (@name, @skipper, @area) == (earlier.name, earlier.skipper, earlier.area)
+    and @plan is :hold
+}
+
+// Whether it's `earlier` with the same skipper, as it would be before its first area or order.
+pub spec fn Boat.is_relaunch_of(self, earlier: Boat) -> Bool {
+  (@name, @class, @skipper) == (earlier.name, earlier.class, earlier.skipper)
+    and @position == sea.station
+    and @fuel_ml == @class.tank_ml
+    and @area is none
+    and @plan is :hold
+}
+
 // This is plain geometry, and shares no arithmetic with the code that refuses patterns.
 spec fn can_get_home(boat: Boat) -> Bool {
   range = boat.fuel_ml / boat.class.ml_per_metre

@@ -124,7 +124,7 @@ pub fn Exercise.play(edit self, round: Int, real: Truth) {
 fn Exercise.sail_and_log(edit self, sweeps: List<Sweep>, report: Report?, find: Find?) {
   for i in 0..@boats.size {
     invariant @boats.size == (old self).boats.size and @log == old @log
-    invariant every j in 0..i { @boats[j].has_sailed((old self).boats[j]) }
+    invariant every j in 0..i { @boats[j].is_round_after((old self).boats[j]) }
     invariant every j in i..@boats.size { @boats[j] == (old self).boats[j] }
 
     @boats[i].sail()

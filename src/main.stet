@@ -18,7 +18,7 @@ import ./state { database }
 import ./truth
 
 // No other code can draw a chart, or make or reveal a real dinghy. Each of these functions has a
-// claim about how it does so.
+// claim about how it does so. `State.rerun` only copies them, and has claims about that.
 claim never uses chart.draw except [state.State.start_exercise, state.State.close_round]
 claim never uses truth.Truth.new except [state.State.start_exercise]
 claim never uses truth.Truth.debrief except [state.State.debrief_for]

@@ -1,5 +1,6 @@
-// Proves that outlooks and trials come true. Each proof sends several requests to any stored
-// state, and compares the replies. Nothing calls this code.
+// Proves that outlooks and trials come true, and that a rerun plays as its original does. Each
+// proof sends several requests to any stored state, and compares the replies. Nothing calls this
+// code.
 part of state
 
 // The chance in an outlook is the one that its round records, whatever that round brings.
@@ -42,4 +43,31 @@ pub fn State.bears_out_trial(
   prove identical(@exercises.row(id), some(expected))
   real = replies.show_outlook(self, member_id, id, round, minutes_in)
   proof_only(identical(tried, real))
+}
+
+// Two exercises with the same dinghy, log and boats have the same next round, whatever their ids
+// and titles. They're then still alike, so that holds all day. `rerun` claims how one starts.
+pub fn State.plays_alike(edit self, closer: Tx, id: Str, other_id: Str, round: Int) -> Bool {
+  proved require @are_alike(id, other_id)
+  claim if succeeds { result and @are_alike(id, other_id) }
+
+  @close_round(closer, id, round)
+  @close_round(closer, other_id, round)
+  (one, other) = (@exercise_for(closer.user_id, id), @exercise_for(closer.user_id, other_id))
+  prove one.boats.size == other.boats.size
+  prove every i in 0..one.boats.size { one.boats[i] == other.boats[i] }
+  prove one.boats == other.boats
+  prove one.log.rounds.last()?.sweeps == other.log.rounds.last()?.sweeps
+  prove one.log.rounds.last()?.boats == other.log.rounds.last()?.boats
+  prove one.log.rounds.last() == other.log.rounds.last()
+  prove one.log == other.log
+  @chart_for(closer.user_id, id, round) == @chart_for(closer.user_id, other_id, round)
+}
+
+spec fn State.are_alike(self, id: Str, other_id: Str) -> Bool {
+  @exercises.row(id) is some(one)
+    and @exercises.row(other_id) is some(other)
+    and one.log == other.log
+    and one.boats == other.boats
+    and @truths.row(id) == @truths.row(other_id)
 }

@@ -39,11 +39,13 @@ inline fn Worlds.read_alike<T>(self, reply: fn(State) -> T fails error.Error) ->
   proof_only(identical(here, there))
 }
 
-// Whether a write has the same reply in both worlds, and leaves the same exercises and charts, so
-// that no later request can tell them apart either.
+// Whether a write has the same reply in both worlds, and leaves them differing only in that one
+// truth, so that no later request can tell them apart either. So it can't copy the truth to another
+// exercise, except to `shared_with`.
 inline fn Worlds.write_alike(
   self,
   reply: fn(edit State) -> Response fails error.Error,
+  shared_with: Str? = none,
 ) -> ProofOnly<Bool> {
   var first = copy @state, second = @second()
 
@@ -51,11 +53,14 @@ inline fn Worlds.write_alike(
   (here, there) = (outcome(() => reply(edit first)), outcome(() => reply(edit second)))
 
   // A new table won't compile until it's listed here.
-  State { exercises, charts, truths: _ } = first
+  State { exercises, charts, truths } = first
   proof_only(
     identical(here, there)
       and identical(exercises, second.exercises)
       and identical(charts, second.charts)
+      and every id: Text {
+        id == @secret_id or shared_with == id or truths.row(id) == second.truths.row(id)
+      }
   )
 }
 
@@ -126,6 +131,17 @@ pub fn Worlds.show_debrief(self, member_id: Str, id: Str) -> ProofOnly<Bool> fai
   claim result
 
   @read_alike(state => replies.show_debrief(state, member_id, id))
+}
+
+// A rerun's debrief will show its truth. So it's never given that of a search that's still on,
+// unless that seed was chosen, and so could be played elsewhere anyway.
+pub fn Worlds.rerun(self, tx: Tx, id: Str, new_id: Str, title: Name) -> ProofOnly<Bool>
+    fails nothing {
+  claim result
+
+  is_secret = @is_search_on() and @state.exercises.get(@secret_id)?.is_seed_chosen == false
+  shared_with: Str? = if id == @secret_id and not is_secret { new_id } else { none }
+  @write_alike(state => replies.rerun(edit state, tx, id, new_id, title), shared_with)
 }
 
 pub fn Worlds.delete(self, tx: Tx, id: Str) -> ProofOnly<Bool> fails nothing {

@@ -162,6 +162,41 @@ pub fn State.start_exercise(
 
 // Starts the exercise `new_id`, with its own copy of the original's dinghy and first chart.
 pub fn State.rerun(edit self, tx: Tx, id: Str, new_id: Str, title: Name) -> Exercise {
+  // Its coordinator is refused only while the seed is a secret.
+  claim succeeds
+    == ((old self).exercises.row(id) is some(earlier)
+      and earlier.coordinator.id == tx.user_id
+      and (earlier.is_seed_chosen
+        or earlier.is_called_off
+        or earlier.log.find() is not none
+        or earlier.log.minute() >= day.dusk))
+
+  // It's the same search, from the launch.
+  claim if succeeds {
+    @exercises.row(id) is some(earlier)
+      and @exercises.row(new_id) == result
+      and result == Exercise {
+        title,
+        coordinator: earlier.coordinator,
+        is_seed_chosen: true,
+        log: Logbook { briefing: earlier.log.briefing },
+        boats: result.boats,
+      }
+      and result.boats.size == earlier.boats.size
+      and (every i in 0..earlier.boats.size { result.boats[i].is_relaunch_of(earlier.boats[i]) })
+      and @truths.row(new_id) == @truths.row(id)
+      and @charts.row((new_id, 0)) == @charts.row((id, 0))
+  }
+
+  // It changes nothing that was already there.
+  claim if fails { identical(self, old self) }
+  claim if succeeds {
+    (old self).exercises.row(new_id) is none
+      and @exercises.differs_only_at(old @exercises, new_id)
+      and @truths.differs_only_at(old @truths, new_id)
+      and @charts.differs_only_at(old @charts, (new_id, 0))
+  }
+
   original = @coordinated_by(tx.user_id, id)
 
   // The rerun's reports and debrief would give away a dinghy that's still a secret.
