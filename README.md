@@ -110,64 +110,83 @@ the rerun would give its dinghy away, so finish it or call it off first.
 
 ## What's proved, and what's tested
 
-Proved, for calls that return, and trusting the library's sign-in and store:
-- A boat always has the fuel to get home, both now and after its pattern, which is inside its area.
-  A boat accepts any track that's in the area, fits in the round and leaves enough fuel.
-- Every boat sails its order when a round is played, and is charged for just that distance, or is
-  refuelled at home. Nothing else moves a boat, changes its fuel or removes it.
-- One seed, chosen or drawn, decides an exercise's briefing and its dinghy, and the debrief is made
-  from that seed and that dinghy. A drawn seed is 16 random bytes. No request changes any dinghy's
-  stored drift. A sweep only finds it at a point on that drift, and within a lookout's sight.
-- While the search is on, no reply or refusal depends on the real dinghy, the lookouts' luck, a
-  report that hasn't come in or whether one was true, except that closing a round tells its report
-  and its find. A new exercise holds nothing from its seed but the briefing. No request copies the
-  dinghy to another exercise then, except a rerun of a chosen seed.
-- A saved round has a sweep along each searching boat's track, and its own find.
-- No new round has a report that's timed after its find. Otherwise it has just the report that its
-  seed gives, wherever the boats went.
-- The debrief is made from exactly the reports of the saved rounds, in order.
-- Each chart is drawn from the crew's log alone, and adds up to 100%. An empty look never adds
-  weight to a possible dinghy, never rules one out, and leaves alone those that were out of sight.
-  Adding more dinghies after a report keeps their total weight.
-- A round records exactly the `plan_percent` that its outlook had just before the close, at any
-  minute, and whatever report or find it brings.
-- An outlook's squares are the latest chart's at minute 0, and add up to 100% at other minutes.
-- Outlooks and trials save nothing, and don't depend on the real dinghy or on news that's to come.
-- If a trial of one boat is answered, and its area and order are then really given, the outlook is
-  the same as that answer. A longer trial changes each listed boat in that way, and nothing else.
-- `legs_that_fit` is a number of legs that the boat accepts, or 0, and it accepts no more.
-- A rerun has its original's briefing, dinghy and first chart, and no rounds. It has the same boats
-  and skippers, each holding at the station with a full tank and no area. Starting it changes nothing
-  that was already saved, and a refusal saves nothing. Apart from the title and the limit of 100, the
-  coordinator is refused only for a drawn seed whose search is still on.
-- Two exercises with the same dinghy, log and boats, areas and orders included, get the same round
-  and chart when they're closed, and are still alike afterward.
-- An exercise or a chart is only looked up for its crew, and the debrief only once the search is over.
-- Only the coordinator changes an exercise, except that a skipper may change their own boat's order
-  and skipper. Only its skipper sends a boat anywhere.
-- A played round and its chart are never rewritten, and a search that's over stays over.
-- A change to the store touches at most one exercise, so being in many can't make one too large.
+The proofs cover what the service works out and saves, in requests that don't panic. They trust the
+library's sign-in and store. That a request is read correctly, and that its reply or picture shows
+the right figures, is only tested.
 
-The proofs that hide the dinghy (src/secrecy.stet) compare the functions in src/replies.stet, one by
-one. A route can call only those that package.stet lists, but it's up to whoever lists a new one to
-write its proof. That the routes send just what those return is only tested. The proofs say nothing
-of timing, of panics, or of the replies to starting an exercise and to the account routes. A crew
-that knows or guesses a chosen seed can play it elsewhere. A rerun counts as one: its dinghy is also
-in the debrief of its original, or of another rerun, once that one is over.
+Proved of boats:
+- A boat always has the fuel to get home, both now and after its pattern, which is inside its area.
+- A boat accepts any track that's in its area, fits in the round and leaves enough fuel.
+  `legs_that_fit` is the most legs that it would accept, or 0.
+- When a round is played, each boat sails its order and is charged for just that distance, or is
+  refuelled at home. Nothing else moves a boat, changes its fuel or removes it.
+
+Proved of the dinghy:
+- One seed decides an exercise's briefing and dinghy, and the debrief tells of that seed and dinghy.
+  A drawn seed is 16 random bytes.
+- No request changes the dinghy's drift. It's only ever found on that drift, and in a lookout's sight.
+- While an exercise's search is on, its replies and refusals give away nothing of its seed, its
+  dinghy or the lookouts' luck, of reports to come, or of which were true. The crew learns only the
+  briefing, and each closed round's report and find. How long a reply takes isn't covered.
+- A drawn seed can't be run again while its search is on.
+
+**Another exercise with the same seed can still give the dinghy away.** A rerun and its original
+share one, so either's debrief shows it while the other is still searching. And anyone who knows or
+guesses a chosen seed can play it elsewhere.
+
+Proved of rounds and charts:
+- A round records each searching boat's track as swept, and any find that those sweeps made.
+- A round brings the report that the seed gives, wherever the boats went, unless that's timed after
+  the find. A round that an earlier version saved may still have such a late report.
+- The debrief has exactly the rounds' reports, in order.
+- A chart is drawn only from what the crew knows, and adds up to 100%.
+- An empty sweep never adds weight to one of the chart's possible dinghies, never rules one out, and
+  leaves alone those that were out of sight. Adding more of them after a report keeps their total
+  weight. That the chart's squares follow those weights is only tested.
+- A played round and its chart are never rewritten, and a search that's over stays over.
+
+Proved of outlooks and trials:
+- They save nothing, and give away nothing of the real dinghy or of news that's to come.
+- A round's `swept_percent` is exactly the `plan_percent` of its outlook just before the close. That
+  it's the true chance is only tested.
+- An outlook's squares are the latest chart's at minute 0, and add up to 100% at other minutes.
+- If a one-boat trial is answered, and its area and order are then really given, the outlook is the
+  same as that answer. A trial of several boats treats each in that way, and alters nothing else.
+
+Proved of reruns:
+- A rerun starts with its original's briefing, dinghy, first chart, boats and skippers, and no
+  rounds. Each boat holds at the station, with a full tank and no area.
+- Starting one changes nothing that was already saved, and a refusal saves nothing.
+- The coordinator is refused only for a bad title, the limit of 100, or a drawn seed in mid-search.
+- If a rerun and its original have had the same rounds, and have the same boats, skippers, areas and
+  orders, their next round and chart are the same too. The proof doesn't cover different skippers.
+  It also assumes one version of the service: a round that an earlier one played may come out
+  differently in a rerun.
+
+Proved of who may do what:
+- Only the crew can open an exercise or its charts, and the debrief only once the search is over.
+  That a member's list has only their own exercises is only tested.
+- Only its skipper sends a boat anywhere.
+- Only the coordinator changes an exercise, apart from a skipper's changes to their own boat's order
+  and skipper. A skipper can step down but can't name a successor, though that part isn't proved.
+- No one change to the saved data touches two exercises.
+
+For programmers: the proofs that hide the dinghy (src/secrecy.stet) take the functions in
+src/replies.stet one by one. A route can call only those that package.stet lists, but it's up to
+whoever lists a new one to write its proof. There's none for the account routes, and for starting an
+exercise it's only proved that the new exercise holds nothing from its seed but the briefing.
 
 Only tested:
-- The drift and tide, the patterns' shapes and timing, what lookouts see, that a chart counts every
-  look of each sweep, that an empty look lowers the odds at all, and how reports are weighed.
+- The drift and tide, the patterns' shapes and timing, and that lookouts find the dinghy as often as
+  they should.
+- That a chart counts every minute of each sweep, that an empty sweep lowers the odds at all, and how
+  reports are weighed.
 - What counts as inside an area, within sight and short enough for a round. The proofs use the
   code's own tests of those.
-- That a skipper's request becomes their boat's order, and that a round's reply shows the saved
-  chart and fuel.
-- That an outlook's reply and picture show its squares, that those are in the right places after
-  minute 0, and each boat's three figures.
-- That a trial is refused just when the real requests would be, and with the same error. That a
-  refusal's reply carries `legs_that_fit` and, in a trial, the boat's name.
-- That a round's reply, its picture and the debrief's reply show the saved reports, and that the
-  debrief is right about which were true.
+- That a skipper's request becomes their boat's order.
+- That an outlook's squares are in the right places after minute 0, and each boat's three figures.
+- That a trial is refused just when the real requests would be, and with the same error.
+- That the debrief is right about which reports were true.
 - That a seed's briefing, drift, luck and reports stay the same from one version to the next. 501
   seeds are pinned to known numbers.
 - The honesty of the odds, against a plain model of 50,000 to a million dinghies (src/odds.tests).
@@ -177,11 +196,9 @@ Only tested:
   worse after a long, thorough search that finds nothing. Of 192 charts from rounds 3 to 8 with eight
   all-weather boats on the likeliest squares, 28 were over 5 points out, and the worst was 14.
   Late in long, empty searches by three boats, the top 40 squares of 71 charts were all within 3.5.
-- That a rerun's reply shows what was saved, and that later requests to it or its original leave the
-  other one alone.
+- That later requests to a rerun or its original leave the other one alone.
 - That each route keeps crews apart, even when a write is repeated, and that a deleted account
   leaves all its exercises.
-- The list of exercises, the JSON, the pictures, and races, crashes and disk faults while a round
-  closes or an exercise is run again.
+- Races, crashes and disk faults while a round closes or an exercise is run again.
 
 The limits of 100 exercises and 8 boats are checked at run time.
