@@ -1,5 +1,56 @@
 # Reviews
 
+## 2027-01-09, a second look after "Run an exercise again"
+
+**Two bugs found,** both seen on the built server.
+
+### Bugs
+1. **A member who joins with an email address can never be a skipper.**
+   - Input: `POST /join` with `{"name":"bob@example.org","password":"a long password"}`, which gets
+     200. Ann then sends `POST …/boats` with
+     `{"name":"Puffin","class":"inshore","skipper":"bob@example.org"}`.
+   - Right answer: 201, with Bob as Puffin's skipper. NOTES.md says "A coordinator may name any member
+     as a skipper, including themselves", and no page rules out such a name. Otherwise the join
+     should have been refused.
+   - What it did: 400, "skipper: isn't the name of a member". So does `PUT …/boats/1/skipper`, even
+     after a restart. Bob can log in and start an exercise, but is refused as a skipper there too.
+     No route changes a name, so he needs a new account, and nothing tells him why. `Bob@Station`
+     and `bob @ home` are refused in the same way.
+2. **A round's picture can say that a boat hasn't the fuel to get home, when it has.**
+   - Input: the seed "gull", and one inshore boat with the whole chart. In rounds 1 and 2 it searches
+     an `expanding_square` from (25000, 33000), with heading 0, spacing 800 and 9 legs. In round 3 it
+     searches the same with heading 180 and 10 legs, which is `legs_that_fit`. Close that round, and
+     get `…/rounds/3/chart.svg`.
+   - Right answer: figures that show it can get home. It has 47.318 litres and needs 47.090, as
+     `GET /exercises/:id` says. By rule 3, no boat is ever left without the fuel to get home.
+   - What it did: the gauge reads "47 litres, and 48 to get home". It's only the picture, but it tells
+     the crew that a boat is stranded. Of 80 squares cut to `legs_that_fit` in that round, 5 leave
+     figures that would read like this.
+
+### Also tried, with nothing wrong
+- Names: case, accents, spaces and lookalikes. Joining under a name that was just deleted gives
+  none of its boats, exercises or repeated replies. Titles and seeds with NUL, U+FFFF or a newline.
+- A list of 160 exercises in pages, with deletions between pages, and with another member's cursor.
+- 600 whole days with no sweeps, against their debriefs. The charts' top 40 squares promised 2,273
+  hits and had 2,303. Witnesses promised 862 true reports and gave 867, each within its radius.
+  `drift_ahead` was out by under 20 m on average in either direction, and by about 700 m in a round.
+- One `idempotency-key` for two members or two bodies, and a close repeated after a kill.
+- Closes during 96 of the slowest outlooks, on four cores and on one. With `STET_MEMORY` at 256M or
+  less, a few requests got 503.
+- A write that the disk refuses (507), a data folder behind a link, and one replaced while in use
+  (503). Nothing that had been accepted was lost.
+
+The pictures were read as XML, and still haven't been viewed, since there was nothing to render them.
+
+### For the owner to decide
+The six points of the review below still stand.
+
+1. **A round's picture hides boats that are in one place.** Add three boats and close round 1 with no
+   orders. All three markers are drawn on the same spot, and centred on the chart's edge, which cuts
+   off half. The outlook's picture puts them side by side.
+2. **A damaged `?from=` gives the list's first page,** with 200 and no warning. A script that cuts a
+   cursor short could go round for ever.
+
 ## 2027-01-09, after "Run an exercise again"
 
 **No bug found.**
