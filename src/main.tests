@@ -132,6 +132,44 @@ test "the coordinator adds up to eight boats, whose skippers then see the exerci
   })
 }
 
+fn hand_over(coordinator: TestClient, path: Str, skipper: Str) -> Reply {
+  coordinator.put("{path}/boats/1/skipper", json.object().put("skipper", skipper).finish())
+}
+
+test "a member whose name is an email address can be a skipper" with scenarios {
+  with_server(() => {
+    (ann, namesake, bob) = (sign_up("ann"), sign_up("bob"), sign_up("bob@example.org"))
+    path = start_exercise(ann)
+    added = add_boat(ann, path, "bob@example.org")
+    expect added.status() == 201 and added.text_at("skipper") == "bob@example.org"
+    expect listed_paths(bob) == [path] and namesake.get(path).status() == 404
+
+    _ = ann.put("{path}/boats/1/area", whole_chart)
+    expect bob.put("{path}/rounds/1/orders/1", search(1000, 3000)).status() == 200
+    expect rerun(ann, path).text_at("boats.0.skipper") == "bob@example.org"
+  })
+}
+
+test "a boat is handed to a member with an @ in their name, in any case, but not to a stranger"
+    with scenarios {
+  with_server(() => {
+    names = ["Bob@Station", "bob @ home", "bob@"]
+    for name in names { _ = sign_up(name) }
+    kill()
+    start([])
+
+    ann = sign_up("ann")
+    path = launch(ann, "gull")
+    for name in names {
+      handed = hand_over(ann, path, name.upper_ascii())
+      expect handed.status() == 200 and handed.text_at("skipper") == name
+    }
+
+    expect hand_over(ann, path, "nobody@example.org").status() == 400
+    expect ann.get(path).text_at("boats.0.skipper") == "bob@"
+  })
+}
+
 test "a skipper who is replaced or steps down no longer sees the exercise" with scenarios {
   with_server(() => {
     (ann, bo, cy) = (sign_up("ann"), sign_up("bo"), sign_up("cy"))
