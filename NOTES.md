@@ -31,6 +31,7 @@
     charts, reports and find.
 14. Running an exercise again changes nothing in the original, and nothing that we later do to either
     one, even deleting it, changes the other.
+15. Anyone who can join can be named as a skipper, and the boat goes to that member and no other.
 
 ## Other rules
 - A pattern that leaves its boat's area, or doesn't fit in the round, is refused.
@@ -47,6 +48,9 @@
   so where it says how to run it.
 - A coordinator may name any member as a skipper, including themselves, without asking. A member may
   skipper several boats, and may step down from one at any time.
+- A skipper's name is matched as it is at login, ignoring case and spaces at either end. But "ß"
+  isn't "SS" and "ı" isn't "I", since those may be another member's. A name that no member has gets
+  400.
 - A boat is never removed, but may be left without a skipper.
 - Deleting an account deletes the exercises that it coordinates, shortly after the reply. Its boats
   in other exercises stay.

@@ -17,6 +17,10 @@ It listens on `HOST` and `PORT` (127.0.0.1:8080), and saves its data in the fold
 There are no invitations. Anyone who can reach it can join, name members as skippers and use up its
 memory, so it belongs on a network that only the crew can reach.
 
+A member's name may be an email address, but the service sends no mail and nobody checks it. It's
+only a name, and belongs to whoever joined under it first. So make sure that's your skipper before
+you give them a boat.
+
 Here Ann plays a round by herself:
 
     url=http://127.0.0.1:8080
@@ -183,6 +187,7 @@ Only tested:
   reports are weighed.
 - What counts as inside an area, within sight and short enough for a round. The proofs use the
   code's own tests of those.
+- That any member can be named as a skipper, and that the boat goes to them and no other.
 - That a skipper's request becomes their boat's order.
 - That an outlook's squares are in the right places after minute 0, and each boat's three figures.
 - That a trial is refused just when the real requests would be, and with the same error.

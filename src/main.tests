@@ -170,6 +170,58 @@ test "a boat is handed to a member with an @ in their name, in any case, but not
   })
 }
 
+// Every name of up to three of these pieces, in lower case and in capitals.
+fn small_names() -> List<(Text, Text)> {
+  pieces = [("bob", "BOB"), ("@", "@"), ("example.org", "EXAMPLE.ORG"), (" ", " "), ("é", "É")]
+  var names = List<(Text, Text)>(), stems: List<(Text, Text)> = [("", "")]
+  for _ in 1..=3 {
+    stems = stems.flat_map(stem => pieces.map(piece => (stem.0 + piece.0, stem.1 + piece.1)))
+    names += stems
+  }
+
+  names
+}
+
+fn try_to_join(name: Str) -> Reply {
+  anonymous().post("/join", "name={name}&password=a+long+password", :form)
+}
+
+test "anyone who can join can be named as a skipper, and the boat goes to them alone"
+    with scenarios {
+  with_server(() => {
+    ann = sign_up("ann")
+    path = launch(ann, "gull")
+    var joined = List<(TestClient, List<Text>)>()
+    for i, (lower, upper) in small_names() {
+      (name, other_case) = if i % 2 == 0 { (lower, upper) } else { (upper, lower) }
+
+      // Nobody can join with a space at either end of their name, and a lookup ignores one.
+      if name != name.trim() {
+        expect try_to_join(name).status() == 400
+        expect hand_over(ann, path, name).body == hand_over(ann, path, name.trim()).body
+        continue
+      }
+
+      expect hand_over(ann, path, name).status() == 400
+      reply = try_to_join(name)
+      expect reply.status() == 200 and try_to_join(other_case).status() == 409
+      joined.push((as_user(name).with_login(reply), [lower, upper]))
+    }
+
+    var former = ann
+    for (member, spellings) in joined {
+      for spelling in spellings {
+        expect hand_over(ann, path, spelling).text_at("skipper") == member.name
+        expect member.put("{path}/rounds/1/orders/1", go_home).status() == 200
+      }
+
+      refused = if former.name == "ann" { 403 } else { 404 }
+      expect former.put("{path}/rounds/1/orders/1", go_home).status() == refused
+      former = member
+    }
+  })
+}
+
 test "a skipper who is replaced or steps down no longer sees the exercise" with scenarios {
   with_server(() => {
     (ann, bo, cy) = (sign_up("ann"), sign_up("bo"), sign_up("cy"))

@@ -43,8 +43,10 @@ pub fn delete(edit state: State, tx: Tx, id: Str) -> Response {
   http.empty(204)
 }
 
+// `by_name` would miss a name with an @, which it takes for an address that isn't confirmed yet. We
+// send no mail, so an address is only a name, and belongs to whoever joined under it first.
 fn member_named(tx: Tx, name: Str) -> Person {
-  member = error.check_field("skipper", tx.members.by_name(name), "isn't the name of a member")
+  member = error.check_field("skipper", tx.members.any_by_name(name), "isn't the name of a member")
   Person { id: member.id, name: member.name }
 }
 
