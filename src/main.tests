@@ -11,6 +11,7 @@ import server/scenarios {
 import server/two_worlds
 import server/verbs { Verbs }
 import ./grid { Cell, Percent }
+import ./picture { gauges_in }
 import ./sea { Point }
 import ./state { start_with_twin }
 import ./person
@@ -285,8 +286,10 @@ const whole_chart = `{"west":0,"south":0,"east":48000,"north":48000}`
 const go_home = `{"action":"return_home"}`
 
 // An order to search along the station's latitude.
-fn search(from_x: Int, to_x: Int) -> Text {
-  waypoints = [from_x, to_x].map(x => Point { x, y: 24_000 })
+fn search(from_x: Int, to_x: Int) -> Text { route_through([(from_x, 24_000), (to_x, 24_000)]) }
+
+fn route_through(places: [(Int, Int)]) -> Text {
+  waypoints = places.map(((x, y)) => Point { x, y })
   route = json.object().put("type", "route").put("waypoints", waypoints)
   json.object().put("action", "search").object("pattern", route).finish()
 }
@@ -466,7 +469,7 @@ test "the picture escapes names, and shows the real drift only once the search i
     during = bo.get("{path}/rounds/1/chart.svg")
     expect during.header("content-type").starts_with("image/svg+xml")
     expect during.body.contains("2 &lt;b&gt;Tern")
-      and during.body.contains("234 litres, and 6 to get home")
+      and during.body.contains("234.0 litres, and 6.0 to get home")
     expect during.body.contains("16,384 48,384") and not during.body.contains("the dinghy")
     expect bo.get("{path}/rounds/2/chart.svg").status() == 404
 
@@ -485,11 +488,11 @@ fn square_on_course(debrief: Reply, round: Int) -> Text {
   square_from(centre, spacing: 700)
 }
 
-fn square_from(start: Point, spacing: Int, legs: Int = 9) -> Text {
+fn square_from(start: Point, spacing: Int, legs: Int = 9, heading: Int = 0) -> Text {
   square = json.object()
     .put("type", "expanding_square")
     .put("start", start)
-    .put("heading", 0)
+    .put("heading", heading)
     .put("spacing", spacing)
     .put("legs", legs)
   json.object().put("action", "search").object("pattern", square).finish()
@@ -535,9 +538,51 @@ fn launch(ann: TestClient, seed: Str) -> Text {
 
 // Sends that boat on an expanding square, and closes the round.
 fn play_square(ann: TestClient, path: Str, round: Int, x: Int, y: Int) -> Reply {
-  order = square_from(Point { x, y }, spacing: 500)
+  play(ann, path, round, square_from(Point { x, y }, spacing: 500))
+}
+
+// Gives boat 1 this order, and closes the round.
+fn play(ann: TestClient, path: Str, round: Int, order: Str) -> Reply {
   expect ann.put("{path}/rounds/{round}/orders/1", order).status() == 200
   close(ann, path, round)
+}
+
+fn round_picture(member: TestClient, path: Str, round: Int) -> Text {
+  member.get("{path}/rounds/{round}/chart.svg").body
+}
+
+test "each round's gauge shows that a boat with little to spare can get home" with scenarios {
+  with_server(() => {
+    ann = sign_up("ann")
+    path = launch(ann, "gull")
+    for round in 1..=2 { _ = play(ann, path, round, pattern_a()) }
+    _ = play(ann, path, 3, square_from(Point { x: 25_000, y: 33_000 }, 800, legs: 10, heading: 180))
+    expect ann.get(path).contains(`"fuel_litres":47.318,"litres_to_get_home":47.090`)
+    expect [1, 2, 3].flat_map(round => gauges_in(round_picture(ann, path, round))) == [
+      "146.9 litres, and 52.1 to get home",
+      "101.1 litres, and 52.1 to get home",
+      "47.3 litres, and 47.1 to get home",
+    ]
+  })
+}
+
+const to_far_corner = route_through([(48_000, 48_000), (48_000, 41_666), (48_000, 48_000)])
+
+test "a gauge rounds both its figures alike, with halves going up" with scenarios {
+  (order, figures, gauge) = each(
+    (to_far_corner, ["107.332", "107.332"], "107.3 litres, and 107.3 to get home"),
+    (search(0, 1025), ["237.950", "2.050"], "238.0 litres, and 2.1 to get home"),
+    (`{"action":"hold"}`, ["240.000", "0.000"], "240.0 litres, and 0.0 to get home"),
+  )
+
+  with_server(() => {
+    ann = sign_up("ann")
+    path = launch(ann, "gull")
+    _ = play(ann, path, 1, order)
+    expect ann.get(path)
+      .contains("\"fuel_litres\":{figures[0]},\"litres_to_get_home\":{figures[1]}")
+    expect gauges_in(round_picture(ann, path, 1)) == [gauge]
+  })
 }
 
 test "a report from after the find isn't in the round, the picture or the debrief" with scenarios {
