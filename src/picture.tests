@@ -1,8 +1,68 @@
+import json
+import ./boat { Boat, Class, Litres }
+import ./briefing
+import ./logbook { Fix }
+import ./person { Name, Person }
+import ./sea { Position }
+
 // The words of each <text> element whose attributes start in this way.
 pub fn texts_in(picture: Str, attributes: Str) -> List<Text> {
-  picture.split_text("<text {attributes}")
-    .list()[1..]
-    .map(rest => { copy (rest.cut('>').1 else panic("the tag is closed")).cut('<').0 })
+  picture.split_text("<text {attributes}").list()[1..].map(rest => {
+    copy (rest.cut('>').1 else panic("the tag is closed")).cut('<').0
+  })
 }
 
 pub fn gauges_in(picture: Str) -> List<Text> { texts_in(picture, `class="small"`) }
+
+const no_chances = Chart {
+  cells: [],
+  off_chart_percent: 100,
+  swept_percent: 0,
+  drift_ahead: Point { x: 0, y: 0 },
+}
+
+// The picture of a first round that left these boats with these fixes.
+fn first_round(title: Name, boats: List<Boat>, fixes: List<Fix>) -> Text {
+  played = Round { sweeps: [], boats: fixes }
+  shown = Exercise {
+    title,
+    coordinator: Person { id: "ann", name: "ann" },
+    is_seed_chosen: true,
+    log: Logbook { briefing: briefing.invent("gull"), rounds: [played] },
+    boats,
+  }
+
+  draw(shown, 1, no_chances, none).xml()
+}
+
+// The litres aboard and the litres to get home, as a lone boat's gauge gives them.
+fn gauge_figures(class: Class, fix: Fix) -> (Text, Text) {
+  [gauge] = gauges_in(first_round("Tuesday", [Boat("Puffin", class, none)], [fix]))
+    else panic("there's one boat")
+  words = gauge.words().list()
+  (copy words[0], copy words[3])
+}
+
+test "a gauge never shows too little fuel to get home, however little is spare" (
+  class: Class,
+  position: Position,
+  spare_ml: u8,
+) {
+  fuel_ml = class.fuel_for(position.distance(sea.station)) + spare_ml
+  (aboard, needed) = gauge_figures(class, Fix { position, fuel_ml })
+  expect json.decode<Litres>(aboard) >= json.decode<Litres>(needed)
+}
+
+test "a gauge's figures are the nearest tenths of a litre, with halves going up" (
+  class: Class,
+  position: Position,
+  spare_ml: u32,
+) {
+  home_ml = class.fuel_for(position.distance(sea.station))
+  fuel_ml = home_ml + spare_ml % (class.tank_ml - home_ml + 1)
+  (aboard, needed) = gauge_figures(class, Fix { position, fuel_ml })
+  for (figure, exact_ml) in [(aboard, fuel_ml), (needed, home_ml)] {
+    expect -50 < json.decode<Litres>(figure).units - exact_ml <= 50
+    expect figure.cut('.').1?.size == 1
+  }
+}
