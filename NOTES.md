@@ -32,6 +32,7 @@
 14. Running an exercise again changes nothing in the original, and nothing that we later do to either
     one, even deleting it, changes the other.
 15. Anyone who can join can be named as a skipper, and the boat goes to that member and no other.
+16. A picture never shows a boat with less fuel than it needs to get home.
 
 ## Other rules
 - A pattern that leaves its boat's area, or doesn't fit in the round, is refused.
@@ -79,8 +80,9 @@
 - A trial may list no boats, or a boat with neither an area nor an order. Its body may be as large as
   eight orders' bodies.
 - A pattern that's refused with `no_area` has a `legs_that_fit` of 0.
-- The outlook's picture rounds its figures to one decimal place, as a round's does. It draws boats
-  that are in the same place side by side.
+- Both pictures round their figures to one decimal place, and always show it. A gauge's litres
+  aboard and litres to get home are each the nearest tenth, with halves rounded up.
+- The outlook's picture draws boats that are in the same place side by side.
 - A rerun refuses in this order: a bad body (400), someone outside the crew (404), `not_coordinator`,
   `still_searching`, and the limit of 100.
 - A rerun's round 0 is its original's saved chart. Its later rounds are played by today's rules, even

@@ -188,6 +188,7 @@ Only tested:
 - What counts as inside an area, within sight and short enough for a round. The proofs use the
   code's own tests of those.
 - That any member can be named as a skipper, and that the boat goes to them and no other.
+- That a picture never shows a boat with less fuel than it needs to get home.
 - That a skipper's request becomes their boat's order.
 - That an outlook's squares are in the right places after minute 0, and each boat's three figures.
 - That a trial is refused just when the real requests would be, and with the same error.

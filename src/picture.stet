@@ -202,6 +202,13 @@ fn key(cells: [Cell]) -> Html {
 
 fn rounded(percent: grid.Percent) -> Text { "{F64(percent).to_fixed(1)}%" }
 
+type RoundedLitres = Decimal(1)
+
+// Both of a gauge's figures go through this, or a boat with just enough fuel could seem stranded.
+fn litres(ml: Int) -> RoundedLitres {
+  RoundedLitres.from_ratio(ml, 1000, :half_up) else panic("it's smaller than `ml`")
+}
+
 // A gauge for each boat, with a mark at what it needs to get home.
 fn fuel(shown: Exercise, log: Logbook) -> Html {
   var gauges: Html = ""
@@ -212,7 +219,7 @@ fn fuel(shown: Exercise, log: Logbook) -> Html {
       <text y="{y}">{i + 1} {name}</text><rect y="{y + 6}" width="245" height="10" fill="#e3e7ea"/>
       <rect y="{y + 6}" width="{245 * fix.fuel_ml / class.tank_ml}" height="10" fill="{boat_colours[i]}"/>
       <rect x="{245 * home_ml / class.tank_ml}" y="{y + 3}" width="2" height="16" fill="#e2552f"/>
-      <text class="small" y="{y + 32}">{fix.fuel_ml / 1000} litres, and {home_ml.ceil_div(1000)} to get home</text>
+      <text class="small" y="{y + 32}">{litres(fix.fuel_ml)} litres, and {litres(home_ml)} to get home</text>
       """)
   }
 
