@@ -11,7 +11,7 @@ import server/scenarios {
 import server/two_worlds
 import server/verbs { Verbs }
 import ./grid { Cell, Percent }
-import ./picture { gauges_in }
+import ./picture { gauges_in, markers_in }
 import ./sea { Point }
 import ./state { start_with_twin }
 import ./person
@@ -582,6 +582,43 @@ test "a gauge rounds both its figures alike, with halves going up" with scenario
     expect ann.get(path)
       .contains("\"fuel_litres\":{figures[0]},\"litres_to_get_home\":{figures[1]}")
     expect gauges_in(round_picture(ann, path, 1)) == [gauge]
+  })
+}
+
+test "a round's picture has the whole marker of a boat in the chart's corner" with scenarios {
+  with_server(() => {
+    ann = sign_up("ann")
+    path = launch(ann, "gull")
+    _ = play(ann, path, 1, to_far_corner)
+    _ = play(ann, path, 2, go_home)
+    expect markers_in(round_picture(ann, path, 1)) == [(760, 8)]
+  })
+}
+
+test "a round's picture has boats at the station side by side" with scenarios {
+  with_server(() => {
+    ann = sign_up("ann")
+    path = start_exercise(ann)
+    for _ in 1..=3 { _ = add_boat(ann, path, "ann") }
+    _ = close(ann, path, 1)
+    picture = round_picture(ann, path, 1)
+    expect markers_in(picture) == [(8, 384), (24, 384), (40, 384)]
+    expect gauges_in(picture) == List.filled(3, "240.0 litres, and 0.0 to get home")
+  })
+}
+
+test "boats together on the eastern edge run west" with scenarios {
+  with_server(() => {
+    ann = sign_up("ann")
+    path = start_exercise(ann)
+    for boat in 1..=2 {
+      _ = ann.post("{path}/boats", `{"name":"Tern","class":"all_weather","skipper":"ann"}`)
+      _ = ann.put("{path}/boats/{boat}/area", whole_chart)
+      expect ann.put("{path}/rounds/1/orders/{boat}", search(47_000, 48_000)).status() == 200
+    }
+
+    _ = close(ann, path, 1)
+    expect markers_in(round_picture(ann, path, 1)) == [(760, 384), (744, 384)]
   })
 }
 

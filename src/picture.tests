@@ -14,6 +14,15 @@ pub fn texts_in(picture: Str, attributes: Str) -> List<Text> {
 
 pub fn gauges_in(picture: Str) -> List<Text> { texts_in(picture, `class="small"`) }
 
+// The centre of each boat's marker on the chart, leaving out those in the panel beside it.
+pub fn markers_in(picture: Str) -> List<(Int, Int)> {
+  picture.cut_text("</svg>").0.split_text("<circle cx='").list()[1..].map(rest => {
+    parts = rest.split('\'').list()
+    expect parts[4] == "8"
+    (json.decode<Int>(parts[0]), json.decode<Int>(parts[2]))
+  })
+}
+
 const no_chances = Chart {
   cells: [],
   off_chart_percent: 100,
