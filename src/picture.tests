@@ -2,8 +2,10 @@ import json
 import ./boat { Boat, Class, Litres }
 import ./briefing
 import ./logbook { Fix }
+import ./outlook { Worth }
 import ./person { Name, Person }
 import ./sea { Position }
+import ./track { Track }
 
 // The words of each <text> element whose attributes start in this way.
 pub fn texts_in(picture: Str, attributes: Str) -> List<Text> {
@@ -30,24 +32,21 @@ const no_chances = Chart {
   drift_ahead: Point { x: 0, y: 0 },
 }
 
-// The picture of a first round that left these boats with these fixes.
-fn first_round(title: Name, boats: List<Boat>, fixes: List<Fix>) -> Text {
+fn after_first_round(title: Name, boats: List<Boat>, fixes: List<Fix>) -> Exercise {
   played = Round { sweeps: [], boats: fixes }
-  shown = Exercise {
+  Exercise {
     title,
     coordinator: Person { id: "ann", name: "ann" },
     is_seed_chosen: true,
     log: Logbook { briefing: briefing.invent("gull"), rounds: [played] },
     boats,
   }
-
-  draw(shown, 1, no_chances, none).xml()
 }
 
 // The litres aboard and the litres to get home, as a lone boat's gauge gives them.
 fn gauge_figures(class: Class, fix: Fix) -> (Text, Text) {
-  [gauge] = gauges_in(first_round("Tuesday", [Boat("Puffin", class, none)], [fix]))
-    else panic("there's one boat")
+  shown = after_first_round("Tuesday", [Boat("Puffin", class, none)], [fix])
+  [gauge] = gauges_in(draw(shown, 1, no_chances, none).xml()) else panic("there's one boat")
   words = gauge.words().list()
   (copy words[0], copy words[3])
 }
@@ -73,5 +72,59 @@ test "a gauge's figures are the nearest tenths of a litre, with halves going up"
   for (figure, exact_ml) in [(aboard, fuel_ml), (needed, home_ml)] {
     expect -50 < json.decode<Litres>(figure).units - exact_ml <= 50
     expect figure.cut('.').1?.size == 1
+  }
+}
+
+// A boat that has sailed from the station to this place.
+fn boat_at(name: Name, place: Position) -> Boat {
+  var sailed = Boat(name, :all_weather, none)
+  sailed.assign(sea.Area { west: 0, south: 0, east: sea.chart_size, north: sea.chart_size })
+  sailed.order(:search(Track { waypoints: [place, place] }))
+  sailed.sail()
+  sailed
+}
+
+// The picture of a first round that left these boats where they are, and the next one's outlook.
+fn both_pictures(title: Name, boats: List<Boat>) -> List<Text> {
+  fixes = boats.map(sailed => Fix { position: sailed.position, fuel_ml: sailed.fuel_ml })
+  shown = after_first_round(title, boats, fixes)
+  worthless = Worth { area_percent: none, alone_percent: 0, adds_percent: 0 }
+  ahead = Outlook {
+    round: 2,
+    minute: shown.log.minute(),
+    cells: [],
+    off_chart_percent: 100,
+    plan_percent: 0,
+    boats: List.filled(boats.size, worthless),
+  }
+
+  [draw(shown, 1, no_chances, none).xml(), draw_outlook(shown, ahead).xml()]
+}
+
+// Up to eight boats share three places, so that they're often together.
+type PlaceIndex = Int where 0 <= it < 3
+type Fleet = List<PlaceIndex> where it.size <= 8
+
+test "in both pictures, each marker is wholly on the chart, by its boat, and clear of those with it" (
+  places: [Position; 3],
+  drawn: Fleet,
+) {
+  all_together: Fleet = [0, 0, 0, 0, 0, 0, 0, 0]
+  for fleet in [drawn, all_together] {
+    for picture in both_pictures("Tuesday", fleet.map(i => boat_at("Tern", places[i]))) {
+      markers = markers_in(picture)
+      expect markers.size == fleet.size
+      for i, (x, y) in markers {
+        expect 8 <= x <= 760 and 8 <= y <= 760
+
+        at = places[fleet[i]]
+        earlier = List.filled_by(i, j => j).filter(j => places[fleet[j]] == at)
+        expect (x - at.x * 16 / 1000).abs() <= 8 + 16 * earlier.size
+        expect (y - (768 - at.y * 16 / 1000)).abs() <= 8
+        for j in earlier {
+          expect (x - markers[j].0).pow(2) + (y - markers[j].1).pow(2) >= 16 * 16
+        }
+      }
+    }
   }
 }
