@@ -33,6 +33,8 @@
     one, even deleting it, changes the other.
 15. Anyone who can join can be named as a skipper, and the boat goes to that member and no other.
 16. A picture never shows a boat with less fuel than it needs to get home.
+17. In both pictures, every boat's marker is wholly on the chart, and boats in one place don't hide
+    each other.
 
 ## Other rules
 - A pattern that leaves its boat's area, or doesn't fit in the round, is refused.
@@ -82,7 +84,8 @@
 - A pattern that's refused with `no_area` has a `legs_that_fit` of 0.
 - Both pictures round their figures to one decimal place, and always show it. A gauge's litres
   aboard and litres to get home are each the nearest tenth, with halves rounded up.
-- The outlook's picture draws boats that are in the same place side by side.
+- Both pictures draw boats that are in the same place side by side, running toward the middle of the
+  chart. Round 0's picture has no boats.
 - A rerun refuses in this order: a bad body (400), someone outside the crew (404), `not_coordinator`,
   `still_searching`, and the limit of 100.
 - A rerun's round 0 is its original's saved chart. Its later rounds are played by today's rules, even

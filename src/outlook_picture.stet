@@ -16,25 +16,11 @@ pub fn draw_outlook(planned: Exercise, ahead: Outlook) -> Html {
     reports(planned.log),
     areas(planned, planned.log.rounds.size),
     tracks(planned.planned_sweeps(), "planned"),
-    waiting_boats(planned),
+    markers(planned.boats.map(waiting => waiting.position)),
   ]
 
   sheet(layers, [outlook_heading(planned, ahead), figures(planned, ahead)])
 }
-
-// Boats that are in one place, as they all are at the launch, are drawn side by side. They run
-// toward the middle of the chart, so that none is pushed off it.
-fn waiting_boats(planned: Exercise) -> Html {
-  Html.join(List.filled_by(planned.boats.size, i => {
-    at = planned.boats[i].position
-    alongside = planned.boats[..i].count(other => other.position == at)
-    inward = if at.x < sea.chart_size / 2 { 1 } else { -1 }
-    marker(i + 1, inset(across(at.point())) + inward * 16 * alongside, inset(down(at.point())))
-  }))
-}
-
-// The chart's edge would hide half of a marker, and its number.
-fn inset(pixel: Int) -> Int { pixel.clamp(8, side - 8) }
 
 fn outlook_heading(planned: Exercise, ahead: Outlook) -> Html {
   """

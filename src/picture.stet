@@ -10,7 +10,7 @@ import ./exercise { Exercise }
 import ./grid { Cell }
 import ./logbook { Logbook, Round }
 import ./outlook { Outlook }
-import ./sea { Point }
+import ./sea { Point, Position }
 import ./sweep { Sweep }
 
 const style: Html = embed "picture-style.html"
@@ -140,12 +140,7 @@ fn areas(shown: Exercise, round: Int) -> Html {
 // The last round's sweeps, and where the boats ended it.
 fn boats(log: Logbook) -> Html {
   round = log.rounds.last() else return ""
-  var marks = tracks(round.sweeps, "sweep")
-  for i, fix in round.boats {
-    marks.add(marker(i + 1, across(fix.position.point()), down(fix.position.point())))
-  }
-
-  marks
+  Html.join([tracks(round.sweeps, "sweep"), markers(round.boats.map(fix => fix.position))])
 }
 
 fn tracks(sweeps: [Sweep], class: Str) -> Html {
@@ -153,6 +148,20 @@ fn tracks(sweeps: [Sweep], class: Str) -> Html {
     line(sailed.track.waypoints.map(at => at.point()), class, boat_colours[sailed.boat - 1])
   }))
 }
+
+// Boats that are in one place, as they all are at the launch, are drawn side by side. They run
+// toward the middle of the chart, so that none is pushed off it.
+fn markers(places: [Position]) -> Html {
+  Html.join(List.filled_by(places.size, i => {
+    at = places[i]
+    alongside = places[..i].count(other => other == at)
+    inward = if at.x < sea.chart_size / 2 { 1 } else { -1 }
+    marker(i + 1, inset(across(at.point())) + inward * 16 * alongside, inset(down(at.point())))
+  }))
+}
+
+// The chart's edge would hide half of a marker, and its number.
+fn inset(pixel: Int) -> Int { pixel.clamp(8, side - 8) }
 
 fn marker(boat: Int, x: Int, y: Int) -> Html {
   "<circle cx='{x}' cy='{y}' r='8' fill='{boat_colours[boat - 1]}'/><text class='tag boat' x='{x}' y='{y + 4}'>{boat}</text>"

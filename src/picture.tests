@@ -4,7 +4,6 @@ import ./briefing
 import ./logbook { Fix }
 import ./outlook { Worth }
 import ./person { Name, Person }
-import ./sea { Position }
 import ./track { Track }
 
 // The words of each <text> element whose attributes start in this way.
