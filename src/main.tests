@@ -11,7 +11,7 @@ import server/scenarios {
 import server/two_worlds
 import server/verbs { Verbs }
 import ./grid { Cell, Percent }
-import ./picture { gauges_in, markers_in }
+import ./picture { gauges_in, markers_in, texts_in }
 import ./sea { Point }
 import ./state { start_with_twin }
 import ./person
@@ -619,6 +619,29 @@ test "boats together on the eastern edge run west" with scenarios {
 
     _ = close(ann, path, 1)
     expect markers_in(round_picture(ann, path, 1)) == [(760, 384), (744, 384)]
+  })
+}
+
+test "a round's picture cuts a long title and a long boat name, and the exercise keeps them"
+    with scenarios {
+  title = "Tuesday night training, the second watch, January"
+  name = "Margaret and John Mills of Little Haven, the relief lifeboat"
+  with_server(() => {
+    ann = sign_up("ann")
+    titled = json.object().put("title", title).put("seed", "gull")
+    path = path_of(ann.post("/exercises", titled.finish()))
+    _ = add_boat(ann, path, "ann")
+    relief = json.object().put("name", name).put("class", "inshore").put("skipper", "ann")
+    _ = ann.post("{path}/boats", relief.finish())
+    _ = close(ann, path, 1)
+    for round in 0..=1 {
+      expect texts_in(round_picture(ann, path, round), "class='title'") == ["Tuesday night trai…"]
+    }
+
+    expect texts_in(round_picture(ann, path, 1), `y="`)
+      == ["1 Puffin", "2 Margaret and John Mills o…"]
+    shown = ann.get(path)
+    expect shown.text_at("title") == title and shown.text_at("boats.1.name") == name
   })
 }
 
