@@ -127,3 +127,65 @@ test "in both pictures, each marker is wholly on the chart, by its boat, and cle
     }
   }
 }
+
+// A name is a "Z", which nothing else in a picture has, and then runs of these.
+table Letter | text: Str {
+  narrow     | "i"
+  middling   | "n"
+  wide       | "W"
+  space      | " "
+  escaped    | "&"
+  accented   | "é"
+}
+
+type RunLength = Int where 1 <= it <= 26
+type Runs = List<(Letter, RunLength)> where it.size <= 3
+
+fn name_of(runs: Runs) -> Name {
+  "Z" + runs.map(((letter, length)) => letter.text.repeat(length)).join("")
+}
+
+// A line of the panel that has a name in it. Its `room` is in pixels.
+data NamedLine { words: Text, font_size: Int, room: Int }
+
+fn named_lines(picture: Str) -> List<NamedLine> {
+  picture.split_text("<text ").list()[1..].filter_map(element => {
+    (attributes, rest) = element.cut('>')
+    words = (try rest).cut('<').0.replace("&amp;", "&")
+    if not words.contains("Z") { return none }
+    indent = attributes.strip_prefix(`x="`).map(x => json.decode<Int>(x.cut('"').0)) else 0
+    font_size = if attributes.contains("title") { 20 } else { 14 }
+    NamedLine { words, font_size, room: panel_width - indent }
+  })
+}
+
+fn NamedLine.has_room_for(self, words: Str) -> Bool {
+  unicode.graphemes(words).list().sum(letter => tenths_wide(letter)) * @font_size <= @room * 10
+}
+
+// The line is all of `whole` if that fits, and otherwise as much of it as does.
+fn NamedLine.expect_to_fit(self, whole: Str) {
+  expect @has_room_for(@words)
+  expect (@words == whole) == @has_room_for(whole)
+  if @words == whole { return }
+  expect @words.ends_with("…")
+  kept = @words.trim_suffix("…")
+  expect whole.starts_with(kept)
+  expect not @has_room_for("{kept}{whole[kept.size..].char_list()[0]}…")
+}
+
+test "in both pictures, every name fits beside the chart, and is cut only as far as it has to be" (
+  title_runs: Runs,
+  name_runs: Runs,
+) {
+  (title, name) = (name_of(title_runs), name_of(name_runs))
+  pictures = both_pictures(title, List.filled(8, boat_at(name, sea.station)))
+  for (picture, is_numbered) in [(pictures[0], true), (pictures[1], false)] {
+    lines = named_lines(picture)
+    expect lines.size == 9
+    lines[0].expect_to_fit(title)
+    for boat in 1..=8 {
+      lines[boat].expect_to_fit(if is_numbered { "{boat} {name}" } else { name })
+    }
+  }
+}
