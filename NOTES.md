@@ -86,6 +86,8 @@
   aboard and litres to get home are each the nearest tenth, with halves rounded up.
 - Both pictures draw boats that are in the same place side by side, running toward the middle of the
   chart. Round 0's picture has no boats.
+- Both pictures cut a title or a boat's name that doesn't fit, and end it in "…". A boat's number
+  always shows. The viewer chooses the font, so what fits is judged for a wide one.
 - A rerun refuses in this order: a bad body (400), someone outside the crew (404), `not_coordinator`,
   `still_searching`, and the limit of 100.
 - A rerun's round 0 is its original's saved chart. Its later rounds are played by today's rules, even

@@ -190,6 +190,7 @@ Only tested:
 - That any member can be named as a skipper, and that the boat goes to them and no other.
 - That a picture never shows a boat with less fuel than it needs to get home.
 - That each boat's marker is wholly on the chart, and that boats in one place don't hide each other.
+- That names fit beside the chart, going by an estimate of each letter's width.
 - That a skipper's request becomes their boat's order.
 - That an outlook's squares are in the right places after minute 0, and each boat's three figures.
 - That a trial is refused just when the real requests would be, and with the same error.

@@ -18,6 +18,9 @@ const style: Html = embed "picture-style.html"
 const pixels_per_km = 16
 const side = sea.chart_size / 1000 * pixels_per_km
 
+// The room beside the chart, in pixels.
+const panel_width = 266
+
 // From the faintest chance to the best.
 const shades: List<Text> = [
   "#dcebf0", "#f6efc2", "#fbdc8e", "#fbb861", "#f58a43", "#e2552f", "#b3202c",
@@ -193,7 +196,8 @@ fn heading(shown: Exercise, log: Logbook, chances: Chart) -> Html {
     "After round {log.rounds.size} of {day.round_count}"
   }
 
-  var panel: Html = "<text class='title' y='20'>{shown.title}</text><text y='44'>{stage}, {time_text(log.minute())}</text>"
+  title = shortened(shown.title, font_size: 20, room: panel_width)
+  var panel: Html = "<text class='title' y='20'>{title}</text><text y='44'>{stage}, {time_text(log.minute())}</text>"
   for i, fact in facts { panel.add("<text y='{80 + 20 * i}'>{fact}</text>") }
   panel.add(key(chances.cells))
   panel
@@ -224,8 +228,9 @@ fn fuel(shown: Exercise, log: Logbook) -> Html {
   for i, fix in (log.rounds.last() else return gauges).boats {
     (name, class, y) = (shown.boats[i].name, shown.boats[i].class, 270 + 60 * i)
     home_ml = class.fuel_for(fix.position.distance(sea.station))
+    label = shortened("{i + 1} {name}", font_size: 14, room: panel_width)
     gauges.add("""
-      <text y="{y}">{i + 1} {name}</text><rect y="{y + 6}" width="245" height="10" fill="#e3e7ea"/>
+      <text y="{y}">{label}</text><rect y="{y + 6}" width="245" height="10" fill="#e3e7ea"/>
       <rect y="{y + 6}" width="{245 * fix.fuel_ml / class.tank_ml}" height="10" fill="{boat_colours[i]}"/>
       <rect x="{245 * home_ml / class.tank_ml}" y="{y + 3}" width="2" height="16" fill="#e2552f"/>
       <text class="small" y="{y + 32}">{litres(fix.fuel_ml)} litres, and {litres(home_ml)} to get home</text>
@@ -233,4 +238,38 @@ fn fuel(shown: Exercise, log: Logbook) -> Html {
   }
 
   gauges
+}
+
+// Cuts a name to fit in `room` pixels, and marks the cut.
+fn shortened(name: Str, font_size: Int, room: Int) -> Text {
+  tenths = room * 10 / font_size
+  letters = unicode.graphemes(name).list()
+  if letters.sum(letter => tenths_wide(letter)) <= tenths { return name }
+
+  var kept = "", width = tenths_wide("…")
+  for letter in letters {
+    width += tenths_wide(letter)
+    if width > tenths { break }
+    kept.add(letter)
+  }
+
+  "{kept}…"
+}
+
+// In tenths of the font's size. The viewer chooses the font, so this allows for a wide, bold one.
+fn tenths_wide(letter: Str) -> Int {
+  if letter.size > 1 { return 14 }
+  match letter[0] {
+    ' ' | '.' | ',' | 'i' | 'j' | 'l' | 'I' => 4
+    'm' | 'w' | 'M' | 'W' | '@' | '%' => 11
+    'a'..='z' | '0'..='9' => 7
+    else => 9
+  }
+}
+
+test "a name is only cut if it's too wide, and never inside a letter" {
+  expect shortened("Margaret and John Mills", 14, 244) == "Margaret and John Mills"
+  expect shortened("n".repeat(80), 14, 244) == "n".repeat(22) + "…"
+  expect shortened("W".repeat(80), 14, 244) == "W".repeat(14) + "…"
+  expect shortened("🇮🇪".repeat(40), 14, 244) == "🇮🇪".repeat(11) + "…"
 }
