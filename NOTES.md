@@ -1,17 +1,18 @@
 # Notes
 
 ## Open questions about the spec
-- Should an exercise with a drawn seed be run again while its search is still on? The ticket says
-  "however far that one got", but that would break rule 2: the coordinator could call the rerun off,
-  and read the original's seed and dinghy in its debrief. Even playing it would show the reports to
-  come. So rule 2 is kept, and that one request is refused until the original is over or called off.
+- Should boats that are close together, but not in exactly one place, be drawn side by side too? A
+  marker is 1 km wide, so one can still cover another, as at (0, 24000) and (100, 24000). Rule 17 is
+  read as being about the very same place, since anything wider would change the outlook's picture.
 
 ## Rules that must always hold
 1. The dinghy drifts where the seed says. Nothing that we do moves it toward us or away. A seed
    gives the same briefing and dinghy in every version of the service.
 2. The chart uses only the reports and sweeps that we know about. Nobody, not even the coordinator,
    is shown the real dinghy until the exercise is over, and no reply or refusal hints at it. A drawn
-   seed stays secret until then too.
+   seed stays secret until then too, so it isn't run again while its search is on. The exception is
+   another exercise with the same seed: a rerun and its original share a dinghy, so either one's
+   debrief shows it to that one's crew, even while the other is searching. The owner accepts that.
 3. No boat is ever left without the fuel to get home, and a pattern that leaves enough isn't refused
    for fuel.
 4. The chart's odds are honest. They add up to 100%, and an empty sweep counts only against the
@@ -28,7 +29,8 @@
 12. Outlooks and trials use only what the crew already knows. However many we ask for, they tell
     nothing of the real dinghy, or of a report or a find that's still to come.
 13. A rerun is the same search as its original: the same boats, areas and orders bring the same
-    charts, reports and find.
+    charts, reports and find. It may differ from rounds that an earlier version played by older
+    rules.
 14. Running an exercise again changes nothing in the original, and nothing that we later do to either
     one, even deleting it, changes the other.
 15. Anyone who can join can be named as a skipper, and the boat goes to that member and no other.
@@ -87,11 +89,13 @@
 - Both pictures draw boats that are in the same place side by side, running toward the middle of the
   chart. Round 0's picture has no boats.
 - Both pictures cut a title or a boat's name that doesn't fit, and end it in "…". A boat's number
-  always shows. The viewer chooses the font, so what fits is judged for a wide one.
+  always shows. The viewer chooses the font, so what fits is judged for a wide one. A letter outside
+  ASCII counts as very wide, so a name with many of those is cut early.
 - A rerun refuses in this order: a bad body (400), someone outside the crew (404), `not_coordinator`,
   `still_searching`, and the limit of 100.
 - A rerun's round 0 is its original's saved chart. Its later rounds are played by today's rules, even
   if an earlier version played the original's.
 - A rerun that's repeated under its `idempotency-key` gets its first reply, even once either exercise
   is deleted.
+- A damaged `?from=` gives the list's first page. One that isn't UTF-8 gets 400.
 - A member may have eight requests open at once, and gets 429 beyond that.

@@ -87,6 +87,9 @@ holds its position and burns nothing. Going home takes a round, and fills the ta
 home, or is `too_long` for the round. If it has `legs`, the refusal has `legs_that_fit`, which is the
 most that would be accepted, or 0.
 
+The way out to a pattern and the search along it are each rounded up to a whole minute, and together
+they have to fit in the round's 90. So a pattern can be `too_long` by rounding alone.
+
 A chart's `cells` are 1 km squares, named by their centres, with the likeliest first. They show the
 end of the round, and the dinghy keeps moving, so aim ahead: `drift_ahead` is how far it's expected
 to go in the next one. `swept_percent` is the chance that the round's sweeps had, which is

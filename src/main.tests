@@ -99,7 +99,8 @@ test "a new exercise has a chart for the launch, and none for later" with scenar
   })
 }
 
-test "exercises are listed in pages, newest first" with scenarios {
+test "exercises are listed in pages, newest first, and a damaged cursor gives the first"
+    with scenarios {
   with_server(() => {
     ann = sign_up("ann")
     for number in 1..=51 {
@@ -110,6 +111,11 @@ test "exercises are listed in pages, newest first" with scenarios {
     expect first.int_at("exercises.size") == 50 and first.text_at("exercises.0.title") == "Night 51"
     second = ann.get("/exercises?from={first.text_at("next")}")
     expect second.int_at("exercises.size") == 1 and second.text_at("exercises.0.title") == "Night 1"
+
+    cursor = first.text_at("next")
+    for damaged in [cursor[1..], cursor[..cursor.size - 1], "nonsense"] {
+      expect ann.get("/exercises?from={damaged}").body == first.body
+    }
   })
 }
 
@@ -340,6 +346,16 @@ test "a refused order says why" with scenarios {
     expect ann.put("{path}/boats/2/area", `{"west":9,"south":0,"east":9,"north":9}`).status() == 400
     _ = ann.put("{path}/boats/2/area", `{"west":0,"south":0,"east":1999,"north":48000}`)
     expect bo.put("{orders}/2", search(0, 2000)).text_at("error") == "outside_area"
+  })
+}
+
+test "the way out and the search are each rounded up to a whole minute" with scenarios {
+  with_crew((_, bo, path) => {
+    orders = "{path}/rounds/1/orders/1"
+    expect bo.put(orders, search(991, 38_831)).int_at("order.minutes") == 90
+    refused = bo.put(orders, search(991, 38_832))
+    expect refused.text_at("error") == "too_long"
+      and refused.text_at("message").contains("91 minutes")
   })
 }
 
