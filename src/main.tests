@@ -11,8 +11,11 @@ import server/scenarios {
 import server/two_worlds
 import server/verbs { Verbs }
 import ./grid { Cell, Percent }
-import ./picture { gauges_in, markers_in, texts_in }
-import ./sea { Point }
+import ./scenes/helpers/plans {
+  change, every_pattern, go_home, hold, left_parallel_track, narrow_square, route_through, search,
+  small_area, small_sector, square_from, square_that_finds_n54, trial_of, whole_chart, wide_square,
+}
+import ./scenes/helpers/svg { gauges_in, lines_in, markers_in, texts_in }
 import ./state { start_with_twin }
 import ./person
 
@@ -288,18 +291,6 @@ test "an account is deleted however many exercises have named it as a skipper" w
   })
 }
 
-const whole_chart = `{"west":0,"south":0,"east":48000,"north":48000}`
-const go_home = `{"action":"return_home"}`
-
-// An order to search along the station's latitude.
-fn search(from_x: Int, to_x: Int) -> Text { route_through([(from_x, 24_000), (to_x, 24_000)]) }
-
-fn route_through(places: [(Int, Int)]) -> Text {
-  waypoints = places.map(((x, y)) => Point { x, y })
-  route = json.object().put("type", "route").put("waypoints", waypoints)
-  json.object().put("action", "search").object("pattern", route).finish()
-}
-
 // Ann coordinates the exercise at `path`, and Bo has boat 1, which may search anywhere.
 fn with_crew(scene: fn(TestClient, TestClient, Str)) {
   with_server(() => {
@@ -319,7 +310,7 @@ test "only the coordinator assigns an area, and only the skipper gives an order"
     accepted = bo.put("{path}/rounds/1/orders/1", search(9900, 14_200))
     expect accepted.int_at("order.minutes") == 20 and accepted.json_at("order.litres") == "56.800"
     expect ann.get(path).json_at("boats.0.order") == accepted.json_at("order")
-    expect bo.put("{path}/rounds/1/orders/1", `{"action":"hold"}`).text_at("order.action") == "hold"
+    expect bo.put("{path}/rounds/1/orders/1", hold).text_at("order.action") == "hold"
   })
 }
 
@@ -500,18 +491,8 @@ test "the picture escapes names, and shows the real drift only once the search i
 // into this round. The debrief has a point for every 10 minutes.
 fn square_on_course(debrief: Reply, round: Int) -> Text {
   step = debrief.int_at("drift.size") - 1 - 9 * (9 - round) + 4
-  centre = Point { x: debrief.int_at("drift.{step}.at.x"), y: debrief.int_at("drift.{step}.at.y") }
-  square_from(centre, spacing: 700)
-}
-
-fn square_from(start: Point, spacing: Int, legs: Int = 9, heading: Int = 0) -> Text {
-  square = json.object()
-    .put("type", "expanding_square")
-    .put("start", start)
-    .put("heading", heading)
-    .put("spacing", spacing)
-    .put("legs", legs)
-  json.object().put("action", "search").object("pattern", square).finish()
+  (x, y) = (debrief.int_at("drift.{step}.at.x"), debrief.int_at("drift.{step}.at.y"))
+  square_from(x, y, spacing: 700)
 }
 
 test "boats find the dinghy on the very course that it takes when nobody looks" with scenarios {
@@ -552,11 +533,6 @@ fn launch(ann: TestClient, seed: Str) -> Text {
   path
 }
 
-// Sends that boat on an expanding square, and closes the round.
-fn play_square(ann: TestClient, path: Str, round: Int, x: Int, y: Int) -> Reply {
-  play(ann, path, round, square_from(Point { x, y }, spacing: 500))
-}
-
 // Gives boat 1 this order, and closes the round.
 fn play(ann: TestClient, path: Str, round: Int, order: Str) -> Reply {
   expect ann.put("{path}/rounds/{round}/orders/1", order).status() == 200
@@ -571,8 +547,8 @@ test "each round's gauge shows that a boat with little to spare can get home" wi
   with_server(() => {
     ann = sign_up("ann")
     path = launch(ann, "gull")
-    for round in 1..=2 { _ = play(ann, path, round, pattern_a()) }
-    _ = play(ann, path, 3, square_from(Point { x: 25_000, y: 33_000 }, 800, legs: 10, heading: 180))
+    for round in 1..=2 { _ = play(ann, path, round, narrow_square()) }
+    _ = play(ann, path, 3, square_from(25_000, 33_000, spacing: 800, legs: 10, heading: 180))
     expect ann.get(path).contains(`"fuel_litres":47.318,"litres_to_get_home":47.090`)
     expect [1, 2, 3].flat_map(round => gauges_in(round_picture(ann, path, round))) == [
       "146.9 litres, and 52.1 to get home",
@@ -588,7 +564,7 @@ test "a gauge rounds both its figures alike, with halves going up" with scenario
   (order, figures, gauge) = each(
     (to_far_corner, ["107.332", "107.332"], "107.3 litres, and 107.3 to get home"),
     (search(0, 1025), ["237.950", "2.050"], "238.0 litres, and 2.1 to get home"),
-    (`{"action":"hold"}`, ["240.000", "0.000"], "240.0 litres, and 0.0 to get home"),
+    (hold, ["240.000", "0.000"], "240.0 litres, and 0.0 to get home"),
   )
 
   with_server(() => {
@@ -665,7 +641,7 @@ test "a report from after the find isn't in the round, the picture or the debrie
   with_server(() => {
     ann = sign_up("ann")
     path = launch(ann, "n54")
-    closed = play_square(ann, path, 1, 19_000, 31_000)
+    closed = play(ann, path, 1, square_that_finds_n54)
     expect closed.json_at("found") == `{"boat":1,"time":"06:29","at":{"x":18508,"y":31140}}`
     expect closed.json_at("boats.0.fuel_litres") == "174.502"
     expect not closed.contains(`"report"`) and ann.get("{path}/rounds/1").body == closed.body
@@ -702,7 +678,7 @@ test "a mistaken report doesn't come in after the find either, even by a minute"
   with_server(() => {
     ann = sign_up("ann")
     path = launch(ann, seed)
-    closed = play_square(ann, path, 1, x, y)
+    closed = play(ann, path, 1, square_from(x, y))
     expect closed.text_at("found.time") == found and not closed.contains(`"report"`)
     expect ann.get("{path}/debrief").json_at("reports") == "[]"
   })
@@ -717,7 +693,7 @@ test "a report from before the find, or from the same minute, comes in" with sce
   with_server(() => {
     ann = sign_up("ann")
     path = launch(ann, seed)
-    closed = play_square(ann, path, 1, x, y)
+    closed = play(ann, path, 1, square_from(x, y))
     expect closed.text_at("found.time") == found
     expect closed.text_at("report.witness") == witness and closed.text_at("report.time") == seen
     expect_only_report(ann.get("{path}/debrief"), closed, was_dinghy)
@@ -730,7 +706,7 @@ test "a find leaves the reports of earlier rounds alone" with scenarios {
     ann = sign_up("ann")
     path = launch(ann, "n54")
     _ = close(ann, path, 1)
-    second = play_square(ann, path, 2, 20_000, 35_000)
+    second = play(ann, path, 2, square_from(20_000, 35_000))
     expect second.text_at("found.time") == "07:56" and not second.contains(`"report"`)
 
     first = ann.get("{path}/rounds/1")
@@ -798,15 +774,6 @@ fn Planners.trial(self, round: Int, changes: [Text], query: Str = "") -> Reply {
   @bo.post("{@path}/rounds/{round}/trial{query}", trial_of(changes))
 }
 
-fn trial_of(changes: [Text]) -> Text { `{"boats":[` + changes.join(",") + "]}" }
-
-fn change(boat: Int, area: Str = "null", order: Str = "null") -> Text {
-  "\{\"number\":{boat},\"area\":{area},\"order\":{order}}"
-}
-
-fn pattern_a(legs: Int = 9) -> Text { square_from(Point { x: 25_000, y: 33_000 }, 800, legs) }
-fn pattern_b(legs: Int = 8) -> Text { square_from(Point { x: 24_000, y: 32_000 }, 1000, legs) }
-
 fn percent_at(reply: Reply, field: Str) -> Percent { json.decode<Percent>(reply.json_at(field)) }
 
 fn alone_and_added(outlook: Reply, boat: Int) -> (Percent, Percent) {
@@ -861,8 +828,8 @@ test "an outlook says what the orders are worth, together and boat by boat" with
     _ = crew.close(1)
     expect crew.close(2).text_at("report.witness") == "trawler"
     idle = crew.outlook(3)
-    crew.order(3, 1, pattern_a())
-    crew.order(3, 2, pattern_b())
+    crew.order(3, 1, narrow_square())
+    crew.order(3, 2, wide_square())
     expect crew.outlook(3).json_at("cells") == idle.json_at("cells")
 
     for minute in [0, 1, 45, 90] {
@@ -878,7 +845,7 @@ test "an outlook says what the orders are worth, together and boat by boat" with
 
 test "an outlook's end is the next chart, if that round has no sweep or report" with scenarios {
   with_planners("gull", crew => {
-    crew.order(1, 2, pattern_b())
+    crew.order(1, 2, wide_square())
     for round in 1..=2 { _ = crew.close(round) }
     expect crew.outlook(3, "?minute=90").json_at("cells") == crew.close(3).json_at("chart.cells")
   })
@@ -887,8 +854,8 @@ test "an outlook's end is the next chart, if that round has no sweep or report" 
 test "a round with a report records the chance that was promised" with scenarios {
   with_planners("gull", crew => {
     _ = crew.close(1)
-    crew.order(2, 1, pattern_a())
-    crew.order(2, 2, pattern_b())
+    crew.order(2, 1, narrow_square())
+    crew.order(2, 2, wide_square())
     promised = percent_at(crew.outlook(2), "plan_percent")
     closed = crew.close(2)
     expect closed.text_at("report.time") == "08:39"
@@ -914,43 +881,42 @@ fn Planners.refusal(self, round: Int, boat: Int, order: Str) -> (Text, Int) {
 
 test "a refused pattern says how many legs would fit" with scenarios {
   with_planners("gull", crew => {
-    expect crew.refusal(1, 1, pattern_a(legs: 20)) == ("short_of_fuel", 10)
-    expect crew.refusal(1, 1, pattern_a(legs: 100)) == ("off_chart", 10)
-    expect crew.refusal(1, 2, pattern_b(legs: 12)) == ("too_long", 8)
+    expect crew.refusal(1, 1, narrow_square(legs: 20)) == ("short_of_fuel", 10)
+    expect crew.refusal(1, 1, narrow_square(legs: 100)) == ("off_chart", 10)
+    expect crew.refusal(1, 2, wide_square(legs: 12)) == ("too_long", 8)
     for round in 1..=2 {
-      crew.order(round, 1, pattern_a())
+      crew.order(round, 1, narrow_square())
       _ = crew.close(round)
     }
 
-    expect crew.refusal(3, 1, pattern_a(legs: 12)) == ("short_of_fuel", 9)
+    expect crew.refusal(3, 1, narrow_square(legs: 12)) == ("short_of_fuel", 9)
   })
 }
 
 test "only a refused pattern that has legs says so" with scenarios {
   with_planners("gull", crew => {
     _ = add_boat(crew.ann, crew.path, "cy")
-    ploughed = every_pattern[0]
-    expect crew.ask(1, 3, ploughed).body
+    expect crew.ask(1, 3, left_parallel_track).body
       == `{"error":"no_area","message":"The coordinator hasn't given this boat an area.","legs_that_fit":0}`
-    expect crew.ask(1, 3, pattern_order(`"type":"sector","radius":1000`)).body
+    expect crew.ask(1, 3, small_sector).body
       == `{"error":"no_area","message":"The coordinator hasn't given this boat an area."}`
     expect not crew.ask(1, 3, search(0, 1000)).contains("legs_that_fit")
-    expect crew.ask(2, 3, ploughed).body
+    expect crew.ask(2, 3, left_parallel_track).body
       == `{"error":"wrong_round","message":"The open round is 1."}`
 
     crew.assign(3, `{"west":8500,"south":0,"east":9000,"north":48000}`)
-    expect refusal(crew.ask(1, 3, ploughed)) == ("outside_area", 2)
+    expect refusal(crew.ask(1, 3, left_parallel_track)) == ("outside_area", 2)
   })
 }
 
 test "a skipper tries another's boat, and the order then does just what the trial said"
     with scenarios {
   with_planners("gull", crew => {
-    crew.order(1, 1, pattern_a())
+    crew.order(1, 1, narrow_square())
     before = crew.outlook(1)
     expect percent_at(before, "plan_percent") == 3.037
 
-    tried = crew.trial(1, [change(2, order: pattern_b())])
+    tried = crew.trial(1, [change(2, order: wide_square())])
     expect percent_at(tried, "plan_percent") == 8.593
     expect alone_and_added(tried, 1) == (3.037, 1.905)
     expect alone_and_added(tried, 2) == (6.688, 5.556)
@@ -960,7 +926,7 @@ test "a skipper tries another's boat, and the order then does just what the tria
     expect crew.cy.get(crew.path).text_at("boats.1.order.action") == "hold"
     expect crew.outlook(1).body == before.body and crew.trial(1, []).body == before.body
 
-    crew.order(1, 2, pattern_b())
+    crew.order(1, 2, wide_square())
     expect crew.outlook(1).body == tried.body
     expect percent_at(crew.close(1), "chart.swept_percent") == 8.593
   })
@@ -972,10 +938,10 @@ test "a trial of several areas and orders is the outlook once they're all given"
   with_planners("gull", crew => {
     for round in 1..=2 { _ = crew.close(round) }
     for _ in 3..=4 { _ = add_boat(crew.ann, crew.path, "cy") }
-    crew.order(3, 1, pattern_a())
-    crew.order(3, 2, pattern_b())
+    crew.order(3, 1, narrow_square())
+    crew.order(3, 2, wide_square())
     changes = [
-      change(4, small_area, pattern_a(legs: 4)),
+      change(4, small_area, narrow_square(legs: 4)),
       change(1, area: west),
       change(3, order: go_home),
     ]
@@ -983,34 +949,33 @@ test "a trial of several areas and orders is the outlook once they're all given"
 
     crew.assign(4, small_area)
     crew.assign(1, west)
-    crew.order(3, 4, pattern_a(legs: 4))
+    crew.order(3, 4, narrow_square(legs: 4))
     crew.order(3, 3, go_home)
     expect crew.outlook(3, query).body == tried.body
     expect [1, 3].all(boat => alone_and_added(tried, boat) == (0, 0))
   })
 }
 
-const small_area = `{"west":24000,"south":32000,"east":26000,"north":34000}`
-
 test "a trial's area withdraws or refuses a pattern, as a real one would" with scenarios {
   with_planners("gull", crew => {
-    crew.order(1, 1, pattern_a())
+    crew.order(1, 1, narrow_square())
     before = crew.bo.get(crew.path)
     tried = crew.trial(1, [change(1, area: small_area)])
     expect tried.text_at("boats.0.order.action") == "hold"
       and percent_at(tried, "plan_percent") == 0
 
     corner = `{"west":0,"south":0,"east":10000,"north":10000}`
-    expect refusal(crew.trial(1, [change(1, small_area, pattern_a())])) == ("outside_area", 4)
-    expect refusal(crew.trial(1, [change(1, corner, pattern_a())])) == ("outside_area", 0)
+    expect refusal(crew.trial(1, [change(1, small_area, narrow_square())])) == ("outside_area", 4)
+    expect refusal(crew.trial(1, [change(1, corner, narrow_square())])) == ("outside_area", 0)
     expect crew.bo.get(crew.path).body == before.body
   })
 }
 
 test "a trial names the first boat that's refused, and checks its list" with scenarios {
   with_planners("gull", crew => {
-    (thirsty, slow) = (change(1, order: pattern_a(legs: 20)), change(2, order: pattern_b(legs: 12)))
-    reason = crew.ask(1, 2, pattern_b(legs: 12)).text_at("message")
+    (thirsty, slow) =
+      (change(1, order: narrow_square(legs: 20)), change(2, order: wide_square(legs: 12)))
+    reason = crew.ask(1, 2, wide_square(legs: 12)).text_at("message")
     expect crew.trial(1, [slow, thirsty]).text_at("message") == "Boat 2 (Tern): {reason}"
     expect crew.trial(1, [thirsty, slow]).text_at("message").starts_with("Boat 1 (Puffin): ")
 
@@ -1032,7 +997,7 @@ test "a trial names the first boat that's refused, and checks its list" with sce
 test "a boat without a skipper can be tried" with scenarios {
   with_planners("gull", crew => {
     expect crew.cy.delete("{crew.path}/boats/2/skipper").status() == 204
-    expect percent_at(crew.trial(1, [change(2, order: pattern_b())]), "plan_percent") == 6.688
+    expect percent_at(crew.trial(1, [change(2, order: wide_square())]), "plan_percent") == 6.688
   })
 }
 
@@ -1042,18 +1007,11 @@ fn Planners.picture(self, round: Int, query: Str = "") -> Text {
   reply.body
 }
 
-// The points of each line that a picture draws in this style.
-fn lines_in(picture: Str, class: Str) -> List<Text> {
-  picture.split_text("<polyline class='{class}'")
-    .list()[1..]
-    .map(rest => { copy rest.split('\'').list()[3] })
-}
-
 test "the outlook's picture has the plan, the reports and every earlier sweep" with scenarios {
   with_planners("gull", crew => {
     for round in 1..=2 { _ = crew.close(round) }
-    crew.order(3, 1, pattern_a())
-    crew.order(3, 2, pattern_b())
+    crew.order(3, 1, narrow_square())
+    crew.order(3, 2, wide_square())
     picture = crew.picture(3)
     for words in [
       "Outlook for 09:45, round 3 of 8",
@@ -1113,8 +1071,9 @@ fn look_ahead(member: TestClient, path: Str, round: Int, query: Str = "") -> Lis
 test "a trial doesn't find the dinghy, and only the crew looks ahead into the open round"
     with scenarios {
   with_planners("n54", crew => {
-    (square, outsider) = (square_from(Point { x: 19_000, y: 31_000 }, spacing: 500), sign_up("di"))
-    expect percent_at(crew.trial(1, [change(1, order: square)]), "plan_percent") == 2.461
+    outsider = sign_up("di")
+    tried = crew.trial(1, [change(1, order: square_that_finds_n54)])
+    expect percent_at(tried, "plan_percent") == 2.461
     expect crew.bo.get(crew.path).text_at("status") == "searching"
     for round in 0..=2 {
       for reply in look_ahead(crew.ann, crew.path, round) {
@@ -1126,7 +1085,7 @@ test "a trial doesn't find the dinghy, and only the crew looks ahead into the op
       }
     }
 
-    crew.order(1, 1, square)
+    crew.order(1, 1, square_that_finds_n54)
     closed = crew.close(1)
     expect closed.text_at("found.time") == "06:29"
     expect percent_at(closed, "chart.swept_percent") == 2.461
@@ -1144,8 +1103,8 @@ fn is_conflict(reply: Reply, code: Str) -> Bool {
 test "a trial that races an order and a close sees the round before or after each" with scenarios {
   with_planners("gull", crew => {
     replies = simulate(only: [], () => tasks.map_index(3, i => match i {
-      0 => crew.trial(1, [change(2, order: pattern_b())])
-      1 => crew.ask(1, 1, pattern_a())
+      0 => crew.trial(1, [change(2, order: wide_square())])
+      1 => crew.ask(1, 1, narrow_square())
       else => crew.close(1)
     }))
 
@@ -1183,8 +1142,6 @@ fn read_all(member: TestClient, path: Str) -> List<Text> {
   (rounds + ["", "/debrief"]).map(rest => member.get("{path}{rest}").body)
 }
 
-fn pattern_c() -> Text { square_from(Point { x: 19_000, y: 31_000 }, spacing: 500) }
-
 // Ann coordinates the exercise at `path`, where Bob's Puffin found the dinghy in round 1.
 fn with_find(scene: fn(TestClient, TestClient, Str)) {
   with_server(() => {
@@ -1192,7 +1149,7 @@ fn with_find(scene: fn(TestClient, TestClient, Str)) {
     path = path_of(ann.post("/exercises", `{"title":"Tuesday","seed":"n54"}`))
     _ = add_boat(ann, path, "bob")
     _ = ann.put("{path}/boats/1/area", whole_chart)
-    _ = bob.put("{path}/rounds/1/orders/1", pattern_c())
+    _ = bob.put("{path}/rounds/1/orders/1", square_that_finds_n54)
     closed = close(ann, path, 1)
     expect closed.text_at("found.time") == "06:29"
     expect closed.json_at("boats.0.fuel_litres") == "174.502"
@@ -1225,9 +1182,9 @@ test "a rerun's round is the original's if its orders are, and leaves the origin
   with_find((ann, bob, original) => {
     before = read_all(bob, original)
     again = path_of(rerun(ann, original))
-    expect bob.put("{again}/rounds/1/orders/1", pattern_c()).text_at("error") == "no_area"
+    expect bob.put("{again}/rounds/1/orders/1", square_that_finds_n54).text_at("error") == "no_area"
     _ = ann.put("{again}/boats/1/area", whole_chart)
-    expect bob.put("{again}/rounds/1/orders/1", pattern_c()).status() == 200
+    expect bob.put("{again}/rounds/1/orders/1", square_that_finds_n54).status() == 200
     closed = close(ann, again, 1)
     expect closed.body == bob.get("{original}/rounds/1").body
     expect closed.json_at("found") == `{"boat":1,"time":"06:29","at":{"x":18508,"y":31140}}`
@@ -1432,7 +1389,7 @@ test "a day with a report in every round is played to its end" with scenarios {
     ann = sign_up("ann")
     path = launch(ann, "night 95265")
     for round in 1..=8 {
-      expect play_square(ann, path, round, 2000, 24_000).contains(`"report"`)
+      expect play(ann, path, round, square_from(2000, 24_000)).contains(`"report"`)
     }
   })
 }
@@ -1525,18 +1482,6 @@ test "nor can they tell by looking ahead" with scenarios {
   )
 }
 
-fn pattern_order(shape: Str) -> Text {
-  `{"action":"search","pattern":{"start":{"x":9000,"y":24000},"heading":0,` + shape + "}}"
-}
-
-const every_pattern: List<Text> = [
-  pattern_order(`"type":"parallel_track","leg":3000,"spacing":500,"legs":3,"turn":"left"`),
-  pattern_order(`"type":"parallel_track","leg":3000,"spacing":500,"legs":3,"turn":"right"`),
-  pattern_order(`"type":"expanding_square","spacing":500,"legs":6`),
-  pattern_order(`"type":"sector","radius":1000`),
-  search(9900, 14_200),
-]
-
 // One crew. The next two tests find each route by themselves.
 fn set_up_crew(name: Str) -> Customer {
   (coordinator, skipper, spare) =
@@ -1549,7 +1494,7 @@ fn set_up_crew(name: Str) -> Customer {
     expect skipper.put("{path}/rounds/2/orders/1", order).status() == 200
   }
 
-  tried = trial_of([change(2, whole_chart, every_pattern[0])])
+  tried = trial_of([change(2, whole_chart, left_parallel_track)])
   expect skipper.post("{path}/rounds/2/trial", tried).status() == 200
 
   named = json.object().put("title", name).put("seed", name).finish()
@@ -1668,7 +1613,7 @@ test "the crew can't tell which dinghy they're looking for, until the debrief" w
         expect same_for_both(member, "GET", "/rounds/{round}/outlook.svg") == 200
         expect same_for_both(member, "GET", "/rounds/{round + 1}/outlook") == 409
         for (legs, status) in [(6, 200), (100, 422)] {
-          tried = trial_of([change(2, whole_chart, pattern_a(legs))])
+          tried = trial_of([change(2, whole_chart, narrow_square(legs))])
           expect same_for_both(member, "POST", "/rounds/{round}/trial", tried) == status
         }
       }

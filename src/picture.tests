@@ -4,25 +4,8 @@ import ./briefing
 import ./logbook { Fix }
 import ./outlook { Worth }
 import ./person { Name, Person }
+import ./scenes/helpers/svg { gauges_in, labels_in, markers_in }
 import ./track { Track }
-
-// The words of each <text> element whose attributes start in this way.
-pub fn texts_in(picture: Str, attributes: Str) -> List<Text> {
-  picture.split_text("<text {attributes}").list()[1..].map(rest => {
-    copy (rest.cut('>').1 else panic("the tag is closed")).cut('<').0
-  })
-}
-
-pub fn gauges_in(picture: Str) -> List<Text> { texts_in(picture, `class="small"`) }
-
-// The centre of each boat's marker on the chart, leaving out those in the panel beside it.
-pub fn markers_in(picture: Str) -> List<(Int, Int)> {
-  picture.cut_text("</svg>").0.split_text("<circle cx='").list()[1..].map(rest => {
-    parts = rest.split('\'').list()
-    expect parts[4] == "8"
-    (json.decode<Int>(parts[0]), json.decode<Int>(parts[2]))
-  })
-}
 
 const no_chances = Chart {
   cells: [],
@@ -149,13 +132,10 @@ fn name_of(runs: Runs) -> Name {
 data NamedLine { words: Text, font_size: Int, room: Int }
 
 fn named_lines(picture: Str) -> List<NamedLine> {
-  picture.split_text("<text ").list()[1..].filter_map(element => {
-    (attributes, rest) = element.cut('>')
-    words = (try rest).cut('<').0.replace("&amp;", "&")
-    if not words.contains("Z") { return none }
-    indent = attributes.strip_prefix(`x="`).map(x => json.decode<Int>(x.cut('"').0)) else 0
-    font_size = if attributes.contains("title") { 20 } else { 14 }
-    NamedLine { words, font_size, room: panel_width - indent }
+  labels_in(picture).filter(label => label.words.contains("Z")).map(label => {
+    indent = label.attributes.strip_prefix(`x="`).map(x => json.decode<Int>(x.cut('"').0)) else 0
+    font_size = if label.attributes.contains("title") { 20 } else { 14 }
+    NamedLine { words: label.words.replace("&amp;", "&"), font_size, room: panel_width - indent }
   })
 }
 

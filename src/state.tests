@@ -2,8 +2,8 @@
 // would notice if a rule were weakened or removed.
 import json
 import ./logbook { Find, Fix, Round }
-import ./pattern { ExpandingSquare, Pattern }
 import ./report { Report }
+import ./scenes/helpers/plans { narrow_square, square_that_finds_n54 }
 import ./sea { Position }
 import ./track { Track }
 
@@ -153,11 +153,9 @@ test "no report comes in after the find" {
 fn state_with_late_report() -> State {
   var state = State {}
   var exercise = state.start_exercise("0", person("ann"), "Tuesday", "n54")
-  start = Position { x: 19_000, y: 31_000 }
-  square = Pattern.expanding_square(ExpandingSquare { start, heading: 0, spacing: 500, legs: 9 })
   _ = exercise.add_boat(Boat("Puffin", :inshore, person("bo")))
   exercise.boats[0].assign(Area { west: 0, south: 0, east: 48_000, north: 48_000 })
-  exercise.boats[0].order(:search(square.track() else panic("it's on the chart")))
+  orders.give(edit exercise.boats[0], json.decode<Order>(square_that_finds_n54))
   exercise.play(1, Truth("n54"))
   exercise.log.rounds[0].report = Truth("n54").report_in(1, find: none)
 
@@ -195,11 +193,9 @@ test "its rerun is played by today's rules, and leaves that round as it was" {
   saved_state.run_rules(before, after, edit tx)
   expect tx.broken_rule is none
 
-  start = Position { x: 19_000, y: 31_000 }
-  square = Pattern.expanding_square(ExpandingSquare { start, heading: 0, spacing: 500, legs: 9 })
   after.assign_area(tx, "1", 1, some_areas[0])
   skipper = saved_state.fake_tx("bo", Moment.epoch())
-  after.give_order(skipper, "1", 1, 1, :search(orders.Search { pattern: square }))
+  after.give_order(skipper, "1", 1, 1, json.decode<Order>(square_that_finds_n54))
   after.close_round(tx, "1", 1)
 
   original = before.exercise_for("bo", "0")
@@ -221,16 +217,7 @@ const some_areas: List<Area> = [
   Area { west: 24_000, south: 32_000, east: 26_000, north: 34_000 },
 ]
 
-fn square_order(legs: pattern.Legs) -> Order {
-  shape = ExpandingSquare {
-    start: Position { x: 25_000, y: 33_000 },
-    heading: 0,
-    spacing: 800,
-    legs,
-  }
-
-  :search(orders.Search { pattern: :expanding_square(shape) })
-}
+fn square_order(legs: Int) -> Order { json.decode<Order>(narrow_square(legs)) }
 
 // Gives all of the areas and then all of the orders, and returns the exercise that results.
 fn State.really_give(edit self, changes: [Change]) -> Exercise {
