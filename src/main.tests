@@ -11,41 +11,32 @@ import server/scenarios {
 import server/two_worlds
 import server/verbs { Verbs }
 import ./grid { Cell, Percent }
+import ./state { start_with_twin }
+import ./person
+import ./scenes/helpers/answers { alone_and_added, is_conflict, percent_at, refusal }
+import ./scenes/helpers/crew {
+  add_boat, assign, bring_in_tern, close, give_order, hand_over, listed_paths, look_ahead, outlook,
+  outlook_picture, path_for, path_of, rerun, round_picture, send_order, sign_up, start_exercise,
+  start_with_drawn_seed, trial, with_crew,
+}
 import ./scenes/helpers/plans {
   change, every_pattern, go_home, hold, left_parallel_track, narrow_square, route_through, search,
   small_area, small_sector, square_from, square_that_finds_n54, trial_of, whole_chart, wide_square,
 }
 import ./scenes/helpers/svg { gauges_in, lines_in, markers_in, texts_in }
-import ./state { start_with_twin }
-import ./person
 
-fn with_server(scenario: fn()) { scenarios.run(main, scenario) }
-
-fn sign_up(name: Str) -> TestClient {
-  as_user(name).with_login(anonymous().post("/join", "name={name}&password={name}+password", :form))
-}
-
-fn log_in(name: Str) -> TestClient {
-  as_user(name)
-    .with_login(anonymous().post("/login", "name={name}&password={name}+password", :form))
-}
+pub fn with_server(scenario: fn()) { scenarios.run(main, scenario) }
 
 test "an exercise is started once for each idempotency key, even after a crash" with scenarios {
   with_server(() => {
     ann = sign_up("ann").with_header("idempotency-key", "k")
-    first = ann.post("/exercises", `{"title":"Tuesday"}`)
+    first = start_with_drawn_seed(ann)
     expect first.status() == 201 and first.text_at("coordinator") == "ann"
 
     kill()
     start([])
-    expect ann.post("/exercises", `{"title":"Tuesday"}`).text_at("id") == first.text_at("id")
+    expect start_with_drawn_seed(ann).text_at("id") == first.text_at("id")
   })
-}
-
-// Returns the new exercise's path.
-fn start_exercise(coordinator: TestClient) -> Text {
-  reply = coordinator.post("/exercises", `{"title":"Tuesday","seed":"gull"}`)
-  "/exercises/{reply.text_at("id")}"
 }
 
 test "an exercise can be read and deleted, but not by a stranger" with scenarios {
@@ -67,7 +58,7 @@ test "a chosen seed repeats a briefing, and the crew is told that it was chosen"
     expect chosen[0].json_at("is_seed_chosen") == "true"
     expect chosen[0].text_at("briefing.forecast.17.time") == "17:00"
 
-    drawn = [0, 1].map(_ => ann.post("/exercises", `{"title":"Tuesday"}`))
+    drawn = [0, 1].map(_ => start_with_drawn_seed(ann))
     expect drawn[0].json_at("briefing") != drawn[1].json_at("briefing")
     expect drawn[0].json_at("is_seed_chosen") == "false"
   })
@@ -76,15 +67,15 @@ test "a chosen seed repeats a briefing, and the crew is told that it was chosen"
 test "a drawn seed, once the debrief has told it, plays the same exercise again" with scenarios {
   with_server(() => {
     ann = sign_up("ann")
-    drawn = ann.post("/exercises", `{"title":"Tuesday"}`)
-    first = "/exercises/{drawn.text_at("id")}"
+    drawn = start_with_drawn_seed(ann)
+    first = path_of(drawn)
     rounds = List.filled_by(8, i => close(ann, first, i + 1).body)
     debrief = ann.get("{first}/debrief")
     expect debrief.text_at("seed").size == 32 and not drawn.contains(debrief.text_at("seed"))
 
     repeat = json.object().put("title", "Thursday").put("seed", debrief.text_at("seed"))
     chosen = ann.post("/exercises", repeat.finish())
-    second = "/exercises/{chosen.text_at("id")}"
+    second = path_of(chosen)
     expect chosen.json_at("briefing") == drawn.json_at("briefing")
     for i, round in rounds { expect close(ann, second, i + 1).body == round }
     expect ann.get("{second}/debrief").body == debrief.body
@@ -122,11 +113,6 @@ test "exercises are listed in pages, newest first, and a damaged cursor gives th
   })
 }
 
-fn add_boat(coordinator: TestClient, path: Str, skipper: Str) -> Reply {
-  body = json.object().put("name", "Puffin").put("class", "inshore").put("skipper", skipper)
-  coordinator.post("{path}/boats", body.finish())
-}
-
 test "the coordinator adds up to eight boats, whose skippers then see the exercise" with scenarios {
   with_server(() => {
     (ann, bo) = (sign_up("ann"), sign_up("bo"))
@@ -140,10 +126,6 @@ test "the coordinator adds up to eight boats, whose skippers then see the exerci
     expect bo.get("/exercises").int_at("exercises.size") == 1
     expect add_boat(bo, path, "bo").status() == 403 and bo.delete(path).status() == 403
   })
-}
-
-fn hand_over(coordinator: TestClient, path: Str, skipper: Str) -> Reply {
-  coordinator.put("{path}/boats/1/skipper", json.object().put("skipper", skipper).finish())
 }
 
 test "a member whose name is an email address can be a skipper" with scenarios {
@@ -169,13 +151,14 @@ test "a boat is handed to a member with an @ in their name, in any case, but not
     start([])
 
     ann = sign_up("ann")
-    path = launch(ann, "gull")
+    path = start_exercise(ann)
+    _ = add_boat(ann, path, "ann")
     for name in names {
-      handed = hand_over(ann, path, name.upper_ascii())
+      handed = hand_over(ann, path, 1, name.upper_ascii())
       expect handed.status() == 200 and handed.text_at("skipper") == name
     }
 
-    expect hand_over(ann, path, "nobody@example.org").status() == 400
+    expect hand_over(ann, path, 1, "nobody@example.org").status() == 400
     expect ann.get(path).text_at("boats.0.skipper") == "bob@"
   })
 }
@@ -200,7 +183,8 @@ test "anyone who can join can be named as a skipper, and the boat goes to them a
     with scenarios {
   with_server(() => {
     ann = sign_up("ann")
-    path = launch(ann, "gull")
+    path = start_exercise(ann)
+    _ = add_boat(ann, path, "ann")
     var joined = List<(TestClient, List<Text>)>()
     for i, (lower, upper) in small_names() {
       (name, other_case) = if i % 2 == 0 { (lower, upper) } else { (upper, lower) }
@@ -208,11 +192,11 @@ test "anyone who can join can be named as a skipper, and the boat goes to them a
       // Nobody can join with a space at either end of their name, and a lookup ignores one.
       if name != name.trim() {
         expect try_to_join(name).status() == 400
-        expect hand_over(ann, path, name).body == hand_over(ann, path, name.trim()).body
+        expect hand_over(ann, path, 1, name).body == hand_over(ann, path, 1, name.trim()).body
         continue
       }
 
-      expect hand_over(ann, path, name).status() == 400
+      expect hand_over(ann, path, 1, name).status() == 400
       reply = try_to_join(name)
       expect reply.status() == 200 and try_to_join(other_case).status() == 409
       joined.push((as_user(name).with_login(reply), [lower, upper]))
@@ -221,7 +205,7 @@ test "anyone who can join can be named as a skipper, and the boat goes to them a
     var former = ann
     for (member, spellings) in joined {
       for spelling in spellings {
-        expect hand_over(ann, path, spelling).text_at("skipper") == member.name
+        expect hand_over(ann, path, 1, spelling).text_at("skipper") == member.name
         expect member.put("{path}/rounds/1/orders/1", go_home).status() == 200
       }
 
@@ -291,17 +275,6 @@ test "an account is deleted however many exercises have named it as a skipper" w
   })
 }
 
-// Ann coordinates the exercise at `path`, and Bo has boat 1, which may search anywhere.
-fn with_crew(scene: fn(TestClient, TestClient, Str)) {
-  with_server(() => {
-    (ann, bo) = (sign_up("ann"), sign_up("bo"))
-    path = start_exercise(ann)
-    _ = add_boat(ann, path, "bo")
-    expect ann.put("{path}/boats/1/area", whole_chart).status() == 200
-    scene(ann, bo, path)
-  })
-}
-
 test "only the coordinator assigns an area, and only the skipper gives an order" with scenarios {
   with_crew((ann, bo, path) => {
     expect bo.put("{path}/boats/1/area", whole_chart).text_at("error") == "not_coordinator"
@@ -348,10 +321,6 @@ test "the way out and the search are each rounded up to a whole minute" with sce
     expect refused.text_at("error") == "too_long"
       and refused.text_at("message").contains("91 minutes")
   })
-}
-
-fn close(coordinator: TestClient, path: Str, round: Int) -> Reply {
-  coordinator.post("{path}/rounds/{round}/close", "")
 }
 
 type Parting = stays | is_replaced | is_stood_down | steps_down | exercise_is_deleted
@@ -524,31 +493,15 @@ test "boats find the dinghy on the very course that it takes when nobody looks" 
   })
 }
 
-// Starts an exercise with one inshore boat, which is Ann's own and may search anywhere.
-fn launch(ann: TestClient, seed: Str) -> Text {
-  started = ann.post("/exercises", json.object().put("title", "Tuesday").put("seed", seed).finish())
-  path = "/exercises/{started.text_at("id")}"
-  _ = add_boat(ann, path, "ann")
-  expect ann.put("{path}/boats/1/area", whole_chart).status() == 200
-  path
-}
-
-// Gives boat 1 this order, and closes the round.
-fn play(ann: TestClient, path: Str, round: Int, order: Str) -> Reply {
-  expect ann.put("{path}/rounds/{round}/orders/1", order).status() == 200
-  close(ann, path, round)
-}
-
-fn round_picture(member: TestClient, path: Str, round: Int) -> Text {
-  member.get("{path}/rounds/{round}/chart.svg").body
-}
-
 test "each round's gauge shows that a boat with little to spare can get home" with scenarios {
-  with_server(() => {
-    ann = sign_up("ann")
-    path = launch(ann, "gull")
-    for round in 1..=2 { _ = play(ann, path, round, narrow_square()) }
-    _ = play(ann, path, 3, square_from(25_000, 33_000, spacing: 800, legs: 10, heading: 180))
+  with_crew((ann, bo, path) => {
+    for round in 1..=2 {
+      give_order(bo, path, round, 1, narrow_square())
+      _ = close(ann, path, round)
+    }
+
+    give_order(bo, path, 3, 1, square_from(25_000, 33_000, spacing: 800, legs: 10, heading: 180))
+    _ = close(ann, path, 3)
     expect ann.get(path).contains(`"fuel_litres":47.318,"litres_to_get_home":47.090`)
     expect [1, 2, 3].flat_map(round => gauges_in(round_picture(ann, path, round))) == [
       "146.9 litres, and 52.1 to get home",
@@ -567,10 +520,9 @@ test "a gauge rounds both its figures alike, with halves going up" with scenario
     (hold, ["240.000", "0.000"], "240.0 litres, and 0.0 to get home"),
   )
 
-  with_server(() => {
-    ann = sign_up("ann")
-    path = launch(ann, "gull")
-    _ = play(ann, path, 1, order)
+  with_crew((ann, bo, path) => {
+    give_order(bo, path, 1, 1, order)
+    _ = close(ann, path, 1)
     expect ann.get(path)
       .contains("\"fuel_litres\":{figures[0]},\"litres_to_get_home\":{figures[1]}")
     expect gauges_in(round_picture(ann, path, 1)) == [gauge]
@@ -578,11 +530,11 @@ test "a gauge rounds both its figures alike, with halves going up" with scenario
 }
 
 test "a round's picture has the whole marker of a boat in the chart's corner" with scenarios {
-  with_server(() => {
-    ann = sign_up("ann")
-    path = launch(ann, "gull")
-    _ = play(ann, path, 1, to_far_corner)
-    _ = play(ann, path, 2, go_home)
+  with_crew((ann, bo, path) => {
+    give_order(bo, path, 1, 1, to_far_corner)
+    _ = close(ann, path, 1)
+    give_order(bo, path, 2, 1, go_home)
+    _ = close(ann, path, 2)
     expect markers_in(round_picture(ann, path, 1)) == [(760, 8)]
   })
 }
@@ -620,8 +572,7 @@ test "a round's picture cuts a long title and a long boat name, and the exercise
   name = "Margaret and John Mills of Little Haven, the relief lifeboat"
   with_server(() => {
     ann = sign_up("ann")
-    titled = json.object().put("title", title).put("seed", "gull")
-    path = path_of(ann.post("/exercises", titled.finish()))
+    path = start_exercise(ann, title: title)
     _ = add_boat(ann, path, "ann")
     relief = json.object().put("name", name).put("class", "inshore").put("skipper", "ann")
     _ = ann.post("{path}/boats", relief.finish())
@@ -638,10 +589,9 @@ test "a round's picture cuts a long title and a long boat name, and the exercise
 }
 
 test "a report from after the find isn't in the round, the picture or the debrief" with scenarios {
-  with_server(() => {
-    ann = sign_up("ann")
-    path = launch(ann, "n54")
-    closed = play(ann, path, 1, square_that_finds_n54)
+  with_crew(seed: "n54", (ann, bo, path) => {
+    give_order(bo, path, 1, 1, square_that_finds_n54)
+    closed = close(ann, path, 1)
     expect closed.json_at("found") == `{"boat":1,"time":"06:29","at":{"x":18508,"y":31140}}`
     expect closed.json_at("boats.0.fuel_litres") == "174.502"
     expect not closed.contains(`"report"`) and ann.get("{path}/rounds/1").body == closed.body
@@ -653,9 +603,7 @@ test "a report from after the find isn't in the round, the picture or the debrie
 }
 
 test "that report comes in if nobody has found the dinghy" with scenarios {
-  with_server(() => {
-    ann = sign_up("ann")
-    path = launch(ann, "n54")
+  with_crew(seed: "n54", (ann, _, path) => {
     closed = close(ann, path, 1)
     expect not closed.contains(`"found"`)
     expect closed.text_at("report.witness") == "yacht" and closed.text_at("report.time") == "07:16"
@@ -675,10 +623,9 @@ fn expect_only_report(debrief: Reply, round: Reply, was_dinghy: Bool) {
 // The ferry's report in "n5" is of 07:11, and the yacht's in "n96" is of 06:39.
 test "a mistaken report doesn't come in after the find either, even by a minute" with scenarios {
   (seed, x, y, found) = each(("n5", 25_000, 25_000, "06:28"), ("n96", 27_500, 18_500, "06:38"))
-  with_server(() => {
-    ann = sign_up("ann")
-    path = launch(ann, seed)
-    closed = play(ann, path, 1, square_from(x, y))
+  with_crew(seed, (ann, bo, path) => {
+    give_order(bo, path, 1, 1, square_from(x, y))
+    closed = close(ann, path, 1)
     expect closed.text_at("found.time") == found and not closed.contains(`"report"`)
     expect ann.get("{path}/debrief").json_at("reports") == "[]"
   })
@@ -690,10 +637,9 @@ test "a report from before the find, or from the same minute, comes in" with sce
     ("n96", 27_000, 18_000, "06:39", "yacht", "06:39", false),
   )
 
-  with_server(() => {
-    ann = sign_up("ann")
-    path = launch(ann, seed)
-    closed = play(ann, path, 1, square_from(x, y))
+  with_crew(seed, (ann, bo, path) => {
+    give_order(bo, path, 1, 1, square_from(x, y))
+    closed = close(ann, path, 1)
     expect closed.text_at("found.time") == found
     expect closed.text_at("report.witness") == witness and closed.text_at("report.time") == seen
     expect_only_report(ann.get("{path}/debrief"), closed, was_dinghy)
@@ -702,11 +648,10 @@ test "a report from before the find, or from the same minute, comes in" with sce
 
 // The second round's report would have been of 08:09.
 test "a find leaves the reports of earlier rounds alone" with scenarios {
-  with_server(() => {
-    ann = sign_up("ann")
-    path = launch(ann, "n54")
+  with_crew(seed: "n54", (ann, bo, path) => {
     _ = close(ann, path, 1)
-    second = play(ann, path, 2, square_from(20_000, 35_000))
+    give_order(bo, path, 2, 1, square_from(20_000, 35_000))
+    second = close(ann, path, 2)
     expect second.text_at("found.time") == "07:56" and not second.contains(`"report"`)
 
     first = ann.get("{path}/rounds/1")
@@ -734,74 +679,28 @@ test "a whole day's debrief lists the rounds' reports in order, and says which w
   })
 }
 
-// Ann coordinates the exercise at `path`. Bo has boat 1, which is inshore, and Cy has boat 2, which
-// is all-weather. Both may search anywhere.
-data Planners { ann: TestClient, bo: TestClient, cy: TestClient, path: Text }
-
-fn with_planners(seed: Str, scene: fn(Planners)) {
-  with_server(() => {
-    (ann, bo, cy) = (sign_up("ann"), sign_up("bo"), sign_up("cy"))
-    path = launch(ann, seed)
-    _ = ann.put("{path}/boats/1/skipper", `{"skipper":"bo"}`)
-    _ = ann.post("{path}/boats", `{"name":"Tern","class":"all_weather","skipper":"cy"}`)
-    crew = Planners { ann, bo, cy, path }
-    crew.assign(2, whole_chart)
-    scene(crew)
-  })
-}
-
-fn Planners.assign(self, boat: Int, area: Str) {
-  expect @ann.put("{@path}/boats/{boat}/area", area).status() == 200
-}
-
-fn Planners.ask(self, round: Int, boat: Int, order: Str) -> Reply {
-  skipper = if boat == 1 { @bo } else { @cy }
-  skipper.put("{@path}/rounds/{round}/orders/{boat}", order)
-}
-
-fn Planners.order(self, round: Int, boat: Int, order: Str) {
-  expect @ask(round, boat, order).status() == 200
-}
-
-fn Planners.close(self, round: Int) -> Reply { close(@ann, @path, round) }
-
-fn Planners.outlook(self, round: Int, query: Str = "") -> Reply {
-  @bo.get("{@path}/rounds/{round}/outlook{query}")
-}
-
-// Bo tries these changes.
-fn Planners.trial(self, round: Int, changes: [Text], query: Str = "") -> Reply {
-  @bo.post("{@path}/rounds/{round}/trial{query}", trial_of(changes))
-}
-
-fn percent_at(reply: Reply, field: Str) -> Percent { json.decode<Percent>(reply.json_at(field)) }
-
-fn alone_and_added(outlook: Reply, boat: Int) -> (Percent, Percent) {
-  figures = "boats.{boat - 1}"
-  (percent_at(outlook, "{figures}.alone_percent"), percent_at(outlook, "{figures}.adds_percent"))
-}
-
 test "an outlook starts from the latest chart, and adds up each boat's area" with scenarios {
-  with_planners("gull", crew => {
-    crew.assign(1, `{"west":18500,"south":26500,"east":24500,"north":39500}`)
-    crew.assign(2, `{"west":24500,"south":26500,"east":31500,"north":39500}`)
-    _ = add_boat(crew.ann, crew.path, "bo")
-    (outlook, launched) = (crew.outlook(1, "?minute=0"), crew.bo.get("{crew.path}/rounds/0"))
-    expect outlook.int_at("round") == 1 and outlook.text_at("time") == "06:00"
+  with_crew((ann, bo, path) => {
+    _ = bring_in_tern(ann, path)
+    assign(ann, path, 1, `{"west":18500,"south":26500,"east":24500,"north":39500}`)
+    assign(ann, path, 2, `{"west":24500,"south":26500,"east":31500,"north":39500}`)
+    _ = add_boat(ann, path, "bo")
+    (ahead, launched) = (outlook(bo, path, 1, "?minute=0"), bo.get("{path}/rounds/0"))
+    expect ahead.int_at("round") == 1 and ahead.text_at("time") == "06:00"
     for field in ["cells", "off_chart_percent"] {
-      expect outlook.json_at(field) == launched.json_at("chart.{field}")
+      expect ahead.json_at(field) == launched.json_at("chart.{field}")
     }
 
-    expect percent_at(outlook, "plan_percent") == 0
+    expect percent_at(ahead, "plan_percent") == 0
     figures = [`"area_percent":36.508,`, `"area_percent":44.338,`, ""]
     for i, area in figures {
-      shown = crew.bo.get(crew.path).json_at("boats.{i}")
-      expect outlook.json_at("boats.{i}")
+      shown = bo.get(path).json_at("boats.{i}")
+      expect ahead.json_at("boats.{i}")
         == "{shown[..shown.size - 1]},{area}" + `"alone_percent":0.000,"adds_percent":0.000}`
     }
 
     for minute in ["91", "-1", "4.5", "noon", ""] {
-      expect crew.outlook(1, "?minute={minute}").status() == 400
+      expect outlook(bo, path, 1, "?minute={minute}").status() == 400
     }
   })
 }
@@ -813,51 +712,56 @@ test "an outlook follows the drift through the round, and adds up to 100%" with 
     ("?minute=90", "07:30", Percent(33), Percent(39)),
   )
 
-  with_planners("n54", crew => {
-    crew.assign(1, `{"west":0,"south":30000,"east":48000,"north":48000}`)
-    outlook = crew.outlook(1, query)
-    expect outlook.text_at("time") == time
-    expect least <= percent_at(outlook, "boats.0.area_percent") <= most
-    cells = json.decode<List<Cell>>(outlook.json_at("cells"))
-    expect cells.sum(cell => cell.percent) + percent_at(outlook, "off_chart_percent") == 100
+  with_crew(seed: "n54", (ann, bo, path) => {
+    _ = bring_in_tern(ann, path)
+    assign(ann, path, 1, `{"west":0,"south":30000,"east":48000,"north":48000}`)
+    ahead = outlook(bo, path, 1, query)
+    expect ahead.text_at("time") == time
+    expect least <= percent_at(ahead, "boats.0.area_percent") <= most
+    cells = json.decode<List<Cell>>(ahead.json_at("cells"))
+    expect cells.sum(cell => cell.percent) + percent_at(ahead, "off_chart_percent") == 100
   })
 }
 
 test "an outlook says what the orders are worth, together and boat by boat" with scenarios {
-  with_planners("gull", crew => {
-    _ = crew.close(1)
-    expect crew.close(2).text_at("report.witness") == "trawler"
-    idle = crew.outlook(3)
-    crew.order(3, 1, narrow_square())
-    crew.order(3, 2, wide_square())
-    expect crew.outlook(3).json_at("cells") == idle.json_at("cells")
+  with_crew((ann, bo, path) => {
+    cy = bring_in_tern(ann, path)
+    _ = close(ann, path, 1)
+    expect close(ann, path, 2).text_at("report.witness") == "trawler"
+    idle = outlook(bo, path, 3)
+    give_order(bo, path, 3, 1, narrow_square())
+    give_order(cy, path, 3, 2, wide_square())
+    expect outlook(bo, path, 3).json_at("cells") == idle.json_at("cells")
 
     for minute in [0, 1, 45, 90] {
-      outlook = crew.outlook(3, "?minute={minute}")
-      expect percent_at(outlook, "plan_percent") == 10.933
-      expect alone_and_added(outlook, 1) == (3.431, 1.719)
-      expect alone_and_added(outlook, 2) == (9.214, 7.502)
+      ahead = outlook(bo, path, 3, "?minute={minute}")
+      expect percent_at(ahead, "plan_percent") == 10.933
+      expect alone_and_added(ahead, 1) == (3.431, 1.719)
+      expect alone_and_added(ahead, 2) == (9.214, 7.502)
     }
 
-    expect percent_at(crew.close(3), "chart.swept_percent") == 10.933
+    expect percent_at(close(ann, path, 3), "chart.swept_percent") == 10.933
   })
 }
 
 test "an outlook's end is the next chart, if that round has no sweep or report" with scenarios {
-  with_planners("gull", crew => {
-    crew.order(1, 2, wide_square())
-    for round in 1..=2 { _ = crew.close(round) }
-    expect crew.outlook(3, "?minute=90").json_at("cells") == crew.close(3).json_at("chart.cells")
+  with_crew((ann, bo, path) => {
+    cy = bring_in_tern(ann, path)
+    give_order(cy, path, 1, 2, wide_square())
+    for round in 1..=2 { _ = close(ann, path, round) }
+    expect outlook(bo, path, 3, "?minute=90").json_at("cells")
+      == close(ann, path, 3).json_at("chart.cells")
   })
 }
 
 test "a round with a report records the chance that was promised" with scenarios {
-  with_planners("gull", crew => {
-    _ = crew.close(1)
-    crew.order(2, 1, narrow_square())
-    crew.order(2, 2, wide_square())
-    promised = percent_at(crew.outlook(2), "plan_percent")
-    closed = crew.close(2)
+  with_crew((ann, bo, path) => {
+    cy = bring_in_tern(ann, path)
+    _ = close(ann, path, 1)
+    give_order(bo, path, 2, 1, narrow_square())
+    give_order(cy, path, 2, 2, wide_square())
+    promised = percent_at(outlook(bo, path, 2), "plan_percent")
+    closed = close(ann, path, 2)
     expect closed.text_at("report.time") == "08:39"
     expect 7 < promised < 9 and percent_at(closed, "chart.swept_percent") == promised
 
@@ -867,152 +771,151 @@ test "a round with a report records the chance that was promised" with scenarios
   })
 }
 
-fn refusal(reply: Reply) -> (Text, Int) {
-  expect reply.status() == 422
-  (reply.text_at("error"), reply.int_at("legs_that_fit"))
-}
-
 // The refusal of this order, which is the same in a trial.
-fn Planners.refusal(self, round: Int, boat: Int, order: Str) -> (Text, Int) {
-  refused = refusal(@ask(round, boat, order))
-  expect refusal(@trial(round, [change(boat, order: order)])) == refused
+fn refusal_of(skipper: TestClient, path: Str, round: Int, boat: Int, order: Str) -> (Text, Int) {
+  refused = refusal(send_order(skipper, path, round, boat, order))
+  expect refusal(trial(skipper, path, round, [change(boat, order: order)])) == refused
   refused
 }
 
 test "a refused pattern says how many legs would fit" with scenarios {
-  with_planners("gull", crew => {
-    expect crew.refusal(1, 1, narrow_square(legs: 20)) == ("short_of_fuel", 10)
-    expect crew.refusal(1, 1, narrow_square(legs: 100)) == ("off_chart", 10)
-    expect crew.refusal(1, 2, wide_square(legs: 12)) == ("too_long", 8)
+  with_crew((ann, bo, path) => {
+    cy = bring_in_tern(ann, path)
+    expect refusal_of(bo, path, 1, 1, narrow_square(legs: 20)) == ("short_of_fuel", 10)
+    expect refusal_of(bo, path, 1, 1, narrow_square(legs: 100)) == ("off_chart", 10)
+    expect refusal_of(cy, path, 1, 2, wide_square(legs: 12)) == ("too_long", 8)
     for round in 1..=2 {
-      crew.order(round, 1, narrow_square())
-      _ = crew.close(round)
+      give_order(bo, path, round, 1, narrow_square())
+      _ = close(ann, path, round)
     }
 
-    expect crew.refusal(3, 1, narrow_square(legs: 12)) == ("short_of_fuel", 9)
+    expect refusal_of(bo, path, 3, 1, narrow_square(legs: 12)) == ("short_of_fuel", 9)
   })
 }
 
 test "only a refused pattern that has legs says so" with scenarios {
-  with_planners("gull", crew => {
-    _ = add_boat(crew.ann, crew.path, "cy")
-    expect crew.ask(1, 3, left_parallel_track).body
+  with_crew((ann, bo, path) => {
+    cy = bring_in_tern(ann, path)
+    _ = add_boat(ann, path, "cy")
+    expect send_order(cy, path, 1, 3, left_parallel_track).body
       == `{"error":"no_area","message":"The coordinator hasn't given this boat an area.","legs_that_fit":0}`
-    expect crew.ask(1, 3, small_sector).body
+    expect send_order(cy, path, 1, 3, small_sector).body
       == `{"error":"no_area","message":"The coordinator hasn't given this boat an area."}`
-    expect not crew.ask(1, 3, search(0, 1000)).contains("legs_that_fit")
-    expect crew.ask(2, 3, left_parallel_track).body
+    expect not send_order(cy, path, 1, 3, search(0, 1000)).contains("legs_that_fit")
+    expect send_order(cy, path, 2, 3, left_parallel_track).body
       == `{"error":"wrong_round","message":"The open round is 1."}`
 
-    crew.assign(3, `{"west":8500,"south":0,"east":9000,"north":48000}`)
-    expect refusal(crew.ask(1, 3, left_parallel_track)) == ("outside_area", 2)
+    assign(ann, path, 3, `{"west":8500,"south":0,"east":9000,"north":48000}`)
+    expect refusal(send_order(cy, path, 1, 3, left_parallel_track)) == ("outside_area", 2)
   })
 }
 
 test "a skipper tries another's boat, and the order then does just what the trial said"
     with scenarios {
-  with_planners("gull", crew => {
-    crew.order(1, 1, narrow_square())
-    before = crew.outlook(1)
+  with_crew((ann, bo, path) => {
+    cy = bring_in_tern(ann, path)
+    give_order(bo, path, 1, 1, narrow_square())
+    before = outlook(bo, path, 1)
     expect percent_at(before, "plan_percent") == 3.037
 
-    tried = crew.trial(1, [change(2, order: wide_square())])
+    tried = trial(bo, path, 1, [change(2, order: wide_square())])
     expect percent_at(tried, "plan_percent") == 8.593
     expect alone_and_added(tried, 1) == (3.037, 1.905)
     expect alone_and_added(tried, 2) == (6.688, 5.556)
     expect tried.int_at("boats.1.order.minutes") == 88
     expect tried.json_at("boats.1.order.litres") == "408.618"
 
-    expect crew.cy.get(crew.path).text_at("boats.1.order.action") == "hold"
-    expect crew.outlook(1).body == before.body and crew.trial(1, []).body == before.body
+    expect cy.get(path).text_at("boats.1.order.action") == "hold"
+    expect outlook(bo, path, 1).body == before.body and trial(bo, path, 1, []).body == before.body
 
-    crew.order(1, 2, wide_square())
-    expect crew.outlook(1).body == tried.body
-    expect percent_at(crew.close(1), "chart.swept_percent") == 8.593
+    give_order(cy, path, 1, 2, wide_square())
+    expect outlook(bo, path, 1).body == tried.body
+    expect percent_at(close(ann, path, 1), "chart.swept_percent") == 8.593
   })
 }
 
 test "a trial of several areas and orders is the outlook once they're all given" with scenarios {
   west = `{"west":0,"south":0,"east":20000,"north":48000}`
   query = "?minute={each(0, 90)}"
-  with_planners("gull", crew => {
-    for round in 1..=2 { _ = crew.close(round) }
-    for _ in 3..=4 { _ = add_boat(crew.ann, crew.path, "cy") }
-    crew.order(3, 1, narrow_square())
-    crew.order(3, 2, wide_square())
+  with_crew((ann, bo, path) => {
+    cy = bring_in_tern(ann, path)
+    for round in 1..=2 { _ = close(ann, path, round) }
+    for _ in 3..=4 { _ = add_boat(ann, path, "cy") }
+    give_order(bo, path, 3, 1, narrow_square())
+    give_order(cy, path, 3, 2, wide_square())
     changes = [
       change(4, small_area, narrow_square(legs: 4)),
       change(1, area: west),
       change(3, order: go_home),
     ]
-    tried = crew.trial(3, changes, query)
+    tried = trial(bo, path, 3, changes, query)
 
-    crew.assign(4, small_area)
-    crew.assign(1, west)
-    crew.order(3, 4, narrow_square(legs: 4))
-    crew.order(3, 3, go_home)
-    expect crew.outlook(3, query).body == tried.body
+    assign(ann, path, 4, small_area)
+    assign(ann, path, 1, west)
+    give_order(cy, path, 3, 4, narrow_square(legs: 4))
+    give_order(cy, path, 3, 3, go_home)
+    expect outlook(bo, path, 3, query).body == tried.body
     expect [1, 3].all(boat => alone_and_added(tried, boat) == (0, 0))
   })
 }
 
 test "a trial's area withdraws or refuses a pattern, as a real one would" with scenarios {
-  with_planners("gull", crew => {
-    crew.order(1, 1, narrow_square())
-    before = crew.bo.get(crew.path)
-    tried = crew.trial(1, [change(1, area: small_area)])
+  with_crew((ann, bo, path) => {
+    _ = bring_in_tern(ann, path)
+    give_order(bo, path, 1, 1, narrow_square())
+    before = bo.get(path)
+    tried = trial(bo, path, 1, [change(1, area: small_area)])
     expect tried.text_at("boats.0.order.action") == "hold"
       and percent_at(tried, "plan_percent") == 0
 
     corner = `{"west":0,"south":0,"east":10000,"north":10000}`
-    expect refusal(crew.trial(1, [change(1, small_area, narrow_square())])) == ("outside_area", 4)
-    expect refusal(crew.trial(1, [change(1, corner, narrow_square())])) == ("outside_area", 0)
-    expect crew.bo.get(crew.path).body == before.body
+    expect refusal(trial(bo, path, 1, [change(1, small_area, narrow_square())]))
+      == ("outside_area", 4)
+    expect refusal(trial(bo, path, 1, [change(1, corner, narrow_square())])) == ("outside_area", 0)
+    expect bo.get(path).body == before.body
   })
 }
 
 test "a trial names the first boat that's refused, and checks its list" with scenarios {
-  with_planners("gull", crew => {
+  with_crew((ann, bo, path) => {
+    cy = bring_in_tern(ann, path)
     (thirsty, slow) =
       (change(1, order: narrow_square(legs: 20)), change(2, order: wide_square(legs: 12)))
-    reason = crew.ask(1, 2, wide_square(legs: 12)).text_at("message")
-    expect crew.trial(1, [slow, thirsty]).text_at("message") == "Boat 2 (Tern): {reason}"
-    expect crew.trial(1, [thirsty, slow]).text_at("message").starts_with("Boat 1 (Puffin): ")
+    reason = send_order(cy, path, 1, 2, wide_square(legs: 12)).text_at("message")
+    expect trial(bo, path, 1, [slow, thirsty]).text_at("message") == "Boat 2 (Tern): {reason}"
+    expect trial(bo, path, 1, [thirsty, slow]).text_at("message").starts_with("Boat 1 (Puffin): ")
 
-    route = crew.trial(1, [change(2, order: search(0, 48_000))])
+    route = trial(bo, path, 1, [change(2, order: search(0, 48_000))])
     expect route.text_at("error") == "too_long" and not route.contains("legs_that_fit")
     expect route.text_at("message").starts_with("Boat 2 (Tern): ")
 
     for unknown in [-1, 0, 3] {
-      expect crew.trial(1, [slow, change(unknown)]).status() == 404
+      expect trial(bo, path, 1, [slow, change(unknown)]).status() == 404
     }
 
-    expect crew.trial(1, [slow, change(1), change(2)]).status() == 400
-    expect crew.trial(1, [change(1, area: `{"west":9,"south":0,"east":9,"north":9}`)]).status()
+    expect trial(bo, path, 1, [slow, change(1), change(2)]).status() == 400
+    expect trial(bo, path, 1, [change(1, area: `{"west":9,"south":0,"east":9,"north":9}`)]).status()
       == 400
-    expect crew.trial(1, [], "?minute=91").status() == 400
+    expect trial(bo, path, 1, [], "?minute=91").status() == 400
   })
 }
 
 test "a boat without a skipper can be tried" with scenarios {
-  with_planners("gull", crew => {
-    expect crew.cy.delete("{crew.path}/boats/2/skipper").status() == 204
-    expect percent_at(crew.trial(1, [change(2, order: wide_square())]), "plan_percent") == 6.688
+  with_crew((ann, bo, path) => {
+    cy = bring_in_tern(ann, path)
+    expect cy.delete("{path}/boats/2/skipper").status() == 204
+    expect percent_at(trial(bo, path, 1, [change(2, order: wide_square())]), "plan_percent")
+      == 6.688
   })
 }
 
-fn Planners.picture(self, round: Int, query: Str = "") -> Text {
-  reply = @bo.get("{@path}/rounds/{round}/outlook.svg{query}")
-  expect reply.header("content-type").starts_with("image/svg+xml")
-  reply.body
-}
-
 test "the outlook's picture has the plan, the reports and every earlier sweep" with scenarios {
-  with_planners("gull", crew => {
-    for round in 1..=2 { _ = crew.close(round) }
-    crew.order(3, 1, narrow_square())
-    crew.order(3, 2, wide_square())
-    picture = crew.picture(3)
+  with_crew((ann, bo, path) => {
+    cy = bring_in_tern(ann, path)
+    for round in 1..=2 { _ = close(ann, path, round) }
+    give_order(bo, path, 3, 1, narrow_square())
+    give_order(cy, path, 3, 2, wide_square())
+    picture = outlook_picture(bo, path, 3)
     for words in [
       "Outlook for 09:45, round 3 of 8",
       "These orders have a 10.9% chance",
@@ -1029,27 +932,28 @@ test "the outlook's picture has the plan, the reports and every earlier sweep" w
     expect planned[0].starts_with("400,240 400,228 ") and planned[1].starts_with("384,256 384,240 ")
     expect lines_in(picture, "earlier").is_empty()
     for minute in [0, 90] {
-      expect crew.picture(3, "?minute={minute}").count("width='16' height='16'")
-        == crew.outlook(3, "?minute={minute}").int_at("cells.size")
+      expect outlook_picture(bo, path, 3, "?minute={minute}").count("width='16' height='16'")
+        == outlook(bo, path, 3, "?minute={minute}").int_at("cells.size")
     }
 
-    expect crew.bo.get("{crew.path}/rounds/3/outlook.svg?minute=91").status() == 400
+    expect bo.get("{path}/rounds/3/outlook.svg?minute=91").status() == 400
 
     for round in 4..=5 {
-      _ = crew.close(round - 1)
-      later = crew.picture(round)
+      _ = close(ann, path, round - 1)
+      later = outlook_picture(bo, path, round)
       expect lines_in(later, "earlier") == planned and lines_in(later, "planned").is_empty()
     }
   })
 }
 
 test "the outlook's picture shows every boat, with its name escaped and shortened" with scenarios {
-  with_planners("gull", crew => {
+  with_crew((ann, bo, path) => {
+    cy = bring_in_tern(ann, path)
     boat = json.object().put("name", "<b>" + "n".repeat(77)).put("class", "inshore")
-    _ = crew.ann.post("{crew.path}/boats", boat.put("skipper", "bo").finish())
-    crew.assign(1, `{"west":18500,"south":26500,"east":24500,"north":39500}`)
-    crew.order(1, 2, go_home)
-    picture = crew.picture(1, "?minute=0")
+    _ = ann.post("{path}/boats", boat.put("skipper", "bo").finish())
+    assign(ann, path, 1, `{"west":18500,"south":26500,"east":24500,"north":39500}`)
+    give_order(cy, path, 1, 2, go_home)
+    picture = outlook_picture(bo, path, 1, "?minute=0")
     for words in ["Its area has 36.5%", "Holds", "Returns home", "No area", "&lt;b&gt;nnn", "n…<"] {
       expect picture.contains(words)
     }
@@ -1058,54 +962,42 @@ test "the outlook's picture shows every boat, with its name escaped and shortene
   })
 }
 
-// What each of the planning routes says to this member.
-fn look_ahead(member: TestClient, path: Str, round: Int, query: Str = "") -> List<Reply> {
-  at = "{path}/rounds/{round}"
-  [
-    member.get("{at}/outlook{query}"),
-    member.get("{at}/outlook.svg{query}"),
-    member.post("{at}/trial{query}", trial_of([])),
-  ]
-}
-
 test "a trial doesn't find the dinghy, and only the crew looks ahead into the open round"
     with scenarios {
-  with_planners("n54", crew => {
+  with_crew(seed: "n54", (ann, bo, path) => {
+    _ = bring_in_tern(ann, path)
     outsider = sign_up("di")
-    tried = crew.trial(1, [change(1, order: square_that_finds_n54)])
+    tried = trial(bo, path, 1, [change(1, order: square_that_finds_n54)])
     expect percent_at(tried, "plan_percent") == 2.461
-    expect crew.bo.get(crew.path).text_at("status") == "searching"
+    expect bo.get(path).text_at("status") == "searching"
     for round in 0..=2 {
-      for reply in look_ahead(crew.ann, crew.path, round) {
+      for reply in look_ahead(ann, path, round) {
         expect if round == 1 { reply.status() == 200 } else { is_conflict(reply, "wrong_round") }
       }
 
       for query in ["", "?minute=91"] {
-        expect look_ahead(outsider, crew.path, round, query).all(reply => reply.status() == 404)
+        expect look_ahead(outsider, path, round, query).all(reply => reply.status() == 404)
       }
     }
 
-    crew.order(1, 1, square_that_finds_n54)
-    closed = crew.close(1)
+    give_order(bo, path, 1, 1, square_that_finds_n54)
+    closed = close(ann, path, 1)
     expect closed.text_at("found.time") == "06:29"
     expect percent_at(closed, "chart.swept_percent") == 2.461
     for round in 0..=2 {
-      expect look_ahead(crew.bo, crew.path, round).all(reply => is_conflict(reply, "over"))
-      expect look_ahead(outsider, crew.path, round).all(reply => reply.status() == 404)
+      expect look_ahead(bo, path, round).all(reply => is_conflict(reply, "over"))
+      expect look_ahead(outsider, path, round).all(reply => reply.status() == 404)
     }
   })
 }
 
-fn is_conflict(reply: Reply, code: Str) -> Bool {
-  reply.status() == 409 and reply.text_at("error") == code
-}
-
 test "a trial that races an order and a close sees the round before or after each" with scenarios {
-  with_planners("gull", crew => {
+  with_crew((ann, bo, path) => {
+    _ = bring_in_tern(ann, path)
     replies = simulate(only: [], () => tasks.map_index(3, i => match i {
-      0 => crew.trial(1, [change(2, order: wide_square())])
-      1 => crew.ask(1, 1, narrow_square())
-      else => crew.close(1)
+      0 => trial(bo, path, 1, [change(2, order: wide_square())])
+      1 => send_order(bo, path, 1, 1, narrow_square())
+      else => close(ann, path, 1)
     }))
 
     is_ordered = replies[1].status() == 200
@@ -1119,82 +1011,60 @@ test "a trial that races an order and a close sees the round before or after eac
   })
 }
 
-fn rerun(member: TestClient, path: Str) -> Reply {
-  member.post("{path}/rerun", `{"title":"Thursday"}`)
-}
-
-fn path_of(started: Reply) -> Text {
-  expect started.status() == 201
-  "/exercises/{started.text_at("id")}"
-}
-
-fn listed_paths(member: TestClient) -> List<Text> {
-  page = member.get("/exercises")
-  List.filled_by(
-    page.int_at("exercises.size"),
-    i => "/exercises/{page.text_at("exercises.{i}.id")}",
-  )
-}
-
 // All that a member can read of an exercise, with its refusals.
 fn read_all(member: TestClient, path: Str) -> List<Text> {
   rounds = List.filled_by(9, round => "/rounds/{round}")
   (rounds + ["", "/debrief"]).map(rest => member.get("{path}{rest}").body)
 }
 
-// Ann coordinates the exercise at `path`, where Bob's Puffin found the dinghy in round 1.
-fn with_find(scene: fn(TestClient, TestClient, Str)) {
-  with_server(() => {
-    (ann, bob) = (sign_up("ann"), sign_up("bob"))
-    path = path_of(ann.post("/exercises", `{"title":"Tuesday","seed":"n54"}`))
-    _ = add_boat(ann, path, "bob")
-    _ = ann.put("{path}/boats/1/area", whole_chart)
-    _ = bob.put("{path}/rounds/1/orders/1", square_that_finds_n54)
-    closed = close(ann, path, 1)
-    expect closed.text_at("found.time") == "06:29"
-    expect closed.json_at("boats.0.fuel_litres") == "174.502"
-    scene(ann, bob, path)
-  })
+// Bo's Puffin finds the dinghy of the seed "n54" in round 1.
+fn find_dinghy(ann: TestClient, bo: TestClient, path: Str) {
+  give_order(bo, path, 1, 1, square_that_finds_n54)
+  closed = close(ann, path, 1)
+  expect closed.text_at("found.time") == "06:29"
+  expect closed.json_at("boats.0.fuel_litres") == "174.502"
 }
 
 test "a rerun starts at the launch, with the original's briefing, boats and crew" with scenarios {
-  with_find((ann, bob, original) => {
+  with_crew(seed: "n54", (ann, bo, original) => {
+    find_dinghy(ann, bo, original)
     started = rerun(ann, original)
     again = path_of(started)
-    expect again != original and bob.get(again).body == started.body
+    expect again != original and bo.get(again).body == started.body
     expect started.text_at("title") == "Thursday" and started.text_at("coordinator") == "ann"
     expect started.json_at("briefing") == ann.get(original).json_at("briefing")
     expect started.text_at("status") == "searching" and started.text_at("time") == "06:00"
     expect started.int_at("open_round") == 1
     expect started.json_at("boats")
-      == `[{"number":1,"name":"Puffin","class":"inshore","skipper":"bob","sight":800,`
+      == `[{"number":1,"name":"Puffin","class":"inshore","skipper":"bo","sight":800,`
         + `"position":{"x":0,"y":24000},"fuel_litres":240.000,"litres_to_get_home":0.000,`
         + `"order":{"action":"hold"}}]`
 
-    expect bob.get("{again}/rounds/0").body == bob.get("{original}/rounds/0").body
-    expect bob.get("{again}/rounds/1").status() == 404
-    expect listed_paths(bob) == [again, original]
+    expect bo.get("{again}/rounds/0").body == bo.get("{original}/rounds/0").body
+    expect bo.get("{again}/rounds/1").status() == 404
+    expect listed_paths(bo) == [again, original]
   })
 }
 
 test "a rerun's round is the original's if its orders are, and leaves the original alone"
     with scenarios {
-  with_find((ann, bob, original) => {
-    before = read_all(bob, original)
+  with_crew(seed: "n54", (ann, bo, original) => {
+    find_dinghy(ann, bo, original)
+    before = read_all(bo, original)
     again = path_of(rerun(ann, original))
-    expect bob.put("{again}/rounds/1/orders/1", square_that_finds_n54).text_at("error") == "no_area"
+    expect bo.put("{again}/rounds/1/orders/1", square_that_finds_n54).text_at("error") == "no_area"
     _ = ann.put("{again}/boats/1/area", whole_chart)
-    expect bob.put("{again}/rounds/1/orders/1", square_that_finds_n54).status() == 200
+    expect bo.put("{again}/rounds/1/orders/1", square_that_finds_n54).status() == 200
     closed = close(ann, again, 1)
-    expect closed.body == bob.get("{original}/rounds/1").body
+    expect closed.body == bo.get("{original}/rounds/1").body
     expect closed.json_at("found") == `{"boat":1,"time":"06:29","at":{"x":18508,"y":31140}}`
     expect percent_at(closed, "chart.swept_percent") == 2.461
 
     idle = path_of(rerun(ann, original))
     expect not close(ann, idle, 1).contains(`"found"`)
-    expect bob.get(idle).text_at("status") == "searching"
+    expect bo.get(idle).text_at("status") == "searching"
     expect ann.delete(again).status() == 204
-    expect read_all(bob, original) == before
+    expect read_all(bo, original) == before
   })
 }
 
@@ -1220,7 +1090,7 @@ test "a rerun has the same day as its original, even once that's deleted" with s
 test "a drawn seed is run again as a chosen one, and so is its rerun" with scenarios {
   with_server(() => {
     ann = sign_up("ann")
-    original = path_of(ann.post("/exercises", `{"title":"Tuesday"}`))
+    original = path_of(start_with_drawn_seed(ann))
     _ = ann.post("{original}/call-off", "")
     started = rerun(ann, original)
     again = path_of(started)
@@ -1238,7 +1108,7 @@ test "a drawn seed is run again as a chosen one, and so is its rerun" with scena
 test "a drawn seed isn't run again until its search is over" with scenarios {
   with_server(() => {
     (ann, bob, cyd) = (sign_up("ann"), sign_up("bob"), sign_up("cyd"))
-    original = path_of(ann.post("/exercises", `{"title":"Tuesday"}`))
+    original = path_of(start_with_drawn_seed(ann))
     _ = add_boat(ann, original, "bob")
     expect rerun(bob, original).status() == 403 and rerun(cyd, original).status() == 404
     for round in 1..=8 {
@@ -1298,9 +1168,10 @@ test "a rerun has each boat's present skipper, and then a crew of its own" with 
 }
 
 test "only the coordinator runs an exercise again, and only with a title" with scenarios {
-  with_find((ann, bob, original) => {
+  with_crew(seed: "n54", (ann, bo, original) => {
+    find_dinghy(ann, bo, original)
     cyd = sign_up("cyd")
-    refused = rerun(bob, original)
+    refused = rerun(bo, original)
     expect refused.status() == 403 and refused.text_at("error") == "not_coordinator"
     expect rerun(cyd, original).status() == 404 and rerun(ann, "/exercises/none").status() == 404
 
@@ -1309,18 +1180,19 @@ test "only the coordinator runs an exercise again, and only with a title" with s
       expect ann.post("{original}/rerun", body).status() == 400
     }
 
-    expect listed_paths(ann) == [original] and listed_paths(bob) == [original]
+    expect listed_paths(ann) == [original] and listed_paths(bo) == [original]
     expect listed_paths(cyd).is_empty()
   })
 }
 
 test "reruns count toward the coordinator's 100" with scenarios {
-  with_find((ann, bob, original) => {
+  with_crew(seed: "n54", (ann, bo, original) => {
+    find_dinghy(ann, bo, original)
     for _ in 2..=100 { expect rerun(ann, original).status() == 201 }
-    before = [ann, bob].map(member => listed_paths(member))
+    before = [ann, bo].map(member => listed_paths(member))
     (refused, usual) = (rerun(ann, original), ann.post("/exercises", `{"title":"Thursday"}`))
     expect refused.status() == 409 and usual.status() == 409 and refused.body == usual.body
-    expect [ann, bob].map(member => listed_paths(member)) == before
+    expect [ann, bo].map(member => listed_paths(member)) == before
   })
 }
 
@@ -1385,11 +1257,10 @@ test "the exercise ends at dusk" with scenarios {
 }
 
 test "a day with a report in every round is played to its end" with scenarios {
-  with_server(() => {
-    ann = sign_up("ann")
-    path = launch(ann, "night 95265")
+  with_crew(seed: "night 95265", (ann, bo, path) => {
     for round in 1..=8 {
-      expect play(ann, path, round, square_from(2000, 24_000)).contains(`"report"`)
+      give_order(bo, path, round, 1, square_from(2000, 24_000))
+      expect close(ann, path, round).contains(`"report"`)
     }
   })
 }
@@ -1437,15 +1308,12 @@ test "nobody else can tell that Ann has an exercise" with scenarios {
     scene => scenarios.run(routes.main, scene),
     worlds => {
       (ann, bo) = (sign_up("ann"), sign_up("bo"))
-      started = worlds.secretly(
-        owner: ann,
-        outsiders: [bo, anonymous()],
-        () => ann.post("/exercises", `{"title":"Tuesday"}`),
-      )
+      started =
+        worlds.secretly(owner: ann, outsiders: [bo, anonymous()], () => start_with_drawn_seed(ann))
       expect bo.post("/login", "name=ann&password=a+wrong+guess", :form).status() == 401
       expect bo.post("/login", "name=bo&password=bo+password", :form).status() == 200
 
-      path = "/exercises/{started.text_at("id")}"
+      path = path_of(started)
       expect bo.put("{path}/boats/1/area", whole_chart).status() == 404
       for round in 0..=2 {
         for order in [go_home, search(0, 100), search(0, 48_000)] {
@@ -1466,9 +1334,8 @@ test "nor can they tell by looking ahead" with scenarios {
     worlds => {
       (ann, bo) = (sign_up("ann"), sign_up("bo"))
       outsiders = [bo, anonymous()]
-      started =
-        worlds.secretly(owner: ann, outsiders, () => ann.post("/exercises", `{"title":"Tuesday"}`))
-      path = "/exercises/{started.text_at("id")}"
+      started = worlds.secretly(owner: ann, outsiders, () => start_with_drawn_seed(ann))
+      path = path_of(started)
       for round in 0..=2 {
         for query in ["", "?minute=0", "?minute=90", "?minute=91"] {
           expect look_ahead(bo, path, round, query).all(reply => reply.status() == 404)
@@ -1497,8 +1364,7 @@ fn set_up_crew(name: Str) -> Customer {
   tried = trial_of([change(2, whole_chart, left_parallel_track)])
   expect skipper.post("{path}/rounds/2/trial", tried).status() == 200
 
-  named = json.object().put("title", name).put("seed", name).finish()
-  ended = "/exercises/{coordinator.post("/exercises", named).text_at("id")}"
+  ended = start_exercise(coordinator, seed: name, title: name)
   _ = add_boat(coordinator, ended, skipper.name)
   expect coordinator.post("{ended}/call-off", "").status() == 204
   expect coordinator.get("{ended}/debrief").status() == 200
@@ -1562,7 +1428,7 @@ fn main_with_planting() -> u8 {
 
 // Sends one request about each of the planted exercises, and returns the status that both got.
 fn same_for_both(member: TestClient, method: Str, rest: Str, body: Str = "") -> Int {
-  [real, twin] = ["real", "twin"].map(id => member.call(method, "/exercises/{id}{rest}", body))
+  [real, twin] = ["real", "twin"].map(id => member.call(method, path_for(id) + rest, body))
     else panic("there are two")
   expect real.body.replace(`"id":"real"`, `"id":"twin"`) == twin.body
   expect real.status() == twin.status()
