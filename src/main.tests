@@ -15,9 +15,9 @@ import ./state { start_with_twin }
 import ./person
 import ./scenes/helpers/answers { alone_and_added, is_conflict, percent_at, refusal }
 import ./scenes/helpers/crew {
-  add_boat, assign, bring_in_tern, close, give_order, hand_over, listed_paths, look_ahead, outlook,
-  outlook_picture, path_for, path_of, rerun, round_picture, send_order, sign_up, start_exercise,
-  start_with_drawn_seed, trial, with_crew,
+  add_boat, assign, bring_in_tern, call_off, close, give_order, hand_over, listed_paths, look_ahead,
+  outlook, outlook_picture, path_for, path_of, rerun, round_picture, send_order, sign_up,
+  start_exercise, start_with_drawn_seed, trial, with_crew,
 }
 import ./scenes/helpers/plans {
   change, every_pattern, go_home, hold, left_parallel_track, narrow_square, route_through, search,
@@ -136,8 +136,8 @@ test "a member whose name is an email address can be a skipper" with scenarios {
     expect added.status() == 201 and added.text_at("skipper") == "bob@example.org"
     expect listed_paths(bob) == [path] and namesake.get(path).status() == 404
 
-    _ = ann.put("{path}/boats/1/area", whole_chart)
-    expect bob.put("{path}/rounds/1/orders/1", search(1000, 3000)).status() == 200
+    assign(ann, path, 1, whole_chart)
+    give_order(bob, path, 1, 1, search(1000, 3000))
     expect rerun(ann, path).text_at("boats.0.skipper") == "bob@example.org"
   })
 }
@@ -206,11 +206,11 @@ test "anyone who can join can be named as a skipper, and the boat goes to them a
     for (member, spellings) in joined {
       for spelling in spellings {
         expect hand_over(ann, path, 1, spelling).text_at("skipper") == member.name
-        expect member.put("{path}/rounds/1/orders/1", go_home).status() == 200
+        give_order(member, path, 1, 1, go_home)
       }
 
       refused = if former.name == "ann" { 403 } else { 404 }
-      expect former.put("{path}/rounds/1/orders/1", go_home).status() == refused
+      expect send_order(former, path, 1, 1, go_home).status() == refused
       former = member
     }
   })
@@ -221,11 +221,11 @@ test "a skipper who is replaced or steps down no longer sees the exercise" with 
     (ann, bo, cy) = (sign_up("ann"), sign_up("bo"), sign_up("cy"))
     path = start_exercise(ann)
     for name in ["bo", "cy"] { _ = add_boat(ann, path, name) }
-    expect cy.put("{path}/boats/1/skipper", `{"skipper":"cy"}`).status() == 403
+    expect hand_over(cy, path, 1, "cy").status() == 403
     expect cy.delete("{path}/boats/1/skipper").status() == 403
     expect ann.delete("{path}/boats/3/skipper").status() == 404
 
-    expect ann.put("{path}/boats/1/skipper", `{"skipper":"ann"}`).text_at("skipper") == "ann"
+    expect hand_over(ann, path, 1, "ann").text_at("skipper") == "ann"
     expect cy.delete("{path}/boats/2/skipper").status() == 204
     for former in [bo, cy] {
       expect former.get(path).status() == 404 and former.get("{path}/rounds/0").status() == 404
@@ -262,11 +262,11 @@ test "an account is deleted however many exercises have named it as a skipper" w
     own = start_exercise(bo)
     _ = add_boat(bo, own, "cy")
 
-    named = json.object().put("name", "🛟".repeat(80)).put("class", "inshore").put("skipper", "bo")
-    boat = named.finish()
     others = List.filled_by(12, _ => start_exercise(ann))
     for path in others {
-      for _ in 1..=4 { expect ann.post("{path}/boats", boat).status() == 201 }
+      for _ in 1..=4 {
+        expect add_boat(ann, path, "bo", name: "🛟".repeat(80)).status() == 201
+      }
     }
 
     expect bo.delete("/me").status() == 204
@@ -278,46 +278,44 @@ test "an account is deleted however many exercises have named it as a skipper" w
 test "only the coordinator assigns an area, and only the skipper gives an order" with scenarios {
   with_crew((ann, bo, path) => {
     expect bo.put("{path}/boats/1/area", whole_chart).text_at("error") == "not_coordinator"
-    expect ann.put("{path}/rounds/1/orders/1", go_home).text_at("error") == "not_skipper"
+    expect send_order(ann, path, 1, 1, go_home).text_at("error") == "not_skipper"
 
-    accepted = bo.put("{path}/rounds/1/orders/1", search(9900, 14_200))
+    accepted = send_order(bo, path, 1, 1, search(9900, 14_200))
     expect accepted.int_at("order.minutes") == 20 and accepted.json_at("order.litres") == "56.800"
     expect ann.get(path).json_at("boats.0.order") == accepted.json_at("order")
-    expect bo.put("{path}/rounds/1/orders/1", hold).text_at("order.action") == "hold"
+    expect send_order(bo, path, 1, 1, hold).text_at("order.action") == "hold"
   })
 }
 
 test "a skipper who was stood down isn't shown their boat by repeating an order" with scenarios {
   with_crew((ann, bo, path) => {
     retrier = bo.with_header("idempotency-key", "k")
-    expect retrier.put("{path}/rounds/1/orders/1", go_home).status() == 200
+    give_order(retrier, path, 1, 1, go_home)
     expect ann.delete("{path}/boats/1/skipper").status() == 204
-    expect retrier.put("{path}/rounds/1/orders/1", go_home).status() == 404
+    expect send_order(retrier, path, 1, 1, go_home).status() == 404
   })
 }
 
 test "a refused order says why" with scenarios {
   with_crew((ann, bo, path) => {
-    orders = "{path}/rounds/1/orders"
     sector = `{"action":"search","pattern":{"type":"sector","start":{"x":9,"y":9},"heading":0,"radius":99}}`
-    expect bo.put("{orders}/1", sector).text_at("error") == "off_chart"
-    expect bo.put("{orders}/1", search(0, 48_001)).status() == 400
-    expect bo.put("{orders}/1", search(0, 48_000)).text_at("error") == "too_long"
-    expect bo.put("{path}/rounds/2/orders/1", go_home).text_at("error") == "wrong_round"
+    expect send_order(bo, path, 1, 1, sector).text_at("error") == "off_chart"
+    expect send_order(bo, path, 1, 1, search(0, 48_001)).status() == 400
+    expect send_order(bo, path, 1, 1, search(0, 48_000)).text_at("error") == "too_long"
+    expect send_order(bo, path, 2, 1, go_home).text_at("error") == "wrong_round"
 
     _ = add_boat(ann, path, "bo")
-    expect bo.put("{orders}/2", search(0, 2000)).text_at("error") == "no_area"
+    expect send_order(bo, path, 1, 2, search(0, 2000)).text_at("error") == "no_area"
     expect ann.put("{path}/boats/2/area", `{"west":9,"south":0,"east":9,"north":9}`).status() == 400
-    _ = ann.put("{path}/boats/2/area", `{"west":0,"south":0,"east":1999,"north":48000}`)
-    expect bo.put("{orders}/2", search(0, 2000)).text_at("error") == "outside_area"
+    assign(ann, path, 2, `{"west":0,"south":0,"east":1999,"north":48000}`)
+    expect send_order(bo, path, 1, 2, search(0, 2000)).text_at("error") == "outside_area"
   })
 }
 
 test "the way out and the search are each rounded up to a whole minute" with scenarios {
   with_crew((_, bo, path) => {
-    orders = "{path}/rounds/1/orders/1"
-    expect bo.put(orders, search(991, 38_831)).int_at("order.minutes") == 90
-    refused = bo.put(orders, search(991, 38_832))
+    expect send_order(bo, path, 1, 1, search(991, 38_831)).int_at("order.minutes") == 90
+    refused = send_order(bo, path, 1, 1, search(991, 38_832))
     expect refused.text_at("error") == "too_long"
       and refused.text_at("message").contains("91 minutes")
   })
@@ -345,7 +343,7 @@ test "a repeated write gets its first reply, but shows an exercise only to those
 
     match parting {
       :stays => {}
-      :is_replaced => _ = ann.put("{path}/boats/1/skipper", `{"skipper":"ann"}`)
+      :is_replaced => _ = hand_over(ann, path, 1, "ann")
       :is_stood_down => _ = ann.delete("{path}/boats/1/skipper")
       :steps_down => _ = bo.delete("{path}/boats/1/skipper")
       :exercise_is_deleted => _ = ann.delete(path)
@@ -365,7 +363,7 @@ test "a repeated write gets its first reply, but shows an exercise only to those
 
 test "a round returns a new chart and the fuel that's left" with scenarios {
   with_crew((ann, bo, path) => {
-    _ = bo.put("{path}/rounds/1/orders/1", search(1000, 3000))
+    give_order(bo, path, 1, 1, search(1000, 3000))
     expect close(bo, path, 1).status() == 403 and close(ann, path, 2).status() == 409
 
     closed = close(ann, path, 1)
@@ -377,25 +375,25 @@ test "a round returns a new chart and the fuel that's left" with scenarios {
     expect close(ann, path, 2).json_at("boats.0.fuel_litres") == "234.000"
     expect bo.get("{path}/rounds/1").body == closed.body
     expect bo.get(path).int_at("open_round") == 3
-    expect bo.put("{path}/rounds/2/orders/1", go_home).text_at("error") == "wrong_round"
+    expect send_order(bo, path, 2, 1, go_home).text_at("error") == "wrong_round"
   })
 }
 
 test "a boat that's low on fuel is refused, until it has been home" with scenarios {
   with_crew((ann, bo, path) => {
     for round, order in [search(0, 38_000), search(38_000, 0), search(0, 10_000)] {
-      expect bo.put("{path}/rounds/{round + 1}/orders/1", order).status() == 200
+      give_order(bo, path, round + 1, 1, order)
       _ = close(ann, path, round + 1)
     }
 
-    refused = bo.put("{path}/rounds/4/orders/1", search(10_000, 22_001))
+    refused = send_order(bo, path, 4, 1, search(10_000, 22_001))
     expect refused.status() == 422 and refused.text_at("error") == "short_of_fuel"
     expect refused.contains("68.004 litres") and refused.contains("has 68.000")
-    expect bo.put("{path}/rounds/4/orders/1", search(10_000, 22_000)).status() == 200
+    give_order(bo, path, 4, 1, search(10_000, 22_000))
 
-    _ = bo.put("{path}/rounds/4/orders/1", go_home)
+    give_order(bo, path, 4, 1, go_home)
     expect close(ann, path, 4).json_at("boats.0.fuel_litres") == "240.000"
-    expect bo.put("{path}/rounds/5/orders/1", search(10_000, 22_001)).status() == 200
+    give_order(bo, path, 5, 1, search(10_000, 22_001))
   })
 }
 
@@ -405,7 +403,7 @@ test "a report arrives with its round, and is the same wherever the boats went" 
     var reports = 0
     for round in 1..=8 {
       expect bo.get("{path}/rounds/{round}").status() == 404
-      expect bo.put("{path}/rounds/{round}/orders/1", search(0, 1000)).status() == 200
+      give_order(bo, path, round, 1, search(0, 1000))
       (searched, waited) = (close(ann, path, round), close(ann, idle, round))
       expect searched.contains("witness") == waited.contains("witness")
       if searched.contains("witness") {
@@ -426,21 +424,21 @@ test "the debrief is kept from everyone until the coordinator calls the search o
       expect not member.get(path).contains("gull")
     }
 
-    expect bo.post("{path}/call-off", "").status() == 403
-    expect ann.post("{path}/call-off", "").status() == 204
+    expect call_off(bo, path).status() == 403
+    expect call_off(ann, path).status() == 204
     debrief = bo.get("{path}/debrief")
     expect debrief.text_at("status") == "called_off" and debrief.text_at("seed") == "gull"
     expect debrief.text_at("drift.{debrief.int_at("drift.size") - 1}.time") == "07:30"
     expect close(ann, path, 2).text_at("error") == "over"
-    expect ann.post("{path}/call-off", "").text_at("error") == "over"
+    expect call_off(ann, path).text_at("error") == "over"
   })
 }
 
 test "the picture escapes names, and shows the real drift only once the search is over"
     with scenarios {
   with_crew((ann, bo, path) => {
-    _ = ann.post("{path}/boats", `{"name":"<b>Tern</b>","class":"all_weather","skipper":"bo"}`)
-    _ = bo.put("{path}/rounds/1/orders/1", search(1000, 3000))
+    _ = add_boat(ann, path, "bo", name: "<b>Tern</b>", class: "all_weather")
+    give_order(bo, path, 1, 1, search(1000, 3000))
     _ = close(ann, path, 1)
     during = bo.get("{path}/rounds/1/chart.svg")
     expect during.header("content-type").starts_with("image/svg+xml")
@@ -449,10 +447,8 @@ test "the picture escapes names, and shows the real drift only once the search i
     expect during.body.contains("16,384 48,384") and not during.body.contains("the dinghy")
     expect bo.get("{path}/rounds/2/chart.svg").status() == 404
 
-    _ = ann.post("{path}/call-off", "")
-    for round in 0..=1 {
-      expect bo.get("{path}/rounds/{round}/chart.svg").body.contains("the dinghy")
-    }
+    _ = call_off(ann, path)
+    for round in 0..=1 { expect round_picture(bo, path, round).contains("the dinghy") }
   })
 }
 
@@ -473,10 +469,8 @@ test "boats find the dinghy on the very course that it takes when nobody looks" 
     var latest = bo.get("{path}/rounds/0")
     for round in 1..=8 {
       if round > 1 { _ = add_boat(ann, path, "bo") }
-      _ = ann.put("{path}/boats/{round}/area", whole_chart)
-      expect bo.put("{path}/rounds/{round}/orders/{round}", square_on_course(undisturbed, round))
-          .status()
-        == 200
+      assign(ann, path, round, whole_chart)
+      give_order(bo, path, round, round, square_on_course(undisturbed, round))
       latest = close(ann, path, round)
       if latest.contains(`"found"`) { break }
     }
@@ -556,9 +550,9 @@ test "boats together on the eastern edge run west" with scenarios {
     ann = sign_up("ann")
     path = start_exercise(ann)
     for boat in 1..=2 {
-      _ = ann.post("{path}/boats", `{"name":"Tern","class":"all_weather","skipper":"ann"}`)
-      _ = ann.put("{path}/boats/{boat}/area", whole_chart)
-      expect ann.put("{path}/rounds/1/orders/{boat}", search(47_000, 48_000)).status() == 200
+      _ = add_boat(ann, path, "ann", name: "Tern", class: "all_weather")
+      assign(ann, path, boat, whole_chart)
+      give_order(ann, path, 1, boat, search(47_000, 48_000))
     }
 
     _ = close(ann, path, 1)
@@ -574,8 +568,7 @@ test "a round's picture cuts a long title and a long boat name, and the exercise
     ann = sign_up("ann")
     path = start_exercise(ann, title: title)
     _ = add_boat(ann, path, "ann")
-    relief = json.object().put("name", name).put("class", "inshore").put("skipper", "ann")
-    _ = ann.post("{path}/boats", relief.finish())
+    _ = add_boat(ann, path, "ann", name)
     _ = close(ann, path, 1)
     for round in 0..=1 {
       expect texts_in(round_picture(ann, path, round), "class='title'") == ["Tuesday night trai…"]
@@ -596,7 +589,7 @@ test "a report from after the find isn't in the round, the picture or the debrie
     expect closed.json_at("boats.0.fuel_litres") == "174.502"
     expect not closed.contains(`"report"`) and ann.get("{path}/rounds/1").body == closed.body
 
-    picture = ann.get("{path}/rounds/1/chart.svg").body
+    picture = round_picture(ann, path, 1)
     expect picture.contains("found 06:29") and not picture.contains("yacht")
     expect ann.get("{path}/debrief").json_at("reports") == "[]"
   })
@@ -609,7 +602,7 @@ test "that report comes in if nobody has found the dinghy" with scenarios {
     expect closed.text_at("report.witness") == "yacht" and closed.text_at("report.time") == "07:16"
     expect closed.json_at("report.near") == `{"x":22535,"y":34493}`
 
-    expect ann.post("{path}/call-off", "").status() == 204
+    expect call_off(ann, path).status() == 204
     expect_only_report(ann.get("{path}/debrief"), closed, was_dinghy: true)
   })
 }
@@ -656,7 +649,7 @@ test "a find leaves the reports of earlier rounds alone" with scenarios {
 
     first = ann.get("{path}/rounds/1")
     expect first.text_at("report.time") == "07:16"
-    picture = ann.get("{path}/rounds/2/chart.svg").body
+    picture = round_picture(ann, path, 2)
     expect picture.count("<circle class='report'") == 1 and picture.contains("yacht 07:16")
     expect_only_report(ann.get("{path}/debrief"), first, was_dinghy: true)
   })
@@ -949,8 +942,7 @@ test "the outlook's picture has the plan, the reports and every earlier sweep" w
 test "the outlook's picture shows every boat, with its name escaped and shortened" with scenarios {
   with_crew((ann, bo, path) => {
     cy = bring_in_tern(ann, path)
-    boat = json.object().put("name", "<b>" + "n".repeat(77)).put("class", "inshore")
-    _ = ann.post("{path}/boats", boat.put("skipper", "bo").finish())
+    _ = add_boat(ann, path, "bo", name: "<b>" + "n".repeat(77))
     assign(ann, path, 1, `{"west":18500,"south":26500,"east":24500,"north":39500}`)
     give_order(cy, path, 1, 2, go_home)
     picture = outlook_picture(bo, path, 1, "?minute=0")
@@ -1052,9 +1044,9 @@ test "a rerun's round is the original's if its orders are, and leaves the origin
     find_dinghy(ann, bo, original)
     before = read_all(bo, original)
     again = path_of(rerun(ann, original))
-    expect bo.put("{again}/rounds/1/orders/1", square_that_finds_n54).text_at("error") == "no_area"
-    _ = ann.put("{again}/boats/1/area", whole_chart)
-    expect bo.put("{again}/rounds/1/orders/1", square_that_finds_n54).status() == 200
+    expect send_order(bo, again, 1, 1, square_that_finds_n54).text_at("error") == "no_area"
+    assign(ann, again, 1, whole_chart)
+    give_order(bo, again, 1, 1, square_that_finds_n54)
     closed = close(ann, again, 1)
     expect closed.body == bo.get("{original}/rounds/1").body
     expect closed.json_at("found") == `{"boat":1,"time":"06:29","at":{"x":18508,"y":31140}}`
@@ -1091,13 +1083,13 @@ test "a drawn seed is run again as a chosen one, and so is its rerun" with scena
   with_server(() => {
     ann = sign_up("ann")
     original = path_of(start_with_drawn_seed(ann))
-    _ = ann.post("{original}/call-off", "")
+    _ = call_off(ann, original)
     started = rerun(ann, original)
     again = path_of(started)
     expect started.json_at("boats") == "[]" and started.json_at("is_seed_chosen") == "true"
     expect ann.get(original).json_at("is_seed_chosen") == "false"
 
-    expect ann.post("{again}/call-off", "").status() == 204
+    expect call_off(ann, again).status() == 204
     expect ann.get("{again}/debrief").text_at("seed")
       == ann.get("{original}/debrief").text_at("seed")
     expect rerun(ann, again).json_at("briefing") == started.json_at("briefing")
@@ -1125,7 +1117,7 @@ test "a chosen seed is run again in mid-search, without its orders, and so is th
     with scenarios {
   with_crew((ann, bo, original) => {
     for round in 1..=3 {
-      expect bo.put("{original}/rounds/{round}/orders/1", search(1000, 3000)).status() == 200
+      give_order(bo, original, round, 1, search(1000, 3000))
       if round < 3 { _ = close(ann, original, round) }
     }
 
@@ -1138,7 +1130,7 @@ test "a chosen seed is run again in mid-search, without its orders, and so is th
       expect bo.get(path).int_at("open_round") == 1
     }
 
-    expect ann.post("{again}/call-off", "").status() == 204
+    expect call_off(ann, again).status() == 204
     expect read_all(bo, original) == before
   })
 }
@@ -1147,8 +1139,8 @@ test "a rerun has each boat's present skipper, and then a crew of its own" with 
   with_crew((ann, bo, original) => {
     (cyd, dee) = (sign_up("cyd"), sign_up("dee"))
     for round in 1..=2 { _ = close(ann, original, round) }
-    _ = ann.post("{original}/boats", `{"name":"Tern","class":"all_weather","skipper":"cyd"}`)
-    _ = ann.post("{original}/call-off", "")
+    _ = add_boat(ann, original, "cyd", name: "Tern", class: "all_weather")
+    _ = call_off(ann, original)
     expect cyd.delete("{original}/boats/2/skipper").status() == 204
 
     started = rerun(ann, original)
@@ -1157,7 +1149,7 @@ test "a rerun has each boat's present skipper, and then a crew of its own" with 
     expect started.json_at("boats.1.fuel_litres") == "1200.000"
     expect not started.json_at("boats.1").contains("skipper") and cyd.get(again).status() == 404
 
-    expect ann.put("{again}/boats/1/skipper", `{"skipper":"dee"}`).status() == 200
+    expect hand_over(ann, again, 1, "dee").status() == 200
     expect bo.get(again).status() == 404 and dee.get(original).status() == 404
     expect bo.get(original).text_at("boats.0.skipper") == "bo"
 
@@ -1224,7 +1216,7 @@ test "a rerun that races its original's deletion is either whole or not started"
     started = replies[1..].filter(reply => reply.status() != 404).map(reply => path_of(reply))
     expect listed_paths(bo).sorted() == started.sorted()
     for again in started {
-      expect ann.post("{again}/call-off", "").status() == 204
+      expect call_off(ann, again).status() == 204
       expect bo.get("{again}/debrief").text_at("seed") == "gull"
     }
   })
@@ -1250,7 +1242,7 @@ test "the exercise ends at dusk" with scenarios {
     expect bo.get(path).text_at("status") == "out_of_daylight"
       and bo.get(path).text_at("time") == "18:00"
     expect close(ann, path, 9).text_at("error") == "over"
-    expect bo.put("{path}/rounds/9/orders/1", go_home).text_at("error") == "over"
+    expect send_order(bo, path, 9, 1, go_home).text_at("error") == "over"
     expect ann.put("{path}/boats/1/area", whole_chart).text_at("error") == "over"
     expect add_boat(ann, path, "bo").text_at("error") == "over"
   })
@@ -1270,7 +1262,7 @@ test "when two closes and an order race, the round is played once, with the orde
   with_crew((ann, bo, path) => {
     statuses = simulate(only: [], () => tasks.map_index(3, i => {
       if i == 0 {
-        bo.put("{path}/rounds/1/orders/1", search(1000, 3000)).status()
+        send_order(bo, path, 1, 1, search(1000, 3000)).status()
       } else {
         close(ann, path, 1).status()
       }
@@ -1289,7 +1281,7 @@ test "whatever fails, a closed round is kept, and a retry doesn't burn its fuel 
     with scenarios {
   set_time_limit(3m)
   with_crew((ann, bo, path) => {
-    _ = bo.put("{path}/rounds/1/orders/1", search(1000, 3000))
+    give_order(bo, path, 1, 1, search(1000, 3000))
     closer = ann.with_header("idempotency-key", "k")
     first = simulate(() => close(closer, path, 1))
     if first.end is :status(200) { expect bo.get("{path}/rounds/1").body == first.body }
@@ -1317,7 +1309,7 @@ test "nobody else can tell that Ann has an exercise" with scenarios {
       expect bo.put("{path}/boats/1/area", whole_chart).status() == 404
       for round in 0..=2 {
         for order in [go_home, search(0, 100), search(0, 48_000)] {
-          expect bo.put("{path}/rounds/{round}/orders/1", order).status() == 404
+          expect send_order(bo, path, round, 1, order).status() == 404
         }
       }
     },
@@ -1343,7 +1335,7 @@ test "nor can they tell by looking ahead" with scenarios {
         }
       }
 
-      _ = worlds.secretly(owner: ann, outsiders, () => ann.post("{path}/call-off", ""))
+      _ = worlds.secretly(owner: ann, outsiders, () => call_off(ann, path))
     },
     except: ["POST /login", "POST /exercises/:id/rounds/:round/trial"],
   )
@@ -1355,18 +1347,15 @@ fn set_up_crew(name: Str) -> Customer {
     (sign_up(name), sign_up("{name}-skipper"), sign_up("{name}-spare"))
   path = start_exercise(coordinator)
   for member in [skipper, spare] { _ = add_boat(coordinator, path, member.name) }
-  expect coordinator.put("{path}/boats/1/area", whole_chart).status() == 200
+  assign(coordinator, path, 1, whole_chart)
   expect close(coordinator, path, 1).status() == 200
-  for order in every_pattern {
-    expect skipper.put("{path}/rounds/2/orders/1", order).status() == 200
-  }
+  for order in every_pattern { give_order(skipper, path, 2, 1, order) }
 
-  tried = trial_of([change(2, whole_chart, left_parallel_track)])
-  expect skipper.post("{path}/rounds/2/trial", tried).status() == 200
+  expect trial(skipper, path, 2, [change(2, whole_chart, left_parallel_track)]).status() == 200
 
   ended = start_exercise(coordinator, seed: name, title: name)
   _ = add_boat(coordinator, ended, skipper.name)
-  expect coordinator.post("{ended}/call-off", "").status() == 204
+  expect call_off(coordinator, ended).status() == 204
   expect coordinator.get("{ended}/debrief").status() == 200
 
   // The spare isn't in this one. They'd rightly keep a boat in a rerun after leaving its original.
