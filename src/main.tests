@@ -9,10 +9,7 @@ import server/scenarios {
   Reply, TestClient, anonymous, as_user, becomes_true, day, kill, start, wait,
 }
 import server/two_worlds
-import server/verbs { Verbs }
 import ./grid { Cell, Percent }
-import ./state { start_with_twin }
-import ./person
 import ./scenes/helpers/answers { alone_and_added, is_conflict, percent_at, refusal }
 import ./scenes/helpers/crew {
   add_boat, assign, bring_in_tern, call_off, close, give_order, hand_over, listed_paths, look_ahead,
@@ -24,8 +21,13 @@ import ./scenes/helpers/plans {
   small_area, small_sector, square_from, square_that_finds_n54, trial_of, whole_chart, wide_square,
 }
 import ./scenes/helpers/svg { gauges_in, lines_in, markers_in, texts_in }
+import ./scenes/helpers/test_server { with_test_server }
 
-pub fn with_server(scenario: fn()) { scenarios.run(main, scenario) }
+pub fn with_server(scene: fn()) { scenarios.run(main, scene) }
+
+// These are for scenes/helpers/test_server.tests.
+pub fn add_real_routes(edit router: http.Router<Text>) { add_routes(edit router) }
+pub fn real_sign_in(request: http.SignInRequest) -> auth.SignIn<Text> { sign_in(request) }
 
 test "an exercise is started once for each idempotency key, even after a crash" with scenarios {
   with_server(() => {
@@ -249,15 +251,9 @@ test "a skipper's boat outlasts their account, and an exercise goes with its coo
   })
 }
 
-// The real store writes at most 64 MiB in one change, which is about 1,000 of the largest
-// exercises.
-fn main_with_small_changes() -> u8 {
-  serve_tests(saved_state.Options { max_change_bytes: 16 << 10 }) catch _ { return 1 }
-  0
-}
-
+// The real store's largest change is about 1,000 of the largest exercises.
 test "an account is deleted however many exercises have named it as a skipper" with scenarios {
-  scenarios.run(main_with_small_changes, () => {
+  with_test_server(:small_changes, () => {
     (ann, bo, cy) = (sign_up("ann"), sign_up("bo"), sign_up("cy"))
     own = start_exercise(bo)
     _ = add_boat(bo, own, "cy")
@@ -1291,13 +1287,16 @@ test "whatever fails, a closed round is kept, and a retry doesn't burn its fuel 
   })
 }
 
+// `two_worlds` tries every pair of a chart's numbers as the id and the round of each read, and only
+// has room to do that for two such routes. So the planning routes are left to the next test.
+//
 // Made-up writes try each of the chart's hundreds of numbers in each input. That's too many for an
 // order. For a login it earns a long wait, after which the two worlds draw different tokens. So
 // those two are written out.
 test "nobody else can tell that Ann has an exercise" with scenarios {
   set_time_limit(10m)
   two_worlds.run(
-    scene => scenarios.run(routes.main, scene),
+    scene => with_test_server(:no_planning, scene),
     worlds => {
       (ann, bo) = (sign_up("ann"), sign_up("bo"))
       started =
@@ -1322,7 +1321,7 @@ test "nobody else can tell that Ann has an exercise" with scenarios {
 test "nor can they tell by looking ahead" with scenarios {
   set_time_limit(10m)
   two_worlds.run(
-    scene => scenarios.run(routes.main, settings: ["ROUTES=planning"], scene),
+    scene => with_test_server(:only_planning, scene),
     worlds => {
       (ann, bo) = (sign_up("ann"), sign_up("bo"))
       outsiders = [bo, anonymous()]
@@ -1390,31 +1389,6 @@ test "an old session needs the password to delete the account" with scenarios {
   })
 }
 
-// Starts the exercise "real" or "twin". They have one briefing and two dinghies, which no seeds
-// have.
-fn plant(caller: http.SignedIn<Text>, request: http.Request, id: Str) -> http.Response {
-  database.write(request, caller, (state, tx) => {
-    coordinator = person.Person { id: tx.user_id, name: "ann" }
-    start_with_twin(edit state, id, coordinator, is_twin: id == "twin")
-    http.empty(204)
-  })
-}
-
-// The real routes and one for planting, on a store with these options.
-fn serve_tests(options: saved_state.Options) {
-  with saved_state.Store = database.open(options) {
-    http.serve("127.0.0.1", scenarios.port, http.Config {}, sign_in, http.coded_errors, router => {
-      add_routes(edit router)
-      router.write("POST /plant/:id", plant)
-    }, store: database.upkeep())
-  }
-}
-
-fn main_with_planting() -> u8 {
-  serve_tests(saved_state.Options {}) catch _ { return 1 }
-  0
-}
-
 // Sends one request about each of the planted exercises, and returns the status that both got.
 fn same_for_both(member: TestClient, method: Str, rest: Str, body: Str = "") -> Int {
   [real, twin] = ["real", "twin"].map(id => member.call(method, path_for(id) + rest, body))
@@ -1433,7 +1407,7 @@ fn lasting_headers(reply: Reply) -> List<Text> {
 
 // secrecy.stet proves this of the functions in replies.stet. This goes through the routes.
 test "the crew can't tell which dinghy they're looking for, until the debrief" with scenarios {
-  scenarios.run(main_with_planting, () => {
+  with_test_server(:planting, () => {
     (ann, bo) = (sign_up("ann"), sign_up("bo"))
     for id in ["real", "twin"] { expect ann.post("/plant/{id}", "").status() == 204 }
 
