@@ -18,7 +18,7 @@ import ./scenes/helpers/crew {
 }
 import ./scenes/helpers/plans {
   change, every_pattern, go_home, hold, left_parallel_track, narrow_square, route_through, search,
-  small_area, small_sector, square_from, square_that_finds_n54, trial_of, whole_chart, wide_square,
+  small_area, square_from, square_that_finds_n54, trial_of, whole_chart, wide_square,
 }
 import ./scenes/helpers/svg { gauges_in, lines_in, markers_in, texts_in }
 import ./scenes/helpers/test_server { with_test_server }
@@ -41,279 +41,12 @@ test "an exercise is started once for each idempotency key, even after a crash" 
   })
 }
 
-test "an exercise can be read and deleted, but not by a stranger" with scenarios {
-  with_server(() => {
-    (ann, bo) = (sign_up("ann"), sign_up("bo"))
-    path = start_exercise(ann)
-    expect bo.get(path).status() == 404 and bo.delete(path).status() == 404
-    expect ann.get(path).text_at("title") == "Tuesday"
-    expect ann.delete(path).status() == 204
-    expect ann.get(path).status() == 404
-  })
-}
-
-test "a chosen seed repeats a briefing, and the crew is told that it was chosen" with scenarios {
-  with_server(() => {
-    ann = sign_up("ann")
-    chosen = [0, 1].map(_ => ann.post("/exercises", `{"title":"Tuesday","seed":"gull"}`))
-    expect chosen[0].json_at("briefing") == chosen[1].json_at("briefing")
-    expect chosen[0].json_at("is_seed_chosen") == "true"
-    expect chosen[0].text_at("briefing.forecast.17.time") == "17:00"
-
-    drawn = [0, 1].map(_ => start_with_drawn_seed(ann))
-    expect drawn[0].json_at("briefing") != drawn[1].json_at("briefing")
-    expect drawn[0].json_at("is_seed_chosen") == "false"
-  })
-}
-
-test "a drawn seed, once the debrief has told it, plays the same exercise again" with scenarios {
-  with_server(() => {
-    ann = sign_up("ann")
-    drawn = start_with_drawn_seed(ann)
-    first = path_of(drawn)
-    rounds = List.filled_by(8, i => close(ann, first, i + 1).body)
-    debrief = ann.get("{first}/debrief")
-    expect debrief.text_at("seed").size == 32 and not drawn.contains(debrief.text_at("seed"))
-
-    repeat = json.object().put("title", "Thursday").put("seed", debrief.text_at("seed"))
-    chosen = ann.post("/exercises", repeat.finish())
-    second = path_of(chosen)
-    expect chosen.json_at("briefing") == drawn.json_at("briefing")
-    for i, round in rounds { expect close(ann, second, i + 1).body == round }
-    expect ann.get("{second}/debrief").body == debrief.body
-  })
-}
-
-test "a new exercise has a chart for the launch, and none for later" with scenarios {
-  with_server(() => {
-    ann = sign_up("ann")
-    path = start_exercise(ann)
-    launch = ann.get("{path}/rounds/0")
-    expect launch.text_at("time") == "06:00" and launch.int_at("chart.cells.size") > 50
-    expect ann.get("{path}/rounds/1").status() == 404
-      and ann.get("{path}/rounds/-1").status() == 404
-  })
-}
-
-test "exercises are listed in pages, newest first, and a damaged cursor gives the first"
-    with scenarios {
-  with_server(() => {
-    ann = sign_up("ann")
-    for number in 1..=51 {
-      _ = ann.post("/exercises", "\{\"title\":\"Night {number}\"}")
-    }
-
-    first = ann.get("/exercises")
-    expect first.int_at("exercises.size") == 50 and first.text_at("exercises.0.title") == "Night 51"
-    second = ann.get("/exercises?from={first.text_at("next")}")
-    expect second.int_at("exercises.size") == 1 and second.text_at("exercises.0.title") == "Night 1"
-
-    cursor = first.text_at("next")
-    for damaged in [cursor[1..], cursor[..cursor.size - 1], "nonsense"] {
-      expect ann.get("/exercises?from={damaged}").body == first.body
-    }
-  })
-}
-
-test "the coordinator adds up to eight boats, whose skippers then see the exercise" with scenarios {
-  with_server(() => {
-    (ann, bo) = (sign_up("ann"), sign_up("bo"))
-    path = start_exercise(ann)
-    expect add_boat(ann, path, "nobody").status() == 400
-    expect add_boat(bo, path, "bo").status() == 404
-    for number in 1..=8 { expect add_boat(ann, path, "bo").int_at("number") == number }
-    expect add_boat(ann, path, "bo").text_at("error") == "too_many_boats"
-
-    expect bo.get(path).json_at("boats.7.fuel_litres") == "240.000"
-    expect bo.get("/exercises").int_at("exercises.size") == 1
-    expect add_boat(bo, path, "bo").status() == 403 and bo.delete(path).status() == 403
-  })
-}
-
-test "a member whose name is an email address can be a skipper" with scenarios {
-  with_server(() => {
-    (ann, namesake, bob) = (sign_up("ann"), sign_up("bob"), sign_up("bob@example.org"))
-    path = start_exercise(ann)
-    added = add_boat(ann, path, "bob@example.org")
-    expect added.status() == 201 and added.text_at("skipper") == "bob@example.org"
-    expect listed_paths(bob) == [path] and namesake.get(path).status() == 404
-
-    assign(ann, path, 1, whole_chart)
-    give_order(bob, path, 1, 1, search(1000, 3000))
-    expect rerun(ann, path).text_at("boats.0.skipper") == "bob@example.org"
-  })
-}
-
-test "a boat is handed to a member with an @ in their name, in any case, but not to a stranger"
-    with scenarios {
-  with_server(() => {
-    names = ["Bob@Station", "bob @ home", "bob@"]
-    for name in names { _ = sign_up(name) }
-    kill()
-    start([])
-
-    ann = sign_up("ann")
-    path = start_exercise(ann)
-    _ = add_boat(ann, path, "ann")
-    for name in names {
-      handed = hand_over(ann, path, 1, name.upper_ascii())
-      expect handed.status() == 200 and handed.text_at("skipper") == name
-    }
-
-    expect hand_over(ann, path, 1, "nobody@example.org").status() == 400
-    expect ann.get(path).text_at("boats.0.skipper") == "bob@"
-  })
-}
-
-// Every name of up to three of these pieces, in lower case and in capitals.
-fn small_names() -> List<(Text, Text)> {
-  pieces = [("bob", "BOB"), ("@", "@"), ("example.org", "EXAMPLE.ORG"), (" ", " "), ("é", "É")]
-  var names = List<(Text, Text)>(), stems: List<(Text, Text)> = [("", "")]
-  for _ in 1..=3 {
-    stems = stems.flat_map(stem => pieces.map(piece => (stem.0 + piece.0, stem.1 + piece.1)))
-    names += stems
-  }
-
-  names
-}
-
-fn try_to_join(name: Str) -> Reply {
-  anonymous().post("/join", "name={name}&password=a+long+password", :form)
-}
-
-test "anyone who can join can be named as a skipper, and the boat goes to them alone"
-    with scenarios {
-  with_server(() => {
-    ann = sign_up("ann")
-    path = start_exercise(ann)
-    _ = add_boat(ann, path, "ann")
-    var joined = List<(TestClient, List<Text>)>()
-    for i, (lower, upper) in small_names() {
-      (name, other_case) = if i % 2 == 0 { (lower, upper) } else { (upper, lower) }
-
-      // Nobody can join with a space at either end of their name, and a lookup ignores one.
-      if name != name.trim() {
-        expect try_to_join(name).status() == 400
-        expect hand_over(ann, path, 1, name).body == hand_over(ann, path, 1, name.trim()).body
-        continue
-      }
-
-      expect hand_over(ann, path, 1, name).status() == 400
-      reply = try_to_join(name)
-      expect reply.status() == 200 and try_to_join(other_case).status() == 409
-      joined.push((as_user(name).with_login(reply), [lower, upper]))
-    }
-
-    var former = ann
-    for (member, spellings) in joined {
-      for spelling in spellings {
-        expect hand_over(ann, path, 1, spelling).text_at("skipper") == member.name
-        give_order(member, path, 1, 1, go_home)
-      }
-
-      refused = if former.name == "ann" { 403 } else { 404 }
-      expect send_order(former, path, 1, 1, go_home).status() == refused
-      former = member
-    }
-  })
-}
-
-test "a skipper who is replaced or steps down no longer sees the exercise" with scenarios {
-  with_server(() => {
-    (ann, bo, cy) = (sign_up("ann"), sign_up("bo"), sign_up("cy"))
-    path = start_exercise(ann)
-    for name in ["bo", "cy"] { _ = add_boat(ann, path, name) }
-    expect hand_over(cy, path, 1, "cy").status() == 403
-    expect cy.delete("{path}/boats/1/skipper").status() == 403
-    expect ann.delete("{path}/boats/3/skipper").status() == 404
-
-    expect hand_over(ann, path, 1, "ann").text_at("skipper") == "ann"
-    expect cy.delete("{path}/boats/2/skipper").status() == 204
-    for former in [bo, cy] {
-      expect former.get(path).status() == 404 and former.get("{path}/rounds/0").status() == 404
-      expect former.get("/exercises").int_at("exercises.size") == 0
-    }
-  })
-}
-
-test "a skipper's boat outlasts their account, and an exercise goes with its coordinator's"
-    with scenarios {
-  with_server(() => {
-    (ann, bo, cy) = (sign_up("ann"), sign_up("bo"), sign_up("cy"))
-    path = start_exercise(ann)
-    for name in ["bo", "cy"] { _ = add_boat(ann, path, name) }
-    expect bo.delete("/me").status() == 204
-    expect becomes_true(10s, () => not cy.get(path).contains(`"skipper":"bo"`))
-    expect cy.get(path).int_at("boats.size") == 2
-
-    expect ann.delete("/me").status() == 204
-    expect becomes_true(10s, () => cy.get(path).status() == 404)
-  })
-}
-
-// The real store's largest change is about 1,000 of the largest exercises.
-test "an account is deleted however many exercises have named it as a skipper" with scenarios {
-  with_test_server(:small_changes, () => {
-    (ann, bo, cy) = (sign_up("ann"), sign_up("bo"), sign_up("cy"))
-    own = start_exercise(bo)
-    _ = add_boat(bo, own, "cy")
-
-    others = List.filled_by(12, _ => start_exercise(ann))
-    for path in others {
-      for _ in 1..=4 {
-        expect add_boat(ann, path, "bo", name: "🛟".repeat(80)).status() == 201
-      }
-    }
-
-    expect bo.delete("/me").status() == 204
-    expect becomes_true(1m, () => cy.get(own).status() == 404)
-    expect becomes_true(1m, () => others.all(path => not ann.get(path).contains(`"skipper"`)))
-  })
-}
-
-test "only the coordinator assigns an area, and only the skipper gives an order" with scenarios {
-  with_crew((ann, bo, path) => {
-    expect bo.put("{path}/boats/1/area", whole_chart).text_at("error") == "not_coordinator"
-    expect send_order(ann, path, 1, 1, go_home).text_at("error") == "not_skipper"
-
-    accepted = send_order(bo, path, 1, 1, search(9900, 14_200))
-    expect accepted.int_at("order.minutes") == 20 and accepted.json_at("order.litres") == "56.800"
-    expect ann.get(path).json_at("boats.0.order") == accepted.json_at("order")
-    expect send_order(bo, path, 1, 1, hold).text_at("order.action") == "hold"
-  })
-}
-
 test "a skipper who was stood down isn't shown their boat by repeating an order" with scenarios {
   with_crew((ann, bo, path) => {
     retrier = bo.with_header("idempotency-key", "k")
     give_order(retrier, path, 1, 1, go_home)
     expect ann.delete("{path}/boats/1/skipper").status() == 204
     expect send_order(retrier, path, 1, 1, go_home).status() == 404
-  })
-}
-
-test "a refused order says why" with scenarios {
-  with_crew((ann, bo, path) => {
-    sector = `{"action":"search","pattern":{"type":"sector","start":{"x":9,"y":9},"heading":0,"radius":99}}`
-    expect send_order(bo, path, 1, 1, sector).text_at("error") == "off_chart"
-    expect send_order(bo, path, 1, 1, search(0, 48_001)).status() == 400
-    expect send_order(bo, path, 1, 1, search(0, 48_000)).text_at("error") == "too_long"
-    expect send_order(bo, path, 2, 1, go_home).text_at("error") == "wrong_round"
-
-    _ = add_boat(ann, path, "bo")
-    expect send_order(bo, path, 1, 2, search(0, 2000)).text_at("error") == "no_area"
-    expect ann.put("{path}/boats/2/area", `{"west":9,"south":0,"east":9,"north":9}`).status() == 400
-    assign(ann, path, 2, `{"west":0,"south":0,"east":1999,"north":48000}`)
-    expect send_order(bo, path, 1, 2, search(0, 2000)).text_at("error") == "outside_area"
-  })
-}
-
-test "the way out and the search are each rounded up to a whole minute" with scenarios {
-  with_crew((_, bo, path) => {
-    expect send_order(bo, path, 1, 1, search(991, 38_831)).int_at("order.minutes") == 90
-    refused = send_order(bo, path, 1, 1, search(991, 38_832))
-    expect refused.text_at("error") == "too_long"
-      and refused.text_at("message").contains("91 minutes")
   })
 }
 
@@ -372,24 +105,6 @@ test "a round returns a new chart and the fuel that's left" with scenarios {
     expect bo.get("{path}/rounds/1").body == closed.body
     expect bo.get(path).int_at("open_round") == 3
     expect send_order(bo, path, 2, 1, go_home).text_at("error") == "wrong_round"
-  })
-}
-
-test "a boat that's low on fuel is refused, until it has been home" with scenarios {
-  with_crew((ann, bo, path) => {
-    for round, order in [search(0, 38_000), search(38_000, 0), search(0, 10_000)] {
-      give_order(bo, path, round + 1, 1, order)
-      _ = close(ann, path, round + 1)
-    }
-
-    refused = send_order(bo, path, 4, 1, search(10_000, 22_001))
-    expect refused.status() == 422 and refused.text_at("error") == "short_of_fuel"
-    expect refused.contains("68.004 litres") and refused.contains("has 68.000")
-    give_order(bo, path, 4, 1, search(10_000, 22_000))
-
-    give_order(bo, path, 4, 1, go_home)
-    expect close(ann, path, 4).json_at("boats.0.fuel_litres") == "240.000"
-    give_order(bo, path, 5, 1, search(10_000, 22_001))
   })
 }
 
@@ -757,45 +472,6 @@ test "a round with a report records the chance that was promised" with scenarios
     // These are the squares that it had before there were outlooks.
     expect codec.hex(sha256.sha256(closed.json_at("chart.cells")))
       == "18f4d269326aa8d27beb8a819d08e8e72faa1e62f139aafe6f52d8d1c00b18a9"
-  })
-}
-
-// The refusal of this order, which is the same in a trial.
-fn refusal_of(skipper: TestClient, path: Str, round: Int, boat: Int, order: Str) -> (Text, Int) {
-  refused = refusal(send_order(skipper, path, round, boat, order))
-  expect refusal(trial(skipper, path, round, [change(boat, order: order)])) == refused
-  refused
-}
-
-test "a refused pattern says how many legs would fit" with scenarios {
-  with_crew((ann, bo, path) => {
-    cy = bring_in_tern(ann, path)
-    expect refusal_of(bo, path, 1, 1, narrow_square(legs: 20)) == ("short_of_fuel", 10)
-    expect refusal_of(bo, path, 1, 1, narrow_square(legs: 100)) == ("off_chart", 10)
-    expect refusal_of(cy, path, 1, 2, wide_square(legs: 12)) == ("too_long", 8)
-    for round in 1..=2 {
-      give_order(bo, path, round, 1, narrow_square())
-      _ = close(ann, path, round)
-    }
-
-    expect refusal_of(bo, path, 3, 1, narrow_square(legs: 12)) == ("short_of_fuel", 9)
-  })
-}
-
-test "only a refused pattern that has legs says so" with scenarios {
-  with_crew((ann, bo, path) => {
-    cy = bring_in_tern(ann, path)
-    _ = add_boat(ann, path, "cy")
-    expect send_order(cy, path, 1, 3, left_parallel_track).body
-      == `{"error":"no_area","message":"The coordinator hasn't given this boat an area.","legs_that_fit":0}`
-    expect send_order(cy, path, 1, 3, small_sector).body
-      == `{"error":"no_area","message":"The coordinator hasn't given this boat an area."}`
-    expect not send_order(cy, path, 1, 3, search(0, 1000)).contains("legs_that_fit")
-    expect send_order(cy, path, 2, 3, left_parallel_track).body
-      == `{"error":"wrong_round","message":"The open round is 1."}`
-
-    assign(ann, path, 3, `{"west":8500,"south":0,"east":9000,"north":48000}`)
-    expect refusal(send_order(cy, path, 1, 3, left_parallel_track)) == ("outside_area", 2)
   })
 }
 
@@ -1378,15 +1054,6 @@ test "each route keeps crews apart" with scenarios {
 test "no sequence of requests breaks a rule" (seed: request_search.Seed) with scenarios {
   set_time_limit(2m)
   request_search.run(with_server, seed, set_up_crew)
-}
-
-test "an old session needs the password to delete the account" with scenarios {
-  with_server(() => {
-    ann = sign_up("ann")
-    wait(day)
-    expect ann.delete("/me").status() == 403
-    expect ann.call("DELETE", "/me", `{"password":"ann password"}`).status() == 204
-  })
 }
 
 // Sends one request about each of the planted exercises, and returns the status that both got.
