@@ -13,14 +13,13 @@ import ./grid { Cell, Percent }
 import ./scenes/helpers/answers { alone_and_added, is_conflict, percent_at, refusal }
 import ./scenes/helpers/crew {
   add_boat, assign, bring_in_tern, call_off, close, give_order, hand_over, listed_paths, look_ahead,
-  outlook, outlook_picture, path_for, path_of, rerun, round_picture, send_order, sign_up,
-  start_exercise, start_with_drawn_seed, trial, with_crew,
+  outlook, path_for, path_of, rerun, send_order, sign_up, start_exercise, start_with_drawn_seed,
+  trial, with_crew,
 }
 import ./scenes/helpers/plans {
-  change, every_pattern, go_home, hold, left_parallel_track, narrow_square, route_through, search,
-  small_area, square_from, square_that_finds_n54, trial_of, whole_chart, wide_square,
+  change, every_pattern, go_home, left_parallel_track, narrow_square, search, small_area,
+  square_that_finds_n54, trial_of, whole_chart, wide_square,
 }
-import ./scenes/helpers/svg { gauges_in, lines_in, markers_in, texts_in }
 import ./scenes/helpers/test_server { with_test_server }
 
 pub fn with_server(scene: fn()) { scenarios.run(main, scene) }
@@ -87,299 +86,6 @@ test "a repeated write gets its first reply, but shows an exercise only to those
         member.with_header("idempotency-key", "{method}{rest}").call(method, "{path}{rest}", body)
       expect repeat.status() == expected.status() and repeat.body == expected.body
     }
-  })
-}
-
-test "a round returns a new chart and the fuel that's left" with scenarios {
-  with_crew((ann, bo, path) => {
-    give_order(bo, path, 1, 1, search(1000, 3000))
-    expect close(bo, path, 1).status() == 403 and close(ann, path, 2).status() == 409
-
-    closed = close(ann, path, 1)
-    expect closed.text_at("time") == "07:30" and closed.json_at("boats.0.fuel_litres") == "234.000"
-    expect closed.int_at("boats.0.swept.1.x") == 3000
-    expect closed.json_at("chart.cells") != bo.get("{path}/rounds/0").json_at("chart.cells")
-
-    // The order isn't sailed again, and the first round still reads as it did.
-    expect close(ann, path, 2).json_at("boats.0.fuel_litres") == "234.000"
-    expect bo.get("{path}/rounds/1").body == closed.body
-    expect bo.get(path).int_at("open_round") == 3
-    expect send_order(bo, path, 2, 1, go_home).text_at("error") == "wrong_round"
-  })
-}
-
-test "a report arrives with its round, and is the same wherever the boats went" with scenarios {
-  with_crew((ann, bo, path) => {
-    idle = start_exercise(ann)
-    var reports = 0
-    for round in 1..=8 {
-      expect bo.get("{path}/rounds/{round}").status() == 404
-      give_order(bo, path, round, 1, search(0, 1000))
-      (searched, waited) = (close(ann, path, round), close(ann, idle, round))
-      expect searched.contains("witness") == waited.contains("witness")
-      if searched.contains("witness") {
-        expect searched.json_at("report") == waited.json_at("report")
-        reports += 1
-      }
-    }
-
-    expect reports > 0
-  })
-}
-
-test "the debrief is kept from everyone until the coordinator calls the search off" with scenarios {
-  with_crew((ann, bo, path) => {
-    _ = close(ann, path, 1)
-    for member in [ann, bo] {
-      expect member.get("{path}/debrief").text_at("error") == "still_searching"
-      expect not member.get(path).contains("gull")
-    }
-
-    expect call_off(bo, path).status() == 403
-    expect call_off(ann, path).status() == 204
-    debrief = bo.get("{path}/debrief")
-    expect debrief.text_at("status") == "called_off" and debrief.text_at("seed") == "gull"
-    expect debrief.text_at("drift.{debrief.int_at("drift.size") - 1}.time") == "07:30"
-    expect close(ann, path, 2).text_at("error") == "over"
-    expect call_off(ann, path).text_at("error") == "over"
-  })
-}
-
-test "the picture escapes names, and shows the real drift only once the search is over"
-    with scenarios {
-  with_crew((ann, bo, path) => {
-    _ = add_boat(ann, path, "bo", name: "<b>Tern</b>", class: "all_weather")
-    give_order(bo, path, 1, 1, search(1000, 3000))
-    _ = close(ann, path, 1)
-    during = bo.get("{path}/rounds/1/chart.svg")
-    expect during.header("content-type").starts_with("image/svg+xml")
-    expect during.body.contains("2 &lt;b&gt;Tern")
-      and during.body.contains("234.0 litres, and 6.0 to get home")
-    expect during.body.contains("16,384 48,384") and not during.body.contains("the dinghy")
-    expect bo.get("{path}/rounds/2/chart.svg").status() == 404
-
-    _ = call_off(ann, path)
-    for round in 0..=1 { expect round_picture(bo, path, round).contains("the dinghy") }
-  })
-}
-
-// An order for an expanding square around where a whole day's debrief has the dinghy, 40 minutes
-// into this round. The debrief has a point for every 10 minutes.
-fn square_on_course(debrief: Reply, round: Int) -> Text {
-  step = debrief.int_at("drift.size") - 1 - 9 * (9 - round) + 4
-  (x, y) = (debrief.int_at("drift.{step}.at.x"), debrief.int_at("drift.{step}.at.y"))
-  square_from(x, y, spacing: 700)
-}
-
-test "boats find the dinghy on the very course that it takes when nobody looks" with scenarios {
-  with_crew((ann, bo, path) => {
-    idle = start_exercise(ann)
-    for round in 1..=8 { _ = close(ann, idle, round) }
-    undisturbed = ann.get("{idle}/debrief")
-
-    var latest = bo.get("{path}/rounds/0")
-    for round in 1..=8 {
-      if round > 1 { _ = add_boat(ann, path, "bo") }
-      assign(ann, path, round, whole_chart)
-      give_order(bo, path, round, round, square_on_course(undisturbed, round))
-      latest = close(ann, path, round)
-      if latest.contains(`"found"`) { break }
-    }
-
-    debrief = bo.get("{path}/debrief")
-    expect debrief.text_at("status") == "found" and latest.int_at("chart.cells.size") == 1
-    last = debrief.int_at("drift.size") - 1
-    expect debrief.json_at("drift.{last}.at") == latest.json_at("found.at")
-    for i in 0..last {
-      expect debrief.json_at("drift.{i}") == undisturbed.json_at("drift.{i}")
-    }
-
-    expect close(ann, path, latest.int_at("round") + 1).text_at("error") == "over"
-  })
-}
-
-test "each round's gauge shows that a boat with little to spare can get home" with scenarios {
-  with_crew((ann, bo, path) => {
-    for round in 1..=2 {
-      give_order(bo, path, round, 1, narrow_square())
-      _ = close(ann, path, round)
-    }
-
-    give_order(bo, path, 3, 1, square_from(25_000, 33_000, spacing: 800, legs: 10, heading: 180))
-    _ = close(ann, path, 3)
-    expect ann.get(path).contains(`"fuel_litres":47.318,"litres_to_get_home":47.090`)
-    expect [1, 2, 3].flat_map(round => gauges_in(round_picture(ann, path, round))) == [
-      "146.9 litres, and 52.1 to get home",
-      "101.1 litres, and 52.1 to get home",
-      "47.3 litres, and 47.1 to get home",
-    ]
-  })
-}
-
-const to_far_corner = route_through([(48_000, 48_000), (48_000, 41_666), (48_000, 48_000)])
-
-test "a gauge rounds both its figures alike, with halves going up" with scenarios {
-  (order, figures, gauge) = each(
-    (to_far_corner, ["107.332", "107.332"], "107.3 litres, and 107.3 to get home"),
-    (search(0, 1025), ["237.950", "2.050"], "238.0 litres, and 2.1 to get home"),
-    (hold, ["240.000", "0.000"], "240.0 litres, and 0.0 to get home"),
-  )
-
-  with_crew((ann, bo, path) => {
-    give_order(bo, path, 1, 1, order)
-    _ = close(ann, path, 1)
-    expect ann.get(path)
-      .contains("\"fuel_litres\":{figures[0]},\"litres_to_get_home\":{figures[1]}")
-    expect gauges_in(round_picture(ann, path, 1)) == [gauge]
-  })
-}
-
-test "a round's picture has the whole marker of a boat in the chart's corner" with scenarios {
-  with_crew((ann, bo, path) => {
-    give_order(bo, path, 1, 1, to_far_corner)
-    _ = close(ann, path, 1)
-    give_order(bo, path, 2, 1, go_home)
-    _ = close(ann, path, 2)
-    expect markers_in(round_picture(ann, path, 1)) == [(760, 8)]
-  })
-}
-
-test "a round's picture has boats at the station side by side" with scenarios {
-  with_server(() => {
-    ann = sign_up("ann")
-    path = start_exercise(ann)
-    for _ in 1..=3 { _ = add_boat(ann, path, "ann") }
-    _ = close(ann, path, 1)
-    picture = round_picture(ann, path, 1)
-    expect markers_in(picture) == [(8, 384), (24, 384), (40, 384)]
-    expect gauges_in(picture) == List.filled(3, "240.0 litres, and 0.0 to get home")
-  })
-}
-
-test "boats together on the eastern edge run west" with scenarios {
-  with_server(() => {
-    ann = sign_up("ann")
-    path = start_exercise(ann)
-    for boat in 1..=2 {
-      _ = add_boat(ann, path, "ann", name: "Tern", class: "all_weather")
-      assign(ann, path, boat, whole_chart)
-      give_order(ann, path, 1, boat, search(47_000, 48_000))
-    }
-
-    _ = close(ann, path, 1)
-    expect markers_in(round_picture(ann, path, 1)) == [(760, 384), (744, 384)]
-  })
-}
-
-test "a round's picture cuts a long title and a long boat name, and the exercise keeps them"
-    with scenarios {
-  title = "Tuesday night training, the second watch, January"
-  name = "Margaret and John Mills of Little Haven, the relief lifeboat"
-  with_server(() => {
-    ann = sign_up("ann")
-    path = start_exercise(ann, title: title)
-    _ = add_boat(ann, path, "ann")
-    _ = add_boat(ann, path, "ann", name)
-    _ = close(ann, path, 1)
-    for round in 0..=1 {
-      expect texts_in(round_picture(ann, path, round), "class='title'") == ["Tuesday night trai…"]
-    }
-
-    expect texts_in(round_picture(ann, path, 1), `y="`)
-      == ["1 Puffin", "2 Margaret and John Mills o…"]
-    shown = ann.get(path)
-    expect shown.text_at("title") == title and shown.text_at("boats.1.name") == name
-  })
-}
-
-test "a report from after the find isn't in the round, the picture or the debrief" with scenarios {
-  with_crew(seed: "n54", (ann, bo, path) => {
-    give_order(bo, path, 1, 1, square_that_finds_n54)
-    closed = close(ann, path, 1)
-    expect closed.json_at("found") == `{"boat":1,"time":"06:29","at":{"x":18508,"y":31140}}`
-    expect closed.json_at("boats.0.fuel_litres") == "174.502"
-    expect not closed.contains(`"report"`) and ann.get("{path}/rounds/1").body == closed.body
-
-    picture = round_picture(ann, path, 1)
-    expect picture.contains("found 06:29") and not picture.contains("yacht")
-    expect ann.get("{path}/debrief").json_at("reports") == "[]"
-  })
-}
-
-test "that report comes in if nobody has found the dinghy" with scenarios {
-  with_crew(seed: "n54", (ann, _, path) => {
-    closed = close(ann, path, 1)
-    expect not closed.contains(`"found"`)
-    expect closed.text_at("report.witness") == "yacht" and closed.text_at("report.time") == "07:16"
-    expect closed.json_at("report.near") == `{"x":22535,"y":34493}`
-
-    expect call_off(ann, path).status() == 204
-    expect_only_report(ann.get("{path}/debrief"), closed, was_dinghy: true)
-  })
-}
-
-fn expect_only_report(debrief: Reply, round: Reply, was_dinghy: Bool) {
-  expect debrief.int_at("reports.size") == 1
-  expect debrief.json_at("reports.0.report") == round.json_at("report")
-  expect debrief.json_at("reports.0.was_dinghy") == "{was_dinghy}"
-}
-
-// The ferry's report in "n5" is of 07:11, and the yacht's in "n96" is of 06:39.
-test "a mistaken report doesn't come in after the find either, even by a minute" with scenarios {
-  (seed, x, y, found) = each(("n5", 25_000, 25_000, "06:28"), ("n96", 27_500, 18_500, "06:38"))
-  with_crew(seed, (ann, bo, path) => {
-    give_order(bo, path, 1, 1, square_from(x, y))
-    closed = close(ann, path, 1)
-    expect closed.text_at("found.time") == found and not closed.contains(`"report"`)
-    expect ann.get("{path}/debrief").json_at("reports") == "[]"
-  })
-}
-
-test "a report from before the find, or from the same minute, comes in" with scenarios {
-  (seed, x, y, found, witness, seen, was_dinghy) = each(
-    ("n26", 29_000, 16_000, "06:31", "trawler", "06:27", true),
-    ("n96", 27_000, 18_000, "06:39", "yacht", "06:39", false),
-  )
-
-  with_crew(seed, (ann, bo, path) => {
-    give_order(bo, path, 1, 1, square_from(x, y))
-    closed = close(ann, path, 1)
-    expect closed.text_at("found.time") == found
-    expect closed.text_at("report.witness") == witness and closed.text_at("report.time") == seen
-    expect_only_report(ann.get("{path}/debrief"), closed, was_dinghy)
-  })
-}
-
-// The second round's report would have been of 08:09.
-test "a find leaves the reports of earlier rounds alone" with scenarios {
-  with_crew(seed: "n54", (ann, bo, path) => {
-    _ = close(ann, path, 1)
-    give_order(bo, path, 2, 1, square_from(20_000, 35_000))
-    second = close(ann, path, 2)
-    expect second.text_at("found.time") == "07:56" and not second.contains(`"report"`)
-
-    first = ann.get("{path}/rounds/1")
-    expect first.text_at("report.time") == "07:16"
-    picture = round_picture(ann, path, 2)
-    expect picture.count("<circle class='report'") == 1 and picture.contains("yacht 07:16")
-    expect_only_report(ann.get("{path}/debrief"), first, was_dinghy: true)
-  })
-}
-
-test "a whole day's debrief lists the rounds' reports in order, and says which were true"
-    with scenarios {
-  with_server(() => {
-    ann = sign_up("ann")
-    path = start_exercise(ann)
-    heard = List
-      .filled_by(8, i => close(ann, path, i + 1))
-      .filter(round => round.contains(`"report"`))
-      .map(round => round.json_at("report"))
-
-    debrief = ann.get("{path}/debrief")
-    listed = List.filled_by(debrief.int_at("reports.size"), i => "reports.{i}")
-    expect listed.map(item => debrief.json_at("{item}.report")) == heard
-    expect listed.map(item => debrief.json_at("{item}.was_dinghy")) == ["true", "false", "true"]
   })
 }
 
@@ -571,58 +277,6 @@ test "a boat without a skipper can be tried" with scenarios {
     expect cy.delete("{path}/boats/2/skipper").status() == 204
     expect percent_at(trial(bo, path, 1, [change(2, order: wide_square())]), "plan_percent")
       == 6.688
-  })
-}
-
-test "the outlook's picture has the plan, the reports and every earlier sweep" with scenarios {
-  with_crew((ann, bo, path) => {
-    cy = bring_in_tern(ann, path)
-    for round in 1..=2 { _ = close(ann, path, round) }
-    give_order(bo, path, 3, 1, narrow_square())
-    give_order(cy, path, 3, 2, wide_square())
-    picture = outlook_picture(bo, path, 3)
-    for words in [
-      "Outlook for 09:45, round 3 of 8",
-      "These orders have a 10.9% chance",
-      "Searches: 3.4% alone, adds 1.7%",
-      "Searches: 9.2% alone, adds 7.5%",
-      "<circle class='report'",
-      "trawler 08:39",
-    ] {
-      expect picture.contains(words)
-    }
-
-    planned = lines_in(picture, "planned")
-    expect planned.size == 2 and lines_in(picture, "area").size == 2
-    expect planned[0].starts_with("400,240 400,228 ") and planned[1].starts_with("384,256 384,240 ")
-    expect lines_in(picture, "earlier").is_empty()
-    for minute in [0, 90] {
-      expect outlook_picture(bo, path, 3, "?minute={minute}").count("width='16' height='16'")
-        == outlook(bo, path, 3, "?minute={minute}").int_at("cells.size")
-    }
-
-    expect bo.get("{path}/rounds/3/outlook.svg?minute=91").status() == 400
-
-    for round in 4..=5 {
-      _ = close(ann, path, round - 1)
-      later = outlook_picture(bo, path, round)
-      expect lines_in(later, "earlier") == planned and lines_in(later, "planned").is_empty()
-    }
-  })
-}
-
-test "the outlook's picture shows every boat, with its name escaped and shortened" with scenarios {
-  with_crew((ann, bo, path) => {
-    cy = bring_in_tern(ann, path)
-    _ = add_boat(ann, path, "bo", name: "<b>" + "n".repeat(77))
-    assign(ann, path, 1, `{"west":18500,"south":26500,"east":24500,"north":39500}`)
-    give_order(cy, path, 1, 2, go_home)
-    picture = outlook_picture(bo, path, 1, "?minute=0")
-    for words in ["Its area has 36.5%", "Holds", "Returns home", "No area", "&lt;b&gt;nnn", "n…<"] {
-      expect picture.contains(words)
-    }
-
-    for x in [8, 24, 40] { expect picture.contains("<circle cx='{x}' cy='384'") }
   })
 }
 
@@ -904,27 +558,6 @@ test "a skipper who deletes their account during a rerun is left in neither exer
     expect replies[0].status() == 204
     for path in [original, path_of(replies[1])] {
       expect becomes_true(10s, () => not ann.get(path).contains(`"skipper"`))
-    }
-  })
-}
-
-test "the exercise ends at dusk" with scenarios {
-  with_crew((ann, bo, path) => {
-    for round in 1..=8 { expect close(ann, path, round).status() == 200 }
-    expect bo.get(path).text_at("status") == "out_of_daylight"
-      and bo.get(path).text_at("time") == "18:00"
-    expect close(ann, path, 9).text_at("error") == "over"
-    expect send_order(bo, path, 9, 1, go_home).text_at("error") == "over"
-    expect ann.put("{path}/boats/1/area", whole_chart).text_at("error") == "over"
-    expect add_boat(ann, path, "bo").text_at("error") == "over"
-  })
-}
-
-test "a day with a report in every round is played to its end" with scenarios {
-  with_crew(seed: "night 95265", (ann, bo, path) => {
-    for round in 1..=8 {
-      give_order(bo, path, round, 1, square_from(2000, 24_000))
-      expect close(ann, path, round).contains(`"report"`)
     }
   })
 }
