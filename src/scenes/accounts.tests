@@ -1,10 +1,19 @@
 // Logging in and out, and deleting an account.
 import server/scenarios { becomes_true, day, wait }
 import /src/main { with_server }
-import ./helpers/crew { add_boat, sign_up, start_exercise }
+import ./helpers/crew { add_boat, log_in, sign_up, start_exercise }
 import ./helpers/test_server { with_test_server }
 
 with scenarios
+
+test "logging out ends only that session" {
+  with_server(() => {
+    _ = sign_up("ann")
+    (first, second) = (log_in("ann"), log_in("ann"))
+    expect first.post("/logout", "").status() == 204
+    expect first.get("/exercises").status() == 401 and second.get("/exercises").status() == 200
+  })
+}
 
 test "an old session needs the password to delete the account" {
   with_server(() => {

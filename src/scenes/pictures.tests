@@ -6,7 +6,8 @@ import ./helpers/crew {
   round_picture, sign_up, start_exercise, with_crew,
 }
 import ./helpers/plans {
-  go_home, hold, narrow_square, route_through, search, square_from, whole_chart, wide_square,
+  go_home, hold, large_area, narrow_square, route_through, search, square_from, whole_chart,
+  wide_square,
 }
 import ./helpers/svg { gauges_in, lines_in, markers_in, texts_in }
 
@@ -119,6 +120,50 @@ test "a round's picture cuts a long title and a long boat name, and the exercise
       == ["1 Puffin", "2 Margaret and John Mills o…"]
     shown = ann.get(path)
     expect shown.text_at("title") == title and shown.text_at("boats.1.name") == name
+  })
+}
+
+test "of the rounds' pictures, only the latest has the areas, and none once the search is over" {
+  outline = "288,352 512,352 512,128 288,128 288,352"
+  with_crew((ann, bo, path) => {
+    assign(ann, path, 1, large_area)
+    expect lines_in(round_picture(bo, path, 0), "area") == [outline]
+
+    _ = close(ann, path, 1)
+    expect lines_in(round_picture(bo, path, 1), "area") == [outline]
+    expect lines_in(round_picture(bo, path, 0), "area").is_empty()
+
+    for round in 2..=8 { _ = close(ann, path, round) }
+    for round in 0..=8 {
+      expect lines_in(round_picture(bo, path, round), "area").is_empty()
+    }
+  })
+}
+
+test "a round's picture gives its time and its chances, and the weather until dusk" {
+  with_crew((ann, bo, path) => {
+    assign(ann, path, 1, large_area)
+    launched = round_picture(bo, path, 0)
+    expect texts_in(launched, "class='tag'").has("last seen 01:10–02:30")
+    expect texts_in(launched, "class='title'") == ["Tuesday"]
+    expect texts_in(launched, "y='") == [
+      "At the launch, 06:00",
+      "Visibility poor",
+      "Wind from 118° at 15.0 kn",
+      "Tide toward 045° at 0.5 kn",
+      "Off the chart: 0.0%",
+      "Chance per square, up to 0.8%",
+    ]
+
+    give_order(bo, path, 1, 1, narrow_square())
+    for round in 1..=8 { _ = close(ann, path, round) }
+    first = texts_in(round_picture(bo, path, 1), "y='")
+    expect first.has("After round 1 of 8, 07:30") and first.has("Wind from 106° at 13.0 kn")
+    expect first.has("These sweeps had a 3.0% chance")
+
+    last = texts_in(round_picture(bo, path, 8), "y='")
+    expect last.has("After round 8 of 8, 18:00")
+    expect not last.any(line => line.starts_with("Wind") or line.starts_with("Tide"))
   })
 }
 

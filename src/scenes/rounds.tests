@@ -1,9 +1,10 @@
 // Playing rounds, and the three ways in which a search ends.
 import server/scenarios { Reply }
 import ./helpers/crew {
-  add_boat, assign, call_off, close, give_order, send_order, start_exercise, with_crew,
+  add_boat, assign, call_off, close, give_order, hand_over, round_picture, send_order,
+  start_exercise, with_crew,
 }
-import ./helpers/plans { go_home, search, square_from, whole_chart }
+import ./helpers/plans { go_home, large_area, narrow_square, search, square_from, whole_chart }
 
 with scenarios
 
@@ -87,5 +88,39 @@ test "the debrief is kept from everyone until the coordinator calls the search o
     expect debrief.text_at("drift.{debrief.int_at("drift.size") - 1}.time") == "07:30"
     expect close(ann, path, 2).text_at("error") == "over"
     expect call_off(ann, path).text_at("error") == "over"
+  })
+}
+
+test "calling off cancels the orders and ends the drift, but a skipper can still be changed" {
+  with_crew((ann, bo, path) => {
+    assign(ann, path, 1, large_area)
+    give_order(bo, path, 1, 1, narrow_square())
+    expect call_off(ann, path).status() == 204
+    shown = bo.get(path)
+    expect shown.text_at("boats.0.order.action") == "hold"
+    expect shown.json_at("boats.0.fuel_litres") == "240.000"
+
+    debrief = bo.get("{path}/debrief")
+    expect debrief.json_at("reports") == "[]" and debrief.int_at("drift.size") == 30
+    expect debrief.json_at("drift.0") == `{"time":"01:10","at":{"x":31642,"y":16515}}`
+    expect debrief.json_at("drift.29") == `{"time":"06:00","at":{"x":25673,"y":28281}}`
+
+    expect hand_over(ann, path, 1, "ann").status() == 200
+    expect bo.get("{path}/debrief").status() == 404
+  })
+}
+
+test "a boat that's added later is in no earlier round, and starts at the station" {
+  with_crew((ann, bo, path) => {
+    assign(ann, path, 1, large_area)
+    give_order(bo, path, 1, 1, narrow_square())
+    first = close(ann, path, 1)
+    picture = round_picture(bo, path, 1)
+    expect add_boat(ann, path, "bo", name: "Tern", class: "all_weather").status() == 201
+    expect bo.get("{path}/rounds/1").body == first.body and round_picture(bo, path, 1) == picture
+
+    expect close(ann, path, 2).json_at("boats")
+      == `[{"number":1,"name":"Puffin","position":{"x":23400,"y":35400},"fuel_litres":146.858},`
+        + `{"number":2,"name":"Tern","position":{"x":0,"y":24000},"fuel_litres":1200.000}]`
   })
 }

@@ -2,7 +2,8 @@
 import server/scenarios { Reply, TestClient, anonymous, as_user, kill, start }
 import /src/main { with_server }
 import ./helpers/crew {
-  add_boat, assign, give_order, hand_over, listed_paths, rerun, send_order, sign_up, start_exercise,
+  add_boat, assign, bring_in_tern, give_order, hand_over, listed_paths, rerun, send_order, sign_up,
+  start_exercise, with_crew,
 }
 import ./helpers/plans { go_home, search, whole_chart }
 
@@ -124,5 +125,14 @@ test "a skipper who is replaced or steps down no longer sees the exercise" {
       expect former.get(path).status() == 404 and former.get("{path}/rounds/0").status() == 404
       expect former.get("/exercises").int_at("exercises.size") == 0
     }
+  })
+}
+
+test "moderate visibility cuts each boat's sight to 80%" {
+  with_crew(seed: "n1", (ann, bo, path) => {
+    _ = bring_in_tern(ann, path)
+    shown = bo.get(path)
+    expect shown.text_at("briefing.visibility") == "moderate"
+    expect shown.int_at("boats.0.sight") == 640 and shown.int_at("boats.1.sight") == 960
   })
 }

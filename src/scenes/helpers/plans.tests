@@ -4,7 +4,8 @@ import /src/sea { Point }
 
 pub const whole_chart = `{"west":0,"south":0,"east":48000,"north":48000}`
 
-// It holds the first four legs of `narrow_square`.
+// The first holds all of `narrow_square`, and the second its first four legs.
+pub const large_area = `{"west":18000,"south":26000,"east":32000,"north":40000}`
 pub const small_area = `{"west":24000,"south":32000,"east":26000,"north":34000}`
 
 pub const hold = `{"action":"hold"}`

@@ -12,7 +12,7 @@ pub fn labels_in(picture: Str) -> List<Label> {
 }
 
 // The words of each label whose attributes start in this way.
-pub fn texts_in(picture: Str, attributes: Str = "") -> List<Text> {
+pub fn texts_in(picture: Str, attributes: Str) -> List<Text> {
   labels_in(picture)
     .filter(label => label.attributes.starts_with(attributes))
     .map(label => label.words)
