@@ -1,33 +1,39 @@
-// The outlook as a picture, on the same sheet as a round's chart.
-part of picture
+// The outlook's picture: its chart and the planned tracks, with what each order is worth beside
+// them.
+import markup
+import ./day { time_text }
+import ./exercise { Exercise }
+import ./lettering { shortened }
+import ./outlook { Outlook }
+import ./sheet
 
-const outlook_style: Html = embed "outlook-style.html"
+const style: Html = embed "outlook-style.html"
 
-pub fn draw_outlook(planned: Exercise, ahead: Outlook) -> Html {
+pub fn draw(planned: Exercise, ahead: Outlook) -> Html {
   earlier = planned.log.rounds.flat_map(played => played.sweeps)
   layers = [
-    outlook_style,
-    heat(ahead.cells),
-    graticule(),
-    tracks(earlier, "earlier"),
-    reports(planned.log),
-    areas(planned, planned.log.rounds.size),
-    tracks(planned.planned_sweeps(), "planned"),
-    markers(planned.boats.map(waiting => waiting.position)),
+    style,
+    sheet.heat(ahead.cells),
+    sheet.graticule(),
+    sheet.tracks(earlier, "earlier"),
+    sheet.reports(planned.log),
+    sheet.areas(planned, planned.log.rounds.size),
+    sheet.tracks(planned.planned_sweeps(), "planned"),
+    sheet.markers(planned.boats.map(waiting => waiting.position)),
   ]
 
-  sheet(layers, [outlook_heading(planned, ahead), figures(planned, ahead)])
+  sheet.draw(layers, [heading(planned, ahead), figures(planned, ahead)])
 }
 
-fn outlook_heading(planned: Exercise, ahead: Outlook) -> Html {
+fn heading(planned: Exercise, ahead: Outlook) -> Html {
   """
-    <text class="title" y="20">{shortened(planned.title, font_size: 20, room: panel_width)}</text>
+    <text class="title" y="20">{shortened(planned.title, font_size: 20, room: sheet.panel_width)}</text>
     <text y="44">Outlook for {time_text(ahead.minute)}, round {ahead.round} of {day.round_count}</text>
-    <text y="80">These orders have a {rounded(ahead.plan_percent)} chance</text>
-    <text y="100">Off the chart: {rounded(ahead.off_chart_percent)}</text>
+    <text y="80">These orders have a {sheet.rounded(ahead.plan_percent)} chance</text>
+    <text y="100">Off the chart: {sheet.rounded(ahead.off_chart_percent)}</text>
     <text class="small" y="140">Dashed boxes are the boats' areas.</text>
     <text class="small" y="156">Bold lines are their planned tracks.</text>
-    <text class="small" y="172">Faint lines are earlier sweeps.</text>{key(ahead.cells)}
+    <text class="small" y="172">Faint lines are earlier sweeps.</text>{sheet.key(ahead.cells)}
     """
 }
 
@@ -36,16 +42,15 @@ fn figures(planned: Exercise, ahead: Outlook) -> Html {
   var rows: Html = ""
   for i, worth in ahead.boats {
     (shown, y) = (planned.boats[i], 270 + 60 * i)
-    area = worth.area_percent.map(share => "Its area has {rounded(share)}") else "No area"
+    area = worth.area_percent.map(share => "Its area has {sheet.rounded(share)}") else "No area"
     order = match shown.plan {
       :hold => "Holds"
       :return_home => "Returns home"
-      :search(_) =>
-        "Searches: {rounded(worth.alone_percent)} alone, adds {rounded(worth.adds_percent)}"
+      :search(_) => "Searches: {sheet.rounded(worth.alone_percent)} alone, adds {sheet.rounded(worth.adds_percent)}"
     }
 
     rows.add("""
-      {marker(i + 1, 8, y - 5)}<text x="{indent}" y="{y}">{shortened(shown.name, font_size: 14, room: panel_width - indent)}</text>
+      {sheet.marker(i + 1, 8, y - 5)}<text x="{indent}" y="{y}">{shortened(shown.name, font_size: 14, room: sheet.panel_width - indent)}</text>
       <text class="small" x="{indent}" y="{y + 17}">{area}</text>
       <text class="small" x="{indent}" y="{y + 32}">{order}</text>
       """)

@@ -9,8 +9,9 @@ import ./chart { Chart }
 import ./exercise { Exercise }
 import ./orders { Order }
 import ./outlook { MinutesIn, Outlook }
+import ./outlook_picture
 import ./person { Name, Person }
-import ./picture
+import ./round_picture
 import ./sea { Area }
 import ./seed { Seed }
 import ./state { State }
@@ -102,7 +103,7 @@ pub fn show_round(state: State, member_id: Str, id: Str, round: Int) -> RoundVie
 pub fn show_picture(state: State, member_id: Str, id: Str, round: Int) -> Text {
   chances = state.chart_for(member_id, id, round)
   real = state.debrief_for(member_id, id)?.course
-  picture.draw(state.exercise_for(member_id, id), round, chances, real).xml()
+  round_picture.draw(state.exercise_for(member_id, id), round, chances, real).xml()
 }
 
 // The exercise and its latest chart, if this is its open round.
@@ -131,7 +132,7 @@ pub fn show_outlook_picture(
   minutes_in: MinutesIn,
 ) -> Text {
   (planned, latest) = open_round(state, member_id, id, round)
-  picture.draw_outlook(planned, Outlook(planned, latest, minutes_in)).xml()
+  outlook_picture.draw(planned, Outlook(planned, latest, minutes_in)).xml()
 }
 
 pub fn try_plan(

@@ -1,0 +1,146 @@
+// The SVG sheet that a round's picture and the outlook's share: a chart with north at the top, a
+// panel beside it, and the marks that both draw.
+import markup
+import ./day { time_text }
+import ./exercise { Exercise }
+import ./grid { Cell }
+import ./logbook { Logbook }
+import ./sea { Point, Position }
+import ./sweep { Sweep }
+
+const style: Html = embed "sheet-style.html"
+
+const pixels_per_km = 16
+const side = sea.chart_size / 1000 * pixels_per_km
+
+// The room beside the chart, in pixels.
+pub const panel_width = 266
+
+// From the faintest chance to the best.
+const shades: List<Text> = [
+  "#dcebf0", "#f6efc2", "#fbdc8e", "#fbb861", "#f58a43", "#e2552f", "#b3202c",
+]
+
+pub const boat_colours: List<Text> = [
+  "#0b4fa8", "#13773a", "#7a2ea0", "#00838f", "#4a3b2a", "#c2188b", "#5c6b00", "#37474f",
+]
+
+// The layers go on the sea, and the panel beside it.
+pub fn draw(layers: [Html], panel: [Html]) -> Html {
+  """
+    <svg xmlns="http://www.w3.org/2000/svg" viewBox="-64 -16 1130 820" width="1130" height="820">
+    {style}<rect x="-64" y="-16" width="1130" height="820" fill="#fff"/>
+    <rect x="-56" width="56" height="{side}" fill="#e9dfbd"/>
+    <svg width="{side}" height="{side}"><rect width="{side}" height="{side}" fill="#eef6fa"/>{layers}</svg>
+    {scales()}<g transform="translate(792 0)">{panel}</g></svg>
+    """
+}
+
+fn pixels(metres: Int) -> Int { metres * pixels_per_km / 1000 }
+fn across(at: Point) -> Int { pixels(at.x) }
+fn down(at: Point) -> Int { side - pixels(at.y) }
+
+pub fn line(points: [Point], class: Str, colour: Str) -> Html {
+  corners = points.map(at => "{across(at)},{down(at)}").join(" ")
+  "<polyline class='{class}' stroke='{colour}' points='{corners}'/>"
+}
+
+pub fn ring(centre: Point, radius: Int, class: Str, label: Str) -> Html {
+  (x, y, r) = (across(centre), down(centre), pixels(radius))
+  "<circle class='{class}' cx='{x}' cy='{y}' r='{r}'/><text class='tag' x='{x}' y='{y - r - 4}'>{label}</text>"
+}
+
+// Shades are relative to the best cell, so a chart that has spread out still shows where to go.
+pub fn heat(cells: [Cell]) -> Html {
+  best = (cells.first() else return "").percent
+  Html.join(cells.map(cell => {
+    corner = Point { x: cell.x - grid.cell_size / 2, y: cell.y + grid.cell_size / 2 }
+    shade = shades[(cell.percent.units * shades.size - 1) / best.units]
+    size = pixels(grid.cell_size)
+    square: Html = "<rect x='{across(corner)}' y='{down(corner)}' width='{size}' height='{size}' fill='{shade}'/>"
+    square
+  }))
+}
+
+pub fn graticule() -> Html {
+  var lines: Html = ""
+  for at in 0..=side by 4 * pixels_per_km {
+    lines.add("<path class='grid' d='M{at} 0V{side}M0 {at}H{side}'/>")
+  }
+
+  lines
+}
+
+fn scales() -> Html {
+  y = down(sea.station.point())
+  var marks: Html = "<path d='M0 {y}l-10 -8v16z' fill='#0b2545'/><text class='tag' x='-30' y='{y + 22}'>station</text>"
+  for km in 0..=sea.chart_size / 1000 by 4 {
+    at = km * pixels_per_km
+    marks.add(
+      "<text class='tag' x='{at}' y='{side + 16}'>{km}</text><text class='tag' x='-22' y='{side - at + 4}'>{km}</text>"
+    )
+  }
+
+  marks.add("<text class='tag' x='{side / 2}' y='{side + 32}'>kilometres east of the shore</text>")
+  marks
+}
+
+pub fn reports(log: Logbook) -> Html {
+  Html.join(log.rounds.filter_map(round => round.report).map(heard => {
+    ring(
+      heard.near,
+      heard.witness.radius,
+      "report",
+      "{heard.witness.name} {time_text(heard.minute)}",
+    )
+  }))
+}
+
+// Only today's areas are kept, so they go on the latest chart alone.
+pub fn areas(shown: Exercise, round: Int) -> Html {
+  var outlines: Html = ""
+  if round != shown.log.rounds.size or shown.status() is not :searching { return outlines }
+  for i, each_boat in shown.boats {
+    sea.Area { west, south, east, north } = each_boat.area else continue
+    corners = [(west, south), (east, south), (east, north), (west, north), (west, south)]
+    outlines.add(line(corners.map(((x, y)) => Point { x, y }), "area", boat_colours[i]))
+  }
+
+  outlines
+}
+
+pub fn tracks(sweeps: [Sweep], class: Str) -> Html {
+  Html.join(sweeps.map(sailed => {
+    line(sailed.track.waypoints.map(at => at.point()), class, boat_colours[sailed.boat - 1])
+  }))
+}
+
+// Boats that are in one place, as they all are at the launch, are drawn side by side. They run
+// toward the middle of the chart, so that none is pushed off it.
+pub fn markers(places: [Position]) -> Html {
+  Html.join(List.filled_by(places.size, i => {
+    at = places[i]
+    alongside = places[..i].count(other => other == at)
+    inward = if at.x < sea.chart_size / 2 { 1 } else { -1 }
+    marker(i + 1, inset(across(at.point())) + inward * 16 * alongside, inset(down(at.point())))
+  }))
+}
+
+// The chart's edge would hide half of a marker, and its number.
+fn inset(pixel: Int) -> Int { pixel.clamp(8, side - 8) }
+
+pub fn marker(boat: Int, x: Int, y: Int) -> Html {
+  "<circle cx='{x}' cy='{y}' r='8' fill='{boat_colours[boat - 1]}'/><text class='tag boat' x='{x}' y='{y + 4}'>{boat}</text>"
+}
+
+pub fn key(cells: [Cell]) -> Html {
+  best = cells.first() else return ""
+  var marks: Html = "<text y='204'>Chance per square, up to {rounded(best.percent)}</text>"
+  for i, shade in shades {
+    marks.add("<rect x='{35 * i}' y='212' width='35' height='14' fill='{shade}'/>")
+  }
+
+  marks
+}
+
+pub fn rounded(percent: grid.Percent) -> Text { "{F64(percent).to_fixed(1)}%" }
