@@ -3,7 +3,6 @@
 import markup
 import ./day { time_text }
 import ./exercise { Exercise }
-import ./lettering { shortened }
 import ./outlook { Outlook }
 import ./sheet
 
@@ -27,21 +26,24 @@ pub fn draw(planned: Exercise, ahead: Outlook) -> Html {
 
 fn heading(planned: Exercise, ahead: Outlook) -> Html {
   """
-    <text class="title" y="20">{shortened(planned.title, font_size: 20, room: sheet.panel_width)}</text>
-    <text y="44">Outlook for {time_text(ahead.minute)}, round {ahead.round} of {day.round_count}</text>
-    <text y="80">These orders have a {sheet.rounded(ahead.plan_percent)} chance</text>
-    <text y="100">Off the chart: {sheet.rounded(ahead.off_chart_percent)}</text>
-    <text class="small" y="140">Dashed boxes are the boats' areas.</text>
-    <text class="small" y="156">Bold lines are their planned tracks.</text>
-    <text class="small" y="172">Faint lines are earlier sweeps.</text>{sheet.key(ahead.cells)}
+    <text class="title" y="{sheet.title_y}">{sheet.fitted_title(planned.title)}</text>
+    <text y="{sheet.subtitle_y}">Outlook for {time_text(ahead.minute)}, round {ahead.round} of {day.round_count}</text>
+    <text y="{sheet.fact_y(0)}">These orders have a {sheet.rounded(ahead.plan_percent)} chance</text>
+    <text y="{sheet.fact_y(1)}">Off the chart: {sheet.rounded(ahead.off_chart_percent)}</text>
+    <text class="small" y="{note_y(0)}">Dashed boxes are the boats' areas.</text>
+    <text class="small" y="{note_y(1)}">Bold lines are their planned tracks.</text>
+    <text class="small" y="{note_y(2)}">Faint lines are earlier sweeps.</text>{sheet.key(ahead.cells)}
     """
 }
 
+// The notes are in small print, and come a line below the two facts.
+fn note_y(index: Int) -> Int { sheet.fact_y(3) + 16 * index }
+
 fn figures(planned: Exercise, ahead: Outlook) -> Html {
-  indent = 22
+  indent = sheet.marker_width + 6
   var rows: Html = ""
   for i, worth in ahead.boats {
-    (shown, y) = (planned.boats[i], 270 + 60 * i)
+    (shown, y) = (planned.boats[i], sheet.boat_y(i))
     area = worth.area_percent.map(share => "Its area has {sheet.rounded(share)}") else "No area"
     order = match shown.plan {
       :hold => "Holds"
@@ -50,7 +52,7 @@ fn figures(planned: Exercise, ahead: Outlook) -> Html {
     }
 
     rows.add("""
-      {sheet.marker(i + 1, 8, y - 5)}<text x="{indent}" y="{y}">{shortened(shown.name, font_size: 14, room: sheet.panel_width - indent)}</text>
+      {sheet.marker(i + 1, sheet.marker_radius, y - 5)}<text x="{indent}" y="{y}">{sheet.fitted_name(shown.name, indent)}</text>
       <text class="small" x="{indent}" y="{y + 17}">{area}</text>
       <text class="small" x="{indent}" y="{y + 32}">{order}</text>
       """)

@@ -4,7 +4,6 @@ import ./chart { Chart }
 import ./day { time_text }
 import ./drift { Course }
 import ./exercise { Exercise }
-import ./lettering { shortened }
 import ./logbook { Logbook }
 import ./sea
 import ./sheet
@@ -73,9 +72,10 @@ fn heading(shown: Exercise, log: Logbook, chances: Chart) -> Html {
     "After round {log.rounds.size} of {day.round_count}"
   }
 
-  title = shortened(shown.title, font_size: 20, room: sheet.panel_width)
-  var panel: Html = "<text class='title' y='20'>{title}</text><text y='44'>{stage}, {time_text(log.minute())}</text>"
-  for i, fact in facts { panel.add("<text y='{80 + 20 * i}'>{fact}</text>") }
+  var panel: Html =
+    "<text class='title' y='{sheet.title_y}'>{sheet.fitted_title(shown.title)}</text>"
+  panel.add("<text y='{sheet.subtitle_y}'>{stage}, {time_text(log.minute())}</text>")
+  for i, fact in facts { panel.add("<text y='{sheet.fact_y(i)}'>{fact}</text>") }
   panel.add(sheet.key(chances.cells))
   panel
 }
@@ -84,13 +84,13 @@ fn heading(shown: Exercise, log: Logbook, chances: Chart) -> Html {
 fn fuel(shown: Exercise, log: Logbook) -> Html {
   var gauges: Html = ""
   for i, fix in (log.rounds.last() else return gauges).boats {
-    (name, class, y) = (shown.boats[i].name, shown.boats[i].class, 270 + 60 * i)
+    (name, class, y) = (shown.boats[i].name, shown.boats[i].class, sheet.boat_y(i))
     home_ml = class.fuel_for(fix.position.distance(sea.station))
-    label = shortened("{i + 1} {name}", font_size: 14, room: sheet.panel_width)
+    label = sheet.fitted_name("{i + 1} {name}")
     gauges.add("""
-      <text y="{y}">{label}</text><rect y="{y + 6}" width="245" height="10" fill="#e3e7ea"/>
-      <rect y="{y + 6}" width="{245 * fix.fuel_ml / class.tank_ml}" height="10" fill="{sheet.boat_colours[i]}"/>
-      <rect x="{245 * home_ml / class.tank_ml}" y="{y + 3}" width="2" height="16" fill="#e2552f"/>
+      <text y="{y}">{label}</text><rect y="{y + 6}" width="{sheet.bar_width}" height="10" fill="#e3e7ea"/>
+      <rect y="{y + 6}" width="{sheet.bar_width * fix.fuel_ml / class.tank_ml}" height="10" fill="{sheet.boat_colours[i]}"/>
+      <rect x="{sheet.bar_width * home_ml / class.tank_ml}" y="{y + 3}" width="2" height="16" fill="#e2552f"/>
       <text class="small" y="{y + 32}">{litres(fix.fuel_ml)} litres, and {litres(home_ml)} to get home</text>
       """)
   }

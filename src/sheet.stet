@@ -4,17 +4,49 @@ import markup
 import ./day { time_text }
 import ./exercise { Exercise }
 import ./grid { Cell }
+import ./lettering { shortened }
 import ./logbook { Logbook }
 import ./sea { Point, Position }
 import ./sweep { Sweep }
 
 const style: Html = embed "sheet-style.html"
 
+// The layout is in pixels, from the chart's top left corner.
+const width = 1130
+const height = 820
+const left_margin = 64
+const top_margin = 16
+const right_margin = 8
+const land_width = 56
+
 const pixels_per_km = 16
 const side = sea.chart_size / 1000 * pixels_per_km
+const km_between_lines = 4
 
-// The room beside the chart, in pixels.
-pub const panel_width = 266
+pub const marker_radius = 8
+pub const marker_width = 2 * marker_radius
+
+const panel_x = side + 24
+const panel_width = width - left_margin - panel_x - right_margin
+
+// The panel's lines, from the top down.
+pub const title_y = 20
+pub const subtitle_y = 44
+pub fn fact_y(index: Int) -> Int { 80 + 20 * index }
+const key_y = 204
+pub fn boat_y(index: Int) -> Int { 270 + 60 * index }
+
+// The key and the fuel gauges are this wide.
+pub const bar_width = 245
+
+// A number can't be interpolated into a style, so these are read from it as the program is built.
+const title_font_size = pixels_in_style_after(`.title { font-size: `)
+const text_font_size = pixels_in_style_after(`text { font: `)
+
+fn pixels_in_style_after(words: Str) -> Int {
+  rest = style.text().cut_text(words).1 else panic("the style sheet has these words")
+  rest.cut_text("px").0.to_int() else panic("they're followed by a size")
+}
 
 // From the faintest chance to the best.
 const shades: List<Text> = [
@@ -28,11 +60,11 @@ pub const boat_colours: List<Text> = [
 // The layers go on the sea, and the panel beside it.
 pub fn draw(layers: [Html], panel: [Html]) -> Html {
   """
-    <svg xmlns="http://www.w3.org/2000/svg" viewBox="-64 -16 1130 820" width="1130" height="820">
-    {style}<rect x="-64" y="-16" width="1130" height="820" fill="#fff"/>
-    <rect x="-56" width="56" height="{side}" fill="#e9dfbd"/>
+    <svg xmlns="http://www.w3.org/2000/svg" viewBox="{-left_margin} {-top_margin} {width} {height}" width="{width}" height="{height}">
+    {style}<rect x="{-left_margin}" y="{-top_margin}" width="{width}" height="{height}" fill="#fff"/>
+    <rect x="{-land_width}" width="{land_width}" height="{side}" fill="#e9dfbd"/>
     <svg width="{side}" height="{side}"><rect width="{side}" height="{side}" fill="#eef6fa"/>{layers}</svg>
-    {scales()}<g transform="translate(792 0)">{panel}</g></svg>
+    {scales()}<g transform="translate({panel_x} 0)">{panel}</g></svg>
     """
 }
 
@@ -64,7 +96,7 @@ pub fn heat(cells: [Cell]) -> Html {
 
 pub fn graticule() -> Html {
   var lines: Html = ""
-  for at in 0..=side by 4 * pixels_per_km {
+  for at in 0..=side by km_between_lines * pixels_per_km {
     lines.add("<path class='grid' d='M{at} 0V{side}M0 {at}H{side}'/>")
   }
 
@@ -74,7 +106,7 @@ pub fn graticule() -> Html {
 fn scales() -> Html {
   y = down(sea.station.point())
   var marks: Html = "<path d='M0 {y}l-10 -8v16z' fill='#0b2545'/><text class='tag' x='-30' y='{y + 22}'>station</text>"
-  for km in 0..=sea.chart_size / 1000 by 4 {
+  for km in 0..=sea.chart_size / 1000 by km_between_lines {
     at = km * pixels_per_km
     marks.add(
       "<text class='tag' x='{at}' y='{side + 16}'>{km}</text><text class='tag' x='-22' y='{side - at + 4}'>{km}</text>"
@@ -122,22 +154,32 @@ pub fn markers(places: [Position]) -> Html {
     at = places[i]
     alongside = places[..i].count(other => other == at)
     inward = if at.x < sea.chart_size / 2 { 1 } else { -1 }
-    marker(i + 1, inset(across(at.point())) + inward * 16 * alongside, inset(down(at.point())))
+    x = inset(across(at.point())) + inward * marker_width * alongside
+    marker(i + 1, x, inset(down(at.point())))
   }))
 }
 
 // The chart's edge would hide half of a marker, and its number.
-fn inset(pixel: Int) -> Int { pixel.clamp(8, side - 8) }
+fn inset(pixel: Int) -> Int { pixel.clamp(marker_radius, side - marker_radius) }
 
 pub fn marker(boat: Int, x: Int, y: Int) -> Html {
-  "<circle cx='{x}' cy='{y}' r='8' fill='{boat_colours[boat - 1]}'/><text class='tag boat' x='{x}' y='{y + 4}'>{boat}</text>"
+  "<circle cx='{x}' cy='{y}' r='{marker_radius}' fill='{boat_colours[boat - 1]}'/><text class='tag boat' x='{x}' y='{y + 4}'>{boat}</text>"
+}
+
+pub fn fitted_title(title: Str) -> Text { shortened(title, title_font_size, room: panel_width) }
+
+pub fn fitted_name(name: Str, indent: Int = 0) -> Text {
+  shortened(name, text_font_size, room: panel_width - indent)
 }
 
 pub fn key(cells: [Cell]) -> Html {
   best = cells.first() else return ""
-  var marks: Html = "<text y='204'>Chance per square, up to {rounded(best.percent)}</text>"
+  var marks: Html = "<text y='{key_y}'>Chance per square, up to {rounded(best.percent)}</text>"
+  swatch = bar_width / shades.size
   for i, shade in shades {
-    marks.add("<rect x='{35 * i}' y='212' width='35' height='14' fill='{shade}'/>")
+    marks.add(
+      "<rect x='{swatch * i}' y='{key_y + 8}' width='{swatch}' height='14' fill='{shade}'/>"
+    )
   }
 
   marks
