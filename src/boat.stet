@@ -27,6 +27,8 @@ type Voyage = Int where 0 <= it <= 202 * sea.longest_distance
 
 pub fn Class.fuel_for(self, metres: Voyage) -> Int { metres * @ml_per_metre }
 
+pub fn Class.fuel_to_get_home(self, from: Position) -> Int { @fuel_for(from.distance(sea.station)) }
+
 // The fuel to reach the track, follow it and get home from its end.
 pub fn Class.fuel_to_search(self, from: Position, track: Track) -> Int {
   @fuel_for(from.distance(track.start()) + track.length() + track.end().distance(sea.station))

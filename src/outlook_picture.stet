@@ -16,7 +16,7 @@ pub fn draw(planned: Exercise, ahead: Outlook) -> Html {
     sheet.graticule(),
     sheet.tracks(earlier, "earlier"),
     sheet.reports(planned.log),
-    sheet.areas(planned, planned.log.rounds.size),
+    sheet.areas(planned.boats),
     sheet.tracks(planned.planned_sweeps(), "planned"),
     sheet.markers(planned.boats.map(waiting => waiting.position)),
   ]

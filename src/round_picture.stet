@@ -5,7 +5,6 @@ import ./day { time_text }
 import ./drift { Course }
 import ./exercise { Exercise }
 import ./logbook { Logbook }
-import ./sea
 import ./sheet
 
 // `real` is the dinghy's course, once the crew may know it.
@@ -16,7 +15,7 @@ pub fn draw(shown: Exercise, round: Int, chances: Chart, real: Course?) -> Html 
     sheet.graticule(),
     last_sighting(log),
     sheet.reports(log),
-    sheet.areas(shown, round),
+    present_areas(shown, round),
     boats(log),
     outcome(log, real),
   ]
@@ -32,6 +31,12 @@ fn last_sighting(log: Logbook) -> Html {
     "seen",
     "last seen {time_text(seen.earliest)}–{time_text(seen.latest)}",
   )
+}
+
+// Earlier rounds' areas aren't kept, so these go on the latest chart alone, while the search is on.
+fn present_areas(shown: Exercise, round: Int) -> Html {
+  if round != shown.log.rounds.size or shown.status() is not :searching { return "" }
+  sheet.areas(shown.boats)
 }
 
 // The last round's sweeps, and where the boats ended it.
@@ -85,7 +90,7 @@ fn fuel(shown: Exercise, log: Logbook) -> Html {
   var gauges: Html = ""
   for i, fix in (log.rounds.last() else return gauges).boats {
     (name, class, y) = (shown.boats[i].name, shown.boats[i].class, sheet.boat_y(i))
-    home_ml = class.fuel_for(fix.position.distance(sea.station))
+    home_ml = class.fuel_to_get_home(fix.position)
     label = sheet.fitted_name("{i + 1} {name}")
     gauges.add("""
       <text y="{y}">{label}</text><rect y="{y + 6}" width="{sheet.bar_width}" height="10" fill="#e3e7ea"/>

@@ -1,8 +1,8 @@
 // The SVG sheet that a round's picture and the outlook's share: a chart with north at the top, a
 // panel beside it, and the marks that both draw.
 import markup
+import ./boat { Boat }
 import ./day { time_text }
-import ./exercise { Exercise }
 import ./grid { Cell }
 import ./lettering { shortened }
 import ./logbook { Logbook }
@@ -118,7 +118,7 @@ fn scales() -> Html {
 }
 
 pub fn reports(log: Logbook) -> Html {
-  Html.join(log.rounds.filter_map(round => round.report).map(heard => {
+  Html.join(log.reports().map(heard => {
     ring(
       heard.near,
       heard.witness.radius,
@@ -128,11 +128,9 @@ pub fn reports(log: Logbook) -> Html {
   }))
 }
 
-// Only today's areas are kept, so they go on the latest chart alone.
-pub fn areas(shown: Exercise, round: Int) -> Html {
+pub fn areas(boats: [Boat]) -> Html {
   var outlines: Html = ""
-  if round != shown.log.rounds.size or shown.status() is not :searching { return outlines }
-  for i, each_boat in shown.boats {
+  for i, each_boat in boats {
     sea.Area { west, south, east, north } = each_boat.area else continue
     corners = [(west, south), (east, south), (east, north), (west, north), (west, south)]
     outlines.add(line(corners.map(((x, y)) => Point { x, y }), "area", boat_colours[i]))

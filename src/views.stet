@@ -101,7 +101,7 @@ pub fn boat(within: Exercise, number: Int) -> BoatView {
     sight: shown.sight(within.log.briefing.visibility),
     position: shown.position,
     fuel_litres: Litres.units(shown.fuel_ml),
-    litres_to_get_home: Litres.units(shown.class.fuel_for(shown.position.distance(sea.station))),
+    litres_to_get_home: Litres.units(shown.class.fuel_to_get_home(shown.position)),
     area: shown.area,
     order: plan_view(shown),
   }
