@@ -1,6 +1,6 @@
-// The stored data, and the rules that every change to it follows. The tables are private, so the
-// methods here are the only way to an exercise, and each says who may use it.
-part promises, secrecy
+// The stored data. The tables are private, so the methods here are the only way to an exercise, and
+// each says who may use it. rules.stet has the rules that every change to them follows.
+part promises, rules, secrecy
 
 import error
 import server/http { Response }
@@ -21,7 +21,6 @@ import ./seed { Seed }
 import ./trial { Change, Trial }
 import ./truth { Debrief, Truth }
 
-const max_exercises = 100
 const page_size = 50
 
 data ExerciseIndexes { coordinator: store.Index<Text>, crew: store.Index<Text> }
@@ -323,164 +322,4 @@ pub fn State.remove_member_from_one(edit self, edit tx: Tx, _member_id: Str) -> 
 
   @exercises.put(id, exercise)
   true
-}
-
-pub State is saved_state.Stored {
-  keeps_members = true
-
-  // This runs after every change, whichever route made it. If a rule is broken, nothing is saved.
-  fn rules(before: State, after: State, edit tx: Tx) {
-    // A new table won't compile until it's listed here.
-    State { exercises, truths, charts } = after
-
-    by_coordinator = exercises.all_changes(before.exercises, (_, was, now) => {
-      was?.coordinator == now?.coordinator
-        or ((was is none or now is none) and (was else now)?.coordinator.id == tx.user_id)
-    })
-
-    kept_by_coordinator =
-      tx.keeps_rule("only its coordinator starts or deletes an exercise", by_coordinator)
-    proved require kept_by_coordinator
-
-    within_role = all_edits(before, after, (earlier, later) => {
-      earlier.coordinator.id == tx.user_id or is_skippers_change(tx.user_id, earlier, later)
-    })
-
-    kept_within_role = tx.keeps_rule(
-      "a skipper changes only the orders and the helm of their own boats",
-      within_role,
-    )
-    proved require kept_within_role
-
-    by_skipper = all_edits(before, after, (earlier, later) => {
-      has_new_orders_only_from(tx.user_id, earlier, later)
-    })
-
-    kept_by_skipper = tx.keeps_rule("only its skipper sends a boat anywhere", by_skipper)
-    proved require kept_by_skipper
-
-    by_sailing = all_edits(before, after, (earlier, later) => moves_only_by_sailing(earlier, later))
-    kept_by_sailing =
-      tx.keeps_rule("a boat's place and fuel change only as it sails in a round", by_sailing)
-    proved require kept_by_sailing
-
-    // The truth comes and goes with its exercise, so it can't be swapped in two changes either.
-    is_fixed = truths.all_changes(before.truths, (id, was, now) => {
-      was == now
-        or (was is none and not before.exercises.has(id))
-        or (now is none and not exercises.has(id))
-    })
-
-    kept_is_fixed = tx.keeps_rule("the dinghy's drift never changes", is_fixed)
-    proved require kept_is_fixed
-
-    // Whether the seed was chosen or drawn. The rules above and below then keep both as they are.
-    from_one_seed = truths.all_changes(before.truths, (id, was, now) => match (was, now) {
-      (none, some(real)) =>
-        exercises.get(id) is some(started) and real.goes_with(started.log.briefing)
-      else => true
-    })
-
-    kept_from_one_seed =
-      tx.keeps_rule("an exercise's briefing and dinghy come from one seed", from_one_seed)
-    proved require kept_from_one_seed
-
-    has_dinghy = exercises.all_changes(before.exercises, (id, was, now) => {
-      was is not none or now is none or (truths.has(id) and not before.truths.has(id))
-    })
-
-    kept_has_dinghy = tx.keeps_rule("a new exercise has a new dinghy", has_dinghy)
-    proved require kept_has_dinghy
-
-    only_grows = all_edits(before, after, (earlier, later) => {
-      later.log == earlier.log
-        or (earlier.status() is :searching and later.log.follows(earlier.log))
-    })
-
-    kept_only_grows =
-      tx.keeps_rule("a log only gains a round at a time, until the exercise is over", only_grows)
-    proved require kept_only_grows
-
-    // Only new rounds are judged. One that's already saved may have a later report, and keeps it.
-    ends_at_find = exercises.all_changes(before.exercises, (_, was, now) => match now {
-      some(later) => ends_at_find_from(was?.log.rounds.size else 0, later.log)
-      none => true
-    })
-
-    kept_ends_at_find = tx.keeps_rule("no report comes in after the find", ends_at_find)
-    proved require kept_ends_at_find
-
-    // Its crew may have seen the debrief.
-    stays_over = all_edits(before, after, (earlier, later) => {
-      earlier.status() is :searching or later.status() is not :searching
-    })
-
-    kept_stays_over = tx.keeps_rule("an exercise that's over stays over", stays_over)
-    proved require kept_stays_over
-
-    are_kept = charts.all_changes(before.charts, ((id, _), was, now) => {
-      was is none or was == now or (now is none and not exercises.has(id))
-    })
-
-    kept_are_kept = tx.keeps_rule("a chart is never redrawn", are_kept)
-    proved require kept_are_kept
-
-    // The store refuses a change that's too large, and nothing limits how many exercises a member
-    // is in. So work on several of them takes a change for each.
-    is_small = exercises.all_changes(before.exercises, (id, _, _) => {
-      exercises.all_changes(before.exercises, (other, _, _) => other == id)
-    })
-
-    kept_is_small = tx.keeps_rule("a change touches at most one exercise", is_small)
-    proved require kept_is_small
-
-    count = exercises.count_by(it => it.coordinator, tx.user_id)
-    tx.guard_rule(
-      "a member coordinates at most 100 exercises",
-      count <= max_exercises,
-      message: "You coordinate too many exercises. Delete one first.",
-    )
-  }
-}
-
-// Tests each exercise that's there both before and after the change.
-inline fn all_edits(before: State, after: State, rule: fn(Exercise, Exercise) -> Bool) -> Bool {
-  after.exercises.all_changes(before.exercises, (_, was, now) => match (was, now) {
-    (some(earlier), some(later)) => rule(earlier, later)
-    else => true
-  })
-}
-
-fn is_skippers_change(member_id: Str, was: Exercise, now: Exercise) -> Bool {
-  Exercise { ..now, boats: was.boats } == was
-    and now.boats.size == was.boats.size
-    and every i in 0..was.boats.size {
-      now.boats[i] == was.boats[i]
-        or (was.boats[i].has_skipper(member_id) and now.boats[i].differs_only_in_helm(was.boats[i]))
-    }
-}
-
-fn has_new_orders_only_from(member_id: Str, was: Exercise, now: Exercise) -> Bool {
-  every i in 0..now.boats.size {
-    now.boats[i].plan is :hold
-      or (i < was.boats.size
-        and (now.boats[i].plan == was.boats[i].plan or was.boats[i].has_skipper(member_id)))
-  }
-}
-
-fn moves_only_by_sailing(was: Exercise, now: Exercise) -> Bool {
-  is_played = now.log.rounds.size != was.log.rounds.size
-  now.boats.size >= was.boats.size and every i in 0..was.boats.size {
-    (later, earlier) = (now.boats[i], was.boats[i])
-    if is_played { later.has_sailed(earlier) } else { later.has_stayed(earlier) }
-  }
-}
-
-fn ends_at_find_from(first_new: Size, log: Logbook) -> Bool {
-  every i in first_new..log.rounds.size {
-    match (log.rounds[i].report, log.rounds[i].find) {
-      (some(heard), some(find)) => heard.minute <= find.minute
-      else => true
-    }
-  }
 }
