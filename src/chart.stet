@@ -1,14 +1,13 @@
 // The chart of chances. It drifts thousands of possible dinghies and adds up where they are. It's
 // given only what the crew knows: neither the seed nor the real dinghy comes near it.
 import json { Json }
-import ./possibles { Possible, Stock, total_weight }
+import ./possibles { Doubt, Possible, Stock, total_weight }
 import ./day
 import ./grid { Cell, Grid, Percent }
 import ./logbook { Logbook }
-import ./report { Report }
 import ./sea { Point }
 import ./stretch
-import ./sweep { Chance, Sweep, Weight }
+import ./sweep { Sweep, Weight }
 
 // `cells` has the likeliest first, and leaves out those whose chance rounds to nothing.
 // `swept_percent` is the chance that the last round's sweeps had of finding the dinghy, and
@@ -97,22 +96,18 @@ fn Prospect.share_lost(self, left: [Weight]) -> Percent {
 
 // The stock's dinghies, weighed by every sweep and report in the log.
 fn weighed(take stock: Stock, log: Logbook) -> List<Possible> {
-  var cloud = stock.release(log.reports())
-  doubts =
-    log.rounds.map(played => played.report.map(heard => (heard, possibles.doubt(cloud, heard))))
+  var cloud = stock.into_cloud(log.reports())
+  doubts = log.rounds.map(played => played.report.map(heard => Doubt(cloud, heard)))
   for i, played in log.rounds {
     stretches = stretch.all_of(played.sweeps)
     for edit possible in cloud { possible.discount(stretches) }
-    if doubts[i] is some((heard, doubt)) { allow_for(edit cloud, heard, doubt) }
+    doubt = doubts[i] else continue
+    for edit possible in cloud {
+      possible.weight = doubt.discount(possible.weight, possible.course)
+    }
   }
 
   cloud
-}
-
-fn allow_for(edit cloud: [Possible], heard: Report, doubt: Chance) {
-  for edit possible in cloud {
-    if not heard.fits(possible.course) { possible.weight = sweep.scale(possible.weight, doubt) }
-  }
 }
 
 fn mean_drift(cloud: [Possible], minute: Int) -> Point {

@@ -2,6 +2,7 @@ import random
 import ./briefing { Briefing, Hour, LastSeen }
 import ./drift { Course, Drifter }
 import ./logbook { Find, Round }
+import ./report { Report }
 import ./sea { Position }
 import ./track { Track }
 

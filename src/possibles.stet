@@ -46,8 +46,9 @@ pub fn total_weight(cloud: [Possible]) -> Int { cloud.sum(possible => Int(possib
 // more report wouldn't change it.
 pub type Stock { rng: Rng, drifter: Drifter, cloud: List<Possible>, reports_used: Int = 0 }
 
-// Every chart starts from the same random numbers, so two charts of an exercise differ only by time
-// and by what has been learned.
+// Every stock starts from the same random numbers, so a round's has the dinghies that the last
+// round's started with, and `more_each_round` new ones. Those make two charts of an exercise differ
+// a little, apart from time and what has been learned.
 pub fn Stock.new(known: Briefing, round: Int, reports: [Report]) -> Stock {
   count = dinghies_at_launch + more_each_round * round
   weight = sweep.full_weight * dinghies_at_launch / count  // so that their total can't overflow
@@ -73,22 +74,31 @@ fn Stock.split_for_all_but_latest(edit self, reports: [Report]) {
   }
 }
 
-// `reports` are those that it was made for, and any since. The weights don't yet allow for them.
-pub fn Stock.release(take self, reports: [Report]) -> List<Possible> {
+// Its dinghies, once they're split for all of `reports`, which are those that it was made for and
+// any since. The weights don't yet allow for them.
+pub fn Stock.into_cloud(take self, reports: [Report]) -> List<Possible> {
   @split_for_all_but_latest(reports)
   if reports.is_empty() { return take @cloud }
   split_heavy(edit @rng, @drifter, take @cloud, reports, parts_after_latest)
 }
 
-// How much weight a dinghy keeps if it doesn't fit the report. The cloud has to be as it was
-// released, since it stands for the flotsam that a mistaken witness might have seen.
-pub fn doubt(cloud: [Possible], heard: Report) -> Chance {
-  claim result > 0
+// A report, and how much of its weight a dinghy keeps if it doesn't fit it.
+pub type Doubt { heard: Report, kept: Chance }
+
+// The cloud mustn't have been weighed yet, since it stands for the flotsam that a mistaken witness
+// might have seen.
+pub fn Doubt.new(cloud: [Possible], heard: Report) -> Doubt {
+  claim result.kept > 0
 
   fitting =
     cloud.sum(possible => if heard.fits(possible.course) { Int(possible.weight) } else { 0 })
   unit = sweep.full_weight / 1_000_000  // so that Bayes' rule doesn't overflow
-  heard.doubt(fitting / unit, total_weight(cloud) / unit)
+  Doubt { heard, kept: heard.doubt(fitting / unit, total_weight(cloud) / unit) }
+}
+
+// What's left of `weight` once the report is allowed for, for a dinghy on `course`.
+pub fn Doubt.discount(self, weight: Weight, course: Course) -> Weight {
+  if @heard.fits(course) { weight } else { sweep.scale(weight, @kept) }
 }
 
 fn split_heavy(
@@ -100,7 +110,7 @@ fn split_heavy(
 ) -> List<Possible> {
   claim total_weight(result) == total_weight(old cloud)
 
-  weights = weights_after(cloud, reports)
+  weights = weights_given_reports(cloud, reports)
   one_part = weights.sum().ceil_div(parts)
   var finer = List<Possible>()
   for i, possible in take cloud {
@@ -115,14 +125,11 @@ fn split_heavy(
 }
 
 // What each dinghy will weigh once the reports are allowed for.
-fn weights_after(cloud: [Possible], reports: [Report]) -> List<Int> {
-  doubts = reports.map(heard => doubt(cloud, heard))
+fn weights_given_reports(cloud: [Possible], reports: [Report]) -> List<Int> {
+  doubts = reports.map(heard => Doubt(cloud, heard))
   cloud.map(possible => {
     var weight = possible.weight
-    for i, heard in reports {
-      if not heard.fits(possible.course) { weight = sweep.scale(weight, doubts[i]) }
-    }
-
+    for doubt in doubts { weight = doubt.discount(weight, possible.course) }
     Int(weight)
   })
 }

@@ -9,11 +9,11 @@ const sighted = [
 fn stock_for(heard: [Report]) -> Stock { Stock(briefing.invent("gull"), 0, heard) }
 
 test "reports add dinghies that fit them, but drop none and add no weight" {
-  (plain, finer) = (stock_for([]).release([]), stock_for(sighted[..2]).release(sighted[..2]))
+  (plain, finer) = (stock_for([]).into_cloud([]), stock_for(sighted[..2]).into_cloud(sighted[..2]))
   ends = Set.of(finer.map(possible => possible.course.points.map(at => (at.x, at.y))))
   expect plain.all(possible => ends.has(possible.course.points.map(at => (at.x, at.y))))
   expect total_weight(finer) == total_weight(plain)
-  expect doubt(finer, sighted[0]) == doubt(plain, sighted[0])
+  expect Doubt(finer, sighted[0]) == Doubt(plain, sighted[0])
 
   fitting = [plain, finer].map(cloud => {
     cloud.count(possible => sighted[..2].all(heard => heard.fits(possible.course)))
@@ -24,5 +24,5 @@ test "reports add dinghies that fit them, but drop none and add no weight" {
 
 test "a stock that was made before a report gives the same dinghies as one made after it" {
   heard = sighted[..each(1..=3)]
-  expect stock_for(heard[..heard.size - 1]).release(heard) == stock_for(heard).release(heard)
+  expect stock_for(heard[..heard.size - 1]).into_cloud(heard) == stock_for(heard).into_cloud(heard)
 }
