@@ -4,7 +4,7 @@ import json { Json }
 import ./possibles { Doubt, Possible, Stock, total_weight }
 import ./day
 import ./grid { Cell, Grid, Percent }
-import ./logbook { Logbook }
+import ./logbook { Logbook, Round }
 import ./sea { Point }
 import ./stretch
 import ./sweep { Sweep, Weight }
@@ -28,7 +28,11 @@ pub fn draw(log: Logbook) -> Chart uses nothing {
     result.swept_percent == Prospect(log.as_of(log.rounds.size - 1)).chance_of(played.sweeps)
   }
 
-  (cloud, swept_percent) = after_last_round(log)
+  (cloud, swept_percent) = match log.rounds.last() {
+    some(played) => after_round(log, played)
+    none => (weighed(Stock(log.briefing, 0, []), log), Percent(0))
+  }
+
   var places = Grid {}, drift_ahead = Point { x: 0, y: 0 }
   if log.find() is some(find) {
     places.add(find.at, 1)
@@ -47,23 +51,20 @@ fn places_at(cloud: [Possible], minute: Int) -> Grid {
   places
 }
 
-// The possible dinghies as they stand, and the chance that the last round's sweeps had.
-fn after_last_round(log: Logbook) -> (List<Possible>, Percent) {
-  played = log.rounds.last() else return (weighed(Stock(log.briefing, 0, []), log), Percent(0))
+// The possible dinghies once the log's last round is `played`, and the chance that its sweeps had.
+fn after_round(log: Logbook, played: Round) -> (List<Possible>, Percent) {
   earlier = log.as_of(log.rounds.size - 1)
   stock = next_stock(earlier)
 
-  // A report adds dinghies that the promise didn't have, so the two are weighed apart.
-  if played.report is not none {
-    promised = Prospect { cloud: weighed(stock, earlier) }.chance_of(played.sweeps)
-    return (weighed(stock, log), promised)
+  // With no report, the round's dinghies are those of its prospect. Weighing is slow, so they go on
+  // from there.
+  if played.report is none {
+    return Prospect { cloud: weighed(stock, earlier) }.after_empty(played.sweeps)
   }
 
-  var prospect = Prospect { cloud: weighed(stock, earlier) }
-  left = prospect.weights_after(played.sweeps)
-  promised = prospect.share_lost(left)
-  for i, weight in left { prospect.cloud[i].weight = weight }
-  (take prospect.cloud, promised)
+  // A report adds dinghies that the prospect didn't have, so they're all weighed again.
+  promised = Prospect { cloud: weighed(stock, earlier) }.chance_of(played.sweeps)
+  (weighed(stock, log), promised)
 }
 
 // The possible dinghies of the round after a log's last, before anything happens in it.
@@ -82,6 +83,15 @@ pub fn Prospect.shares_at(self, minute: Int) -> (List<Cell>, Percent) {
 
 // The chance that these sweeps find the dinghy.
 pub fn Prospect.chance_of(self, sweeps: [Sweep]) -> Percent { @share_lost(@weights_after(sweeps)) }
+
+// Its dinghies once these sweeps have seen nothing, and the chance that the sweeps had. Both come
+// from one pass over the sweeps.
+fn Prospect.after_empty(take self, sweeps: [Sweep]) -> (List<Possible>, Percent) {
+  left = @weights_after(sweeps)
+  chance = @share_lost(left)
+  for i, weight in left { @cloud[i].weight = weight }
+  (take @cloud, chance)
+}
 
 fn Prospect.weights_after(self, sweeps: [Sweep]) -> List<Weight> {
   stretches = stretch.all_of(sweeps)

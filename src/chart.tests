@@ -1,7 +1,7 @@
 import random
 import ./briefing { Briefing, Hour, LastSeen }
 import ./drift { Course, Drifter }
-import ./logbook { Find, Round }
+import ./logbook { Find }
 import ./report { Report }
 import ./sea { Position }
 import ./track { Track }
