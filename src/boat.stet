@@ -98,7 +98,9 @@ pub fn Boat.assign(edit self, area: Area) {
   @area = area
 }
 
+// Why a pattern is refused. One that's `off_chart` has no track, so it never gets as far as a boat.
 pub type Refusal =
+  | off_chart
   | no_area
   | outside_area
   | short_of_fuel(needed_ml: Int, aboard_ml: Int)

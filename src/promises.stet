@@ -34,15 +34,15 @@ pub fn State.bears_out_trial(
   claim if succeeds { result }
 
   changes = Trial { boats: [change] }
-  tried = replies.try_plan(self, member_id, id, round, minutes_in, changes)
   expected = changes.applied_to(@exercise_for(member_id, id))
+  tried = replies.try_plan(self, member_id, id, round, minutes_in, changes)
 
   Change { number, area, order } = change
   if area is some(assigned) { @assign_area(coordinator, id, number, assigned) }
   if order is some(given) { @give_order(skipper, id, round, number, given) }
   prove identical(@exercises.row(id), some(expected))
   real = replies.show_outlook(self, member_id, id, round, minutes_in)
-  proof_only(identical(tried, real))
+  proof_only(identical(tried, http.json_of(200, real)))
 }
 
 // Two exercises with the same dinghy, log and boats have the same next round, whatever their ids

@@ -7,7 +7,7 @@ import server/saved_state { Tx }
 import ./boat { Boat, Class }
 import ./chart { Chart }
 import ./exercise { Exercise }
-import ./orders { Order }
+import ./orders { Order, Refused }
 import ./outlook { MinutesIn, Outlook }
 import ./outlook_picture
 import ./person { Name, Person }
@@ -77,6 +77,12 @@ pub fn assign_area(edit state: State, tx: Tx, id: Str, number: Int, area: Area) 
   boat_reply(200, state, tx, id, number)
 }
 
+// An `error.Error` has no room for the legs or a boat's name, so this refusal is a reply of its
+// own.
+fn refusal_reply(refused: Refused) -> Response {
+  http.json(422, json.encode(views.refusal(refused)))
+}
+
 pub fn give_order(
   edit state: State,
   tx: Tx,
@@ -85,7 +91,7 @@ pub fn give_order(
   number: Int,
   order: Order,
 ) -> Response {
-  state.give_order(tx, id, round, number, order)
+  state.give_order(tx, id, round, number, order) catch Refused(why) { return refusal_reply(why) }
   boat_reply(200, state, tx, id, number)
 }
 
@@ -142,10 +148,10 @@ pub fn try_plan(
   round: Int,
   minutes_in: MinutesIn,
   changes: Trial,
-) -> OutlookView {
+) -> Response {
   (planned, latest) = open_round(state, member_id, id, round)
-  tried = changes.applied_to(planned)
-  views.outlook(tried, Outlook(tried, latest, minutes_in))
+  tried = changes.applied_to(planned) catch Refused(why) { return refusal_reply(why) }
+  http.json_of(200, views.outlook(tried, Outlook(tried, latest, minutes_in)))
 }
 
 pub fn call_off(edit state: State, tx: Tx, id: Str) -> Response {

@@ -29,10 +29,7 @@ pub fn add_routes(edit router: http.Router<Text>) {
   router.read("GET /exercises/:id/rounds/:round/chart.svg", show_picture)
   router.write("POST /exercises/:id/call-off", call_off)
   router.read("GET /exercises/:id/debrief", show_debrief)
-
-  router.with_errors(orders.respond_to, group => {
-    group.write("PUT /exercises/:id/rounds/:round/orders/:number", give_order)
-  })
+  router.write("PUT /exercises/:id/rounds/:round/orders/:number", give_order)
 
   // A round with a report is weighed twice, so it gets twice a change's usual second. One that ran
   // out of time could never be closed.
@@ -49,10 +46,8 @@ pub fn add_planning_routes(edit router: http.Router<Text>) {
   router.read("GET /exercises/:id/rounds/:round/outlook.svg", show_outlook_picture)
 
   // A trial may hold an order for each of eight boats.
-  router.with(http.Options { max_body: 8 * 65_536 }, roomy => {
-    roomy.with_errors(orders.respond_to, group => {
-      group.read("POST /exercises/:id/rounds/:round/trial", try_plan)
-    })
+  router.with(http.Options { max_body: 8 * 65_536 }, group => {
+    group.read("POST /exercises/:id/rounds/:round/trial", try_plan)
   })
 }
 
@@ -202,7 +197,7 @@ fn try_plan(
   round: Int,
   ahead: Later<Ahead>,
   body: Later<Trial>,
-) -> OutlookView {
+) -> Response {
   minute = minutes_in(caller, request, id, ahead)
   changes = body.read()
   database.read(request, state => replies.try_plan(state, caller.id, id, round, minute, changes))

@@ -1,5 +1,6 @@
 import json
 import ./logbook { Round }
+import ./orders { Refused }
 import ./scenes/helpers/plans { narrow_square, square_that_finds_n54 }
 
 fn person(name: Str) -> Person { Person { id: name, name } }
@@ -103,6 +104,13 @@ fn State.really_give(edit self, changes: [Change]) -> Exercise {
   @exercise_for("ann", "0")
 }
 
+// Only a trial's refusal names its boat, so that's left out.
+type Ending = accepted(Exercise) | refused(Refused)
+
+fn ending_of(attempt: fn() -> Exercise fails Refused | error.Error) -> Ending {
+  :accepted(attempt() catch Refused(why) { return :refused(Refused { ..why, boat: none }) })
+}
+
 // Boat 1 already has an area and a pattern, and boat 2 has neither.
 test "any trial of two boats ends as the real requests do, even if it's refused" {
   var prepared = State {}
@@ -128,15 +136,8 @@ test "any trial of two boats ends as the real requests do, even if it's refused"
       var state = copy prepared
 
       // allow(lost-edit): Each case starts again from `prepared`.
-      real = outcome(() => state.really_give(changes))
-      match (outcome(() => Trial { boats: changes }.applied_to(actual)), real) {
-        (:replied(tried), :replied(done)) => expect tried == done
-        (:refused(tried), :refused(done)) => {
-          expect tried.status == done.status and tried.code == done.code
-          expect tried.reason == done.reason and tried.attachments()[0] == done.attachments()[0]
-        }
-        else => panic("only one of them was refused")
-      }
+      real = ending_of(() => state.really_give(changes))
+      expect ending_of(() => Trial { boats: changes }.applied_to(actual)) == real
     }
   }
 }

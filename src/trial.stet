@@ -3,7 +3,7 @@ import error
 import json { Json }
 import ./boat { Boat }
 import ./exercise { Exercise }
-import ./orders { Order }
+import ./orders { NamedBoat, Order, Refused }
 import ./sea { Area }
 
 pub data Change { number: Int, area: Area?, order: Order? }
@@ -56,8 +56,8 @@ pub fn Change.made_to(self, actual: Boat) -> Boat {
   var tried = actual
   if @area is some(area) { tried.assign(area) }
   if @order is some(order) {
-    orders.give(edit tried, order) catch refusal {
-      fail orders.naming_boat(refusal, @number, actual.name)
+    orders.give(edit tried, order) catch refused {
+      fail Refused { ..refused, boat: NamedBoat { number: @number, name: actual.name } }
     }
   }
 

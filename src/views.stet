@@ -3,13 +3,14 @@
 import format { Flat }
 import json { Json }
 import server/store
-import ./boat { Boat, Class, Litres }
+import ./boat { Boat, Class, Litres, Refusal }
 import ./briefing { Briefing, Hour, Knots, LastSeen, Visibility }
 import ./chart { Chart }
 import ./day { time_text }
 import ./exercise { Exercise, Status }
 import ./grid { Cell, Percent }
 import ./logbook { Find, Round }
+import ./orders { Refused }
 import ./outlook { Outlook }
 import ./report { Report, Witness }
 import ./sea { Area, Point, Position }
@@ -116,6 +117,34 @@ fn plan_view(shown: Boat) -> PlanView {
       minutes: shown.class.minutes_to_search(shown.position, track),
       litres: Litres.units(shown.class.fuel_to_search(shown.position, track)),
     })
+  }
+}
+
+pub data RefusalView is Json { error: Text, message: Text, legs_that_fit: Int? }
+
+pub fn refusal(refused: Refused) -> RefusalView {
+  (code, words) = explain(refused.reason)
+  RefusalView {
+    error: code,
+    message: refused.boat.map(it => "Boat {it.number} ({it.name}): {words}") else words,
+    legs_that_fit: refused.legs_that_fit,
+  }
+}
+
+// A code for programs, and a sentence for people.
+fn explain(reason: Refusal) -> (Text, Text) {
+  match reason {
+    :off_chart => ("off_chart", "The pattern leaves the chart.")
+    :no_area => ("no_area", "The coordinator hasn't given this boat an area.")
+    :outside_area => ("outside_area", "The pattern leaves this boat's area.")
+    :short_of_fuel(needed_ml, aboard_ml) => (
+      "short_of_fuel",
+      "It takes {Litres.units(needed_ml)} litres to sail the pattern and get home, and the boat has {Litres.units(aboard_ml)}.",
+    )
+    :too_long(minutes) => (
+      "too_long",
+      "It takes {minutes} minutes to reach and sail the pattern, and a round has {day.round_minutes}.",
+    )
   }
 }
 
