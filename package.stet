@@ -11,6 +11,6 @@ limits src/main.stet
   // A route reaches an exercise only through the replies that are listed here. List a new one once
   // it has a proof in src/secrecy.stet, which is part of src/state.
   only src/replies may use src/state.stet except src/state.State.rules, src/state.State.remove_member_from_one, src/state.ExerciseIndexes.add_keys
-  only src/state may use src/replies.stet except src/replies.create, src/replies.rerun, src/replies.list, src/replies.show, src/replies.delete, src/replies.add_boat, src/replies.appoint_skipper, src/replies.stand_down, src/replies.assign_area, src/replies.give_order, src/replies.close_round, src/replies.show_round, src/replies.show_picture, src/replies.show_outlook, src/replies.show_outlook_picture, src/replies.try_plan, src/replies.call_off, src/replies.show_debrief
+  only src/state may use src/replies.stet except src/replies.create, src/replies.rerun, src/replies.list, src/replies.check_in_crew, src/replies.show, src/replies.delete, src/replies.add_boat, src/replies.appoint_skipper, src/replies.stand_down, src/replies.assign_area, src/replies.give_order, src/replies.close_round, src/replies.show_round, src/replies.show_picture, src/replies.show_outlook, src/replies.show_outlook_picture, src/replies.try_plan, src/replies.call_off, src/replies.show_debrief
   // No change is let off the proofs of the rules.
   nobody may use saved_state.Tx.skip_proof

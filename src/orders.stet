@@ -9,7 +9,7 @@ pub type Order = search(Search) | return_home | hold
 pub Order is Json { tag = :member("action") }
 
 // A refused order. `legs_that_fit` is none if its pattern has no legs, and `boat` is none unless
-// the request was about several.
+// the order was in a trial.
 pub data Refused { reason: Refusal, legs_that_fit: Int?, boat: NamedBoat? = none }
 pub data NamedBoat { number: Int, name: Name }
 

@@ -1,7 +1,9 @@
-// What each request about an exercise does, and its reply, as a function of the stored data.
-// secrecy.stet proves that none gives the dinghy away, so add a proof there for each new one.
+// What each request about an exercise does, and its reply, as a function of the stored data and of
+// plain values that routes.stet has read. secrecy.stet proves that none gives the dinghy away, so
+// add a proof there for each new one.
 import error
-import json { Json }
+import json
+import markup
 import server/http { Created, Reply, Response }
 import server/saved_state { Tx }
 import ./boat { Boat, Class }
@@ -18,13 +20,10 @@ import ./state { State }
 import ./trial { Trial }
 import ./views { DebriefView, ExercisePage, ExerciseView, OutlookView, RoundView }
 
-pub data NewExercise is Json { title: Name, seed: Seed? }
-
-pub fn create(edit state: State, edit tx: Tx, new: NewExercise) -> Response {
-  id = tx.new_id()
+pub fn create(edit state: State, tx: Tx, new_id: Str, title: Name, chosen: Seed?) -> Response {
   coordinator = Person { id: tx.user_id, name: error.found(tx.members.get(tx.user_id)).name }
-  exercise = state.start_exercise(id, coordinator, new.title, new.seed)
-  Created(views.exercise(id, exercise)).respond()
+  exercise = state.start_exercise(new_id, coordinator, title, chosen)
+  Created(views.exercise(new_id, exercise)).respond()
 }
 
 pub fn rerun(edit state: State, tx: Tx, id: Str, new_id: Str, title: Name) -> Response {
@@ -33,6 +32,11 @@ pub fn rerun(edit state: State, tx: Tx, id: Str, new_id: Str, title: Name) -> Re
 
 pub fn list(state: State, member_id: Str, cursor: Str) -> ExercisePage {
   views.exercise_page(state.exercises_for(member_id, cursor))
+}
+
+// Fails with 404 for someone outside the crew.
+pub fn check_in_crew(state: State, member_id: Str, id: Str) {
+  _ = state.exercise_for(member_id, id)
 }
 
 pub fn show(state: State, member_id: Str, id: Str) -> ExerciseView {
@@ -55,10 +59,15 @@ fn boat_reply(status: u16, state: State, tx: Tx, id: Str, number: Int) -> Respon
   http.json_of(status, views.boat(state.exercise_for(tx.user_id, id), number))
 }
 
-pub data NewBoat is Json { name: Name, class: Class, skipper: Text }
-
-pub fn add_boat(edit state: State, tx: Tx, id: Str, new: NewBoat) -> Response {
-  number = state.add_boat(tx, id, Boat(new.name, new.class, member_named(tx, new.skipper)))
+pub fn add_boat(
+  edit state: State,
+  tx: Tx,
+  id: Str,
+  name: Name,
+  class: Class,
+  skipper: Str,
+) -> Response {
+  number = state.add_boat(tx, id, Boat(name, class, member_named(tx, skipper)))
   boat_reply(201, state, tx, id, number)
 }
 
@@ -106,10 +115,12 @@ pub fn show_round(state: State, member_id: Str, id: Str, round: Int) -> RoundVie
   views.round(state.exercise_for(member_id, id), round, chances)
 }
 
-pub fn show_picture(state: State, member_id: Str, id: Str, round: Int) -> Text {
+fn picture_reply(svg: Html) -> Response { http.bytes(200, "image/svg+xml", svg.xml().into_bytes()) }
+
+pub fn show_picture(state: State, member_id: Str, id: Str, round: Int) -> Response {
   chances = state.chart_for(member_id, id, round)
   real = state.debrief_for(member_id, id)?.course
-  round_picture.draw(state.exercise_for(member_id, id), round, chances, real).xml()
+  picture_reply(round_picture.draw(state.exercise_for(member_id, id), round, chances, real))
 }
 
 // The exercise and its latest chart, if this is its open round.
@@ -136,9 +147,9 @@ pub fn show_outlook_picture(
   id: Str,
   round: Int,
   minutes_in: MinutesIn,
-) -> Text {
+) -> Response {
   (planned, latest) = open_round(state, member_id, id, round)
-  outlook_picture.draw(planned, Outlook(planned, latest, minutes_in)).xml()
+  picture_reply(outlook_picture.draw(planned, Outlook(planned, latest, minutes_in)))
 }
 
 pub fn try_plan(

@@ -1,20 +1,31 @@
-// The routes of an exercise. Each only passes its inputs to replies.stet. Each write checks and
-// acts in one change.
+// The routes of an exercise. Each reads its inputs, and runs its function from replies.stet on the
+// store. Each write checks and acts in one change.
 import json { Json }
 import server/http { Later, Request, Response, SignedIn }
 import server/saved_state { Edit }
 import server/verbs { Verbs }
+import ./boat { Class }
 import ./orders { Order }
 import ./outlook { MinutesIn }
 import ./person { Name }
-import ./replies { NewBoat, NewExercise }
+import ./replies
 import ./sea { Area }
+import ./seed { Seed }
 import ./state { database, State }
 import ./trial { Trial }
 import ./views { DebriefView, ExercisePage, ExerciseView, OutlookView, RoundView }
 
+// The bodies and queries. An `Area`, an `Order` and a `Trial` are sent just as the service holds
+// them.
+data NewExercise is Json { title: Name, seed: Seed? }
+data Rerun is Json { title: Name }
+data NewBoat is Json { name: Name, class: Class, skipper: Text }
+data Appointment is Json { skipper: Text }
+data Cursor is http.Query { from: Text = "" }
+data Ahead is http.Query { minute: MinutesIn = 45 }
+
 pub fn add_routes(edit router: http.Router<Text>) {
-  claim never uses saved_state.Database.write except [create, rerun, change]
+  claim never uses saved_state.Database.write except [create, rerun, write_for_crew]
 
   router.write("POST /exercises", create)
   router.write("POST /exercises/:id/rerun", rerun)
@@ -51,34 +62,42 @@ pub fn add_planning_routes(edit router: http.Router<Text>) {
   })
 }
 
+// Fails with 404 for someone outside the crew. Each reply does that too, so this is only for a
+// request that could be answered without reaching its reply.
+fn check_in_crew(caller: SignedIn<Text>, request: Request, id: Str) {
+  database.read(request, state => replies.check_in_crew(state, caller.id, id))
+}
+
 // Changes the exercise `id`. The store answers a repeated write from what it kept, without running
 // `reply`, so this checks that the caller is still in the crew before showing them that.
-fn change(
+fn write_for_crew(
   request: Request,
   caller: SignedIn<Text>,
   id: Str,
   reply: Edit<State, Response>,
 ) -> Response {
   response = database.write(request, caller, reply)
-  if response.is_repeat and response.status != 204 { _ = show(caller, request, id) }
+  if response.is_repeat and response.status != 204 { check_in_crew(caller, request, id) }
   response
 }
 
+// Here and in `rerun`, the route makes the new id. A reply is only given `tx` to read, so that a
+// proof can run it twice and get the same answer.
 fn create(caller: SignedIn<Text>, request: Request, new: NewExercise) -> Response {
-  database.write(request, caller, (state, tx) => replies.create(edit state, edit tx, new))
+  database.write(request, caller, (state, tx) => {
+    new_id = tx.new_id()
+    replies.create(edit state, tx, new_id, new.title, new.seed)
+  })
 }
 
-data Rerun is Json { title: Name }
-
-// This doesn't use `change`, since a repeat should get the new exercise even if `id` is gone.
+// This doesn't use `write_for_crew`, since a repeat should get the new exercise even if `id` is
+// gone.
 fn rerun(caller: SignedIn<Text>, request: Request, id: Str, new: Rerun) -> Response {
   database.write(request, caller, (state, tx) => {
     new_id = tx.new_id()
     replies.rerun(edit state, tx, id, new_id, new.title)
   })
 }
-
-data Cursor is http.Query { from: Text = "" }
 
 fn list(caller: SignedIn<Text>, request: Request, cursor: Cursor) -> ExercisePage {
   database.read(request, state => replies.list(state, caller.id, cursor.from))
@@ -89,14 +108,17 @@ fn show(caller: SignedIn<Text>, request: Request, id: Str) -> ExerciseView {
 }
 
 fn delete(caller: SignedIn<Text>, request: Request, id: Str) -> Response {
-  change(request, caller, id, (state, tx) => replies.delete(edit state, tx, id))
+  write_for_crew(request, caller, id, (state, tx) => replies.delete(edit state, tx, id))
 }
 
 fn add_boat(caller: SignedIn<Text>, request: Request, id: Str, new: NewBoat) -> Response {
-  change(request, caller, id, (state, tx) => replies.add_boat(edit state, tx, id, new))
+  write_for_crew(
+    request,
+    caller,
+    id,
+    (state, tx) => replies.add_boat(edit state, tx, id, new.name, new.class, new.skipper),
+  )
 }
-
-data Appointment is Json { skipper: Text }
 
 fn appoint_skipper(
   caller: SignedIn<Text>,
@@ -105,7 +127,7 @@ fn appoint_skipper(
   number: Int,
   new: Appointment,
 ) -> Response {
-  change(
+  write_for_crew(
     request,
     caller,
     id,
@@ -114,7 +136,7 @@ fn appoint_skipper(
 }
 
 fn stand_down(caller: SignedIn<Text>, request: Request, id: Str, number: Int) -> Response {
-  change(request, caller, id, (state, tx) => replies.stand_down(edit state, tx, id, number))
+  write_for_crew(request, caller, id, (state, tx) => replies.stand_down(edit state, tx, id, number))
 }
 
 fn assign_area(
@@ -124,7 +146,12 @@ fn assign_area(
   number: Int,
   area: Area,
 ) -> Response {
-  change(request, caller, id, (state, tx) => replies.assign_area(edit state, tx, id, number, area))
+  write_for_crew(
+    request,
+    caller,
+    id,
+    (state, tx) => replies.assign_area(edit state, tx, id, number, area),
+  )
 }
 
 fn give_order(
@@ -135,7 +162,7 @@ fn give_order(
   number: Int,
   order: Order,
 ) -> Response {
-  change(
+  write_for_crew(
     request,
     caller,
     id,
@@ -144,7 +171,7 @@ fn give_order(
 }
 
 fn close_round(caller: SignedIn<Text>, request: Request, id: Str, round: Int) -> Response {
-  change(request, caller, id, (state, tx) => replies.close_round(edit state, tx, id, round))
+  write_for_crew(request, caller, id, (state, tx) => replies.close_round(edit state, tx, id, round))
 }
 
 fn show_round(caller: SignedIn<Text>, request: Request, id: Str, round: Int) -> RoundView {
@@ -152,18 +179,11 @@ fn show_round(caller: SignedIn<Text>, request: Request, id: Str, round: Int) -> 
 }
 
 fn show_picture(caller: SignedIn<Text>, request: Request, id: Str, round: Int) -> Response {
-  svg = database.read(request, state => replies.show_picture(state, caller.id, id, round))
-  http.bytes(200, "image/svg+xml", svg.into_bytes())
+  database.read(request, state => replies.show_picture(state, caller.id, id, round))
 }
 
-data Ahead is http.Query { minute: MinutesIn = 45 }
-
-// Someone outside the crew gets 404, whatever they ask for.
-fn minutes_in(caller: SignedIn<Text>, request: Request, id: Str, ahead: Later<Ahead>) -> MinutesIn {
-  _ = show(caller, request, id)
-  ahead.read().minute
-}
-
+// The planning routes read their inputs late, so that someone outside the crew gets 404 whatever
+// they ask for.
 fn show_outlook(
   caller: SignedIn<Text>,
   request: Request,
@@ -171,7 +191,8 @@ fn show_outlook(
   round: Int,
   ahead: Later<Ahead>,
 ) -> OutlookView {
-  minute = minutes_in(caller, request, id, ahead)
+  check_in_crew(caller, request, id)
+  minute = ahead.read().minute
   database.read(request, state => replies.show_outlook(state, caller.id, id, round, minute))
 }
 
@@ -182,12 +203,9 @@ fn show_outlook_picture(
   round: Int,
   ahead: Later<Ahead>,
 ) -> Response {
-  minute = minutes_in(caller, request, id, ahead)
-  svg = database.read(request, state => {
-    replies.show_outlook_picture(state, caller.id, id, round, minute)
-  })
-
-  http.bytes(200, "image/svg+xml", svg.into_bytes())
+  check_in_crew(caller, request, id)
+  minute = ahead.read().minute
+  database.read(request, state => replies.show_outlook_picture(state, caller.id, id, round, minute))
 }
 
 fn try_plan(
@@ -198,13 +216,14 @@ fn try_plan(
   ahead: Later<Ahead>,
   body: Later<Trial>,
 ) -> Response {
-  minute = minutes_in(caller, request, id, ahead)
+  check_in_crew(caller, request, id)
+  minute = ahead.read().minute
   changes = body.read()
   database.read(request, state => replies.try_plan(state, caller.id, id, round, minute, changes))
 }
 
 fn call_off(caller: SignedIn<Text>, request: Request, id: Str) -> Response {
-  change(request, caller, id, (state, tx) => replies.call_off(edit state, tx, id))
+  write_for_crew(request, caller, id, (state, tx) => replies.call_off(edit state, tx, id))
 }
 
 fn show_debrief(caller: SignedIn<Text>, request: Request, id: Str) -> DebriefView {

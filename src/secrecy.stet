@@ -70,6 +70,12 @@ pub fn Worlds.list(self, member_id: Str, cursor: Str) -> ProofOnly<Bool> fails n
   @read_alike(state => replies.list(state, member_id, cursor))
 }
 
+pub fn Worlds.check_in_crew(self, member_id: Str, id: Str) -> ProofOnly<Bool> fails nothing {
+  claim result
+
+  @read_alike(state => replies.check_in_crew(state, member_id, id))
+}
+
 pub fn Worlds.show(self, member_id: Str, id: Str) -> ProofOnly<Bool> fails nothing {
   claim result
 
@@ -150,11 +156,17 @@ pub fn Worlds.delete(self, tx: Tx, id: Str) -> ProofOnly<Bool> fails nothing {
   @write_alike(state => replies.delete(edit state, tx, id))
 }
 
-pub fn Worlds.add_boat(self, tx: Tx, id: Str, new: replies.NewBoat) -> ProofOnly<Bool>
-    fails nothing {
+pub fn Worlds.add_boat(
+  self,
+  tx: Tx,
+  id: Str,
+  name: Name,
+  class: Class,
+  skipper: Str,
+) -> ProofOnly<Bool> fails nothing {
   claim result
 
-  @write_alike(state => replies.add_boat(edit state, tx, id, new))
+  @write_alike(state => replies.add_boat(edit state, tx, id, name, class, skipper))
 }
 
 pub fn Worlds.appoint_skipper(self, tx: Tx, id: Str, number: Int, name: Str) -> ProofOnly<Bool>

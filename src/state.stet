@@ -6,7 +6,7 @@ import error
 import server/http { Response }
 import server/saved_state { Tx }
 import server/store
-import ./boat { Boat }
+import ./boat { Boat, Class }
 import ./briefing
 import ./chart { Chart, Prospect }
 import ./day

@@ -41,7 +41,7 @@ test "a round that was saved with a report from after its find still shows it" {
   expect round.at("found").at("time").text() == "06:29"
   expect round.at("report").at("time").text() == "07:16"
   expect round.at("chart").at("swept_percent").json() == "2.425"
-  expect replies.show_picture(state, "bo", "0", 1).contains("yacht 07:16")
+  expect replies.show_picture(state, "bo", "0", 1).bytes()?.contains("yacht 07:16") == true
 
   debrief = json.parse(json.encode(replies.show_debrief(state, "bo", "0")))
   expect debrief.at("reports").json()
