@@ -1,45 +1,74 @@
 # Search for the Dinghy
 
-An HTTP service for a slow search exercise. A lifeboat crew has eight rounds of 90 minutes, from
-06:00 to dusk, to find a dinghy that was last seen in the night. The coordinator assigns areas, the
-skippers send patterns, and the coordinator closes the round, however many real days later. The
-service drifts the real dinghy and thousands of possible ones with the tide and wind, weighs those
-by what each sweep could have seen, and returns a new chart of chances and each boat's fuel. Some
-rounds also bring a passer-by's report, which may be mistaken. The search ends at the find, so a
-report that's timed after it never comes in. Before a round is closed, the crew can look ahead into
-it, and try out areas and patterns.
+This is an HTTP service on which a lifeboat crew practises planning a search, between training
+nights. They have eight rounds of 90 minutes, from 06:00 to dusk, to find an invented dinghy that
+was last seen in the night. The coordinator assigns areas, the skippers send search patterns, and
+the coordinator closes the round, however many real days later. Before that, anyone in the crew can
+look ahead into the round, and try out areas and patterns.
+
+The service drifts the real dinghy and thousands of possible ones with the tide and wind, and weighs
+those by what each sweep could have seen. So each round returns a new chart of chances, and each
+boat's fuel. Some rounds also bring a passer-by's report, which may be mistaken. Once the search is
+over, a debrief shows where the dinghy really went.
+
+Every exercise comes from a **seed**, which is a short text such as `gull`. It fixes the weather,
+the last sighting, the dinghy's drift, the reports and the lookouts' luck, so the same seed always
+sets the same puzzle. The coordinator may choose it, and the crew is then told that it was chosen.
+Otherwise the service draws one at random, and keeps it secret until the debrief.
 
 ## Running it
 
     stet build && tmp/main
 
-It listens on `HOST` and `PORT` (127.0.0.1:8080), and saves its data in the folder `DATA` (data/).
-There are no invitations. Anyone who can reach it can join, name members as skippers and use up its
-memory, so it belongs on a network that only the crew can reach.
+The service listens on `HOST` and `PORT` (127.0.0.1:8080), and saves its data in the folder `DATA`
+(data/).
 
-A member's name may be an email address, but the service sends no mail and nobody checks it. It's
-only a name, and belongs to whoever joined under it first. So make sure that's your skipper before
-you give them a boat.
+**There are no invitations.** Anyone who can reach the service can join, name members as skippers
+and use up its memory, so it belongs on a network that only the crew can reach.
 
-Here Ann plays a round by herself:
+**Nobody checks an email address.** A member's name may be one, but the service sends no mail, and
+the name belongs to whoever joined under it first. So make sure that's your skipper before you give
+them a boat.
+
+## Playing a round
+
+Here Ann joins a new service, and plays a round by herself. Paste this into a second terminal, in a
+folder where it can save three pictures.
 
     url=http://127.0.0.1:8080
     field() { sed "s/.*\"$1\":\"\([^\"]*\)\".*/\1/"; }
-    token=$(curl -s $url/join --json '{"name":"ann","password":"a long password"}' | field token)
-    ann() { curl -s -H "Authorization: Bearer $token" "$@"; }
+    figure() { grep -o "\"$1\":[0-9.]*"; }
+    token=$(curl -fsS $url/join --json '{"name":"ann","password":"a long password"}' | field token)
+    ann() { curl -fsS -H "Authorization: Bearer $token" "$@"; }
 
     it=$url/exercises/$(ann $url/exercises --json '{"title":"Tuesday","seed":"gull"}' | field id)
     ann $it/rounds/0/chart.svg > launch.svg
-    ann $it/boats --json '{"name":"Puffin","class":"inshore","skipper":"ann"}'
-    ann $it/boats/1/area -X PUT --json '{"west":18000,"south":26000,"east":32000,"north":40000}'
+    ann $it/boats --json '{"name":"Puffin","class":"inshore","skipper":"ann"}' | figure fuel_litres
+    area='{"west":18000,"south":26000,"east":32000,"north":40000}'
+    ann $it/boats/1/area -X PUT --json "$area" > /dev/null
+
     order='{"action":"search","pattern":{"type":"expanding_square",
       "start":{"x":25000,"y":33000},"heading":0,"spacing":800,"legs":9}}'
-    ann $it/rounds/1/trial --json '{"boats":[{"number":1,"order":'"$order"'}]}' |
-      grep -o '"plan_percent":[0-9.]*'
-    ann $it/rounds/1/orders/1 -X PUT --json "$order"
+    ann $it/rounds/1/trial --json '{"boats":[{"number":1,"order":'"$order"'}]}' | figure plan_percent
+    ann $it/rounds/1/orders/1 -X PUT --json "$order" > /dev/null
     ann $it/rounds/1/outlook.svg > plan-1.svg
-    ann $it/rounds/1/close -X POST
+
+    ann $it/rounds/1/close -X POST | figure fuel_litres
     ann $it/rounds/1/chart.svg > round-1.svg
+
+It prints these three lines:
+
+    "fuel_litres":240.000
+    "plan_percent":3.037
+    "fuel_litres":146.858
+
+Puffin starts with 240 litres, and the trial gives its pattern a 3% chance of finding the dinghy. It
+finds nothing, and ends the round with about 147 litres. Now open the pictures in a browser. The
+darker red a square is, the likelier it is to hold the dinghy.
+
+- launch.svg shows where the dinghy may be at 06:00.
+- plan-1.svg shows Puffin's area and planned track, over the chances at 06:45.
+- round-1.svg shows the chances at 07:30, after that sweep, and Puffin's fuel.
 
 ## The API
 
@@ -69,6 +98,8 @@ is at (0, 24000). Headings are compass degrees. Rounds and boats are numbered fr
 | `POST …/call-off` | coordinator | Ends the search early |
 | `GET …/debrief` | crew | Once it's over: the seed, the real drift, and which of the rounds' reports were true |
 
+### Boats and patterns
+
 | Pattern `type` | Fields |
 |-|-|
 | `parallel_track` | `start`, `heading`, `leg`, `spacing`, `legs` (up to 100), `turn` (`left` or `right`) |
@@ -84,11 +115,13 @@ is at (0, 24000). Headings are compass degrees. Rounds and boats are numbered fr
 A boat cruises to its pattern's start, searches along it, and waits at its end. One with no order
 holds its position and burns nothing. Going home takes a round, and fills the tank. A pattern gets
 422 if it's `off_chart`, has `no_area`, is `outside_area`, leaves the boat `short_of_fuel` to get
-home, or is `too_long` for the round. If it has `legs`, the refusal has `legs_that_fit`, which is the
-most that would be accepted, or 0.
+home, or is `too_long` for the round. If it has `legs`, the refusal has `legs_that_fit`, which is
+the most that would be accepted, or 0.
 
 The way out to a pattern and the search along it are each rounded up to a whole minute, and together
 they have to fit in the round's 90. So a pattern can be `too_long` by rounding alone.
+
+### Charts, outlooks and trials
 
 A chart's `cells` are 1 km squares, named by their centres, with the likeliest first. They show the
 end of the round, and the dinghy keeps moving, so aim ahead: `drift_ahead` is how far it's expected
@@ -98,7 +131,8 @@ the dinghy could still be there.
 
 An outlook has the `round`, the minute's `time`, and the `cells` and `off_chart_percent` for then.
 Those allow for the closed rounds, but not for the open round's orders. `plan_percent` is the chance
-that those orders find the dinghy in this round. Each of its `boats` is as the exercise shows it, with:
+that those orders find the dinghy in this round. Each of its `boats` is as the exercise shows it,
+with:
 
 | Figure | What |
 |-|-|
@@ -107,109 +141,90 @@ that those orders find the dinghy in this round. Each of its `boats` is as the e
 | `adds_percent` | How much `plan_percent` would fall if this boat held |
 
 A trial assigns each area and then gives each order, for any boats, and is refused as those would
-be. With eight boats in round 8, an outlook or a trial took about 0.12 s, and a close about 0.18 s.
+be.
 
-A rerun is a second go at the same dinghy. It starts at 06:00 with the original's briefing, boats and
-present skippers. Each boat is at the station with a full tank, has no area, and holds. From then on
-it's an ordinary exercise, whose `is_seed_chosen` is true. An exercise can be run again at any
-point, unless its seed was drawn and its search is still on. That gets 409 `still_searching`, since
-the rerun would give its dinghy away, so finish it or call it off first.
+### Debriefs and reruns
+
+A debrief's `drift` gives the real dinghy's place every ten minutes, from the earliest time that it
+may have been last seen. It stops where the search ended, which is at the find, at dusk, or at the
+end of the last round that was closed before the search was called off.
+
+A rerun is a second go at the same dinghy. It starts at 06:00 with the original's briefing, boats
+and present skippers. Each boat is at the station with a full tank, has no area, and holds. From
+then on it's an ordinary exercise, whose `is_seed_chosen` is true. An exercise can be run again at
+any point, unless its seed was drawn and its search is still on. That gets 409 `still_searching`,
+since the rerun would give its dinghy away, so finish it or call it off first.
 
 ## What's proved, and what's tested
 
-The proofs cover what the service works out and saves, in requests that don't panic. They trust the
-library's sign-in and store. That a request is read correctly, and that its reply or picture shows
-the right figures, is only tested.
+These are proved of what the service works out and saves:
 
-Proved of boats:
-- A boat always has the fuel to get home, both now and after its pattern, which is inside its area.
-- A boat accepts any track that's in its area, fits in the round and leaves enough fuel.
-  `legs_that_fit` is the most legs that it would accept, or 0.
-- When a round is played, each boat sails its order and is charged for just that distance, or is
-  refuelled at home. Nothing else moves a boat, changes its fuel or removes it.
+- **Fuel.** A boat can always get home. It accepts just the tracks that are in its area, fit in the
+  round and leave that much fuel, and only sailing its order moves it or changes its fuel.
+- **The dinghy.** One seed decides the briefing and the drift, and no request changes them. The
+  dinghy is only found on that drift, in a lookout's sight.
+- **Secrecy.** While a search is on, its replies give away only the briefing and each closed round's
+  report and find. A drawn seed can't be run again until it's over.
+- **Rounds.** A round is never rewritten, and brings the seed's report unless that's timed after the
+  find. The debrief has exactly the rounds' reports.
+- **Charts.** A chart uses only what the crew knows, and adds up to 100%. An empty sweep never rules
+  out a possible dinghy, adds to its weight, or changes one that was out of sight.
+- **Plans.** Outlooks and trials save nothing, and a round records just the chance that its last
+  outlook promised. A one-boat trial's answer is the outlook once that area and order are given.
+- **Reruns.** Starting a rerun changes nothing else. With the same boats, skippers, areas and orders,
+  it brings the same rounds as its original.
+- **Roles.** Only the crew can open an exercise, and only a boat's skipper sends it anywhere. Only the
+  coordinator changes anything else, except that a skipper may give up their own boat.
 
-Proved of the dinghy:
-- One seed decides an exercise's briefing and dinghy, and the debrief tells of that seed and dinghy.
-  A drawn seed is 16 random bytes.
-- No request changes the dinghy's drift. It's only ever found on that drift, and in a lookout's sight.
-- While an exercise's search is on, its replies and refusals give away nothing of its seed, its
-  dinghy or the lookouts' luck, of reports to come, or of which were true. The crew learns only the
-  briefing, and each closed round's report and find. How long a reply takes isn't covered.
-- A drawn seed can't be run again while its search is on.
+The proofs have limits:
 
-**Another exercise with the same seed can still give the dinghy away.** A rerun and its original
-share one, so either's debrief shows it while the other is still searching. And anyone who knows or
-guesses a chosen seed can play it elsewhere.
-
-Proved of rounds and charts:
-- A round records each searching boat's track as swept, and any find that those sweeps made.
-- A round brings the report that the seed gives, wherever the boats went, unless that's timed after
-  the find. A round that an earlier version saved may still have such a late report.
-- The debrief has exactly the rounds' reports, in order.
-- A chart is drawn only from what the crew knows, and adds up to 100%.
-- An empty sweep never adds weight to one of the chart's possible dinghies, never rules one out, and
-  leaves alone those that were out of sight. Adding more of them after a report keeps their total
-  weight. That the chart's squares follow those weights is only tested.
-- A played round and its chart are never rewritten, and a search that's over stays over.
-
-Proved of outlooks and trials:
-- They save nothing, and give away nothing of the real dinghy or of news that's to come.
-- A round's `swept_percent` is exactly the `plan_percent` of its outlook just before the close. That
-  it's the true chance is only tested.
-- An outlook's squares are the latest chart's at minute 0, and add up to 100% at other minutes.
-- If a one-boat trial is answered, and its area and order are then really given, the outlook is the
-  same as that answer. A trial of several boats treats each in that way, and alters nothing else.
-
-Proved of reruns:
-- A rerun starts with its original's briefing, dinghy, first chart, boats and skippers, and no
-  rounds. Each boat holds at the station, with a full tank and no area.
-- Starting one changes nothing that was already saved, and a refusal saves nothing.
-- The coordinator is refused only for a bad title, the limit of 100, or a drawn seed in mid-search.
-- If a rerun and its original have had the same rounds, and have the same boats, skippers, areas and
-  orders, their next round and chart are the same too. The proof doesn't cover different skippers.
-  It also assumes one version of the service: a round that an earlier one played may come out
+- **Another exercise with the same seed can still give the dinghy away.** A rerun and its original
+  share one, so either's debrief shows it while the other is still searching. And anyone who knows or
+  guesses a chosen seed can play it elsewhere.
+- They cover requests that don't panic, and trust the library's sign-in and store. They take the
+  code's word for what's inside an area, in sight or short enough for a round.
+- Secrecy doesn't cover how long a reply takes, or the account routes. Of a new exercise, it's only
+  proved that it holds nothing from its seed but the briefing.
+- A round that an earlier version played may have a report from after its find, and may come out
   differently in a rerun.
+- A skipper who gives up a boat can't name a successor, but that isn't proved. The limits of 100
+  exercises and 8 boats are checked at run time.
 
-Proved of who may do what:
-- Only the crew can open an exercise or its charts, and the debrief only once the search is over.
-  That a member's list has only their own exercises is only tested.
-- Only its skipper sends a boat anywhere.
-- Only the coordinator changes an exercise, apart from a skipper's changes to their own boat's order
-  and skipper. A skipper can step down but can't name a successor, though that part isn't proved.
-- No one change to the saved data touches two exercises.
+The rest is only tested, including:
 
-For programmers: the proofs that hide the dinghy (src/secrecy.stet) take the functions in
-src/replies.stet one by one. A route can call only those that package.stet lists, but it's up to
-whoever lists a new one to write its proof. There's none for the account routes, and for starting an
-exercise it's only proved that the new exercise holds nothing from its seed but the briefing.
-
-Only tested:
-- The drift and tide, the patterns' shapes and timing, and that lookouts find the dinghy as often as
-  they should.
-- That a chart counts every minute of each sweep, that an empty sweep lowers the odds at all, and how
-  reports are weighed.
-- What counts as inside an area, within sight and short enough for a round. The proofs use the
-  code's own tests of those.
-- That any member can be named as a skipper, and that the boat goes to them and no other.
-- That a picture never shows a boat with less fuel than it needs to get home.
-- That each boat's marker is wholly on the chart, and that boats in one place don't hide each other.
-- That names fit beside the chart, going by an estimate of each letter's width.
-- That a skipper's request becomes their boat's order.
-- That an outlook's squares are in the right places after minute 0, and each boat's three figures.
-- That a trial is refused just when the real requests would be, and with the same error.
-- That the debrief is right about which reports were true.
-- That a seed's briefing, drift, luck and reports stay the same from one version to the next. 501
-  seeds are pinned to known numbers.
-- The honesty of the odds, against a plain model of 50,000 to a million dinghies (src/odds.tests).
-  The cases include dusk, several reports, unlikely reports and eight boats, and in each the chart's
-  top 10, 40 and 100 squares are within 5 points. The chart is a sample, so that's no guarantee. Of
-  1,900 charts measured by hand, about 99 in 100 were within 4 points, and the worst was 8 out. It's
-  worse after a long, thorough search that finds nothing. Of 192 charts from rounds 3 to 8 with eight
-  all-weather boats on the likeliest squares, 28 were over 5 points out, and the worst was 14.
-  Late in long, empty searches by three boats, the top 40 squares of 71 charts were all within 3.5.
-- That later requests to a rerun or its original leave the other one alone.
-- That each route keeps crews apart, even when a write is repeated, and that a deleted account
-  leaves all its exercises.
+- That a request is read correctly and becomes the right order, and that its reply shows the right
+  figures.
+- The drift and tide, the patterns' shapes and timing, how often lookouts find the dinghy, and that a
+  seed gives the same exercise from one version to the next.
+- That the odds are true. That takes in how reports and each minute of a sweep are weighed, that an
+  empty sweep lowers the odds at all, the squares of charts and outlooks, and each boat's figures.
+- That a trial is refused just as the real requests would be, and that the debrief is right about
+  which reports were true.
+- The pictures: that no gauge shows too little fuel to get home, that markers are on the chart and
+  those in one place don't hide each other, and that names fit, going by an estimate of their width.
+- That a boat goes to whichever member is named, and that lists, repeated writes and deleted accounts
+  keep crews apart.
+- That later requests to a rerun or its original leave the other alone.
 - Races, crashes and disk faults while a round closes or an exercise is run again.
 
-The limits of 100 exercises and 8 boats are checked at run time.
+### How far to trust the odds
+
+A chart is a sample, so its odds are not guaranteed. In the tests, its top 10, 40 and 100 squares
+are within 5 points of a plain model with up to a million dinghies. Of 1,900 charts measured by
+hand, about 99 in 100 were within 4 points, and the worst was 8 out.
+
+The odds are worse after a long, thorough search that finds nothing. With three boats, the top 40
+squares of 71 such charts were all within 3.5 points. With eight all-weather boats on the likeliest
+squares, 28 of 192 charts were over 5 points out, and the worst was 14.
+
+## Working on it
+
+NOTES.md has the rules that a change has to keep. `stet prove --thorough` checks the proofs, and
+`stet test --thorough --scripts` runs the tests.
+
+A request goes from src/routes.stet through src/replies.stet to src/state.stet, and src/rules.stet
+guards what it saves. A route may only call the replies that package.stet lists. Nothing checks that
+a newly listed one keeps the dinghy secret, so write its proof in src/secrecy.stet first.
+
+A module's own tests are beside it. Those that call the server are in src/scenes/, with a file for
+each subject, and their shared helpers are in src/scenes/helpers/.
