@@ -4,14 +4,14 @@
 1. The dinghy drifts where the seed says. Nothing that we do moves it toward us or away. A seed
    gives the same briefing and dinghy in every version of the service.
 2. Charts, outlooks and trials use only the reports and sweeps that we know about. Until an exercise
-   is over, no reply or refusal tells anyone, even the coordinator, anything of the real dinghy, of a
-   drawn seed, or of a report or a find that's still to come, however many we ask for. The one
+   is over, no reply or refusal tells anyone, even the coordinator, anything of the real dinghy, of
+   a drawn seed, or of a report or a find that's still to come, however many we ask for. The one
    exception, which the owner accepts, is another exercise with the same seed: a rerun, or a chosen
    seed that's known or guessed.
 3. No boat is ever left without the fuel to get home, and no picture shows one with less. There's no
    reserve, so a boat may get home dry, and a pattern that leaves enough isn't refused for fuel.
-4. The chart's odds are honest, as nearly as a sample of thousands of dinghies allows. They add up to
-   100%, and an empty sweep counts only against the places that it could have seen, without ever
+4. The chart's odds are honest, as nearly as a sample of thousands of dinghies allows. They add up
+   to 100%, and an empty sweep counts only against the places that it could have seen, without ever
    ruling one out.
 5. Only our crew sees our exercise. Only the coordinator assigns areas and closes rounds, and only
    a boat's skipper gives it orders.
@@ -40,7 +40,8 @@
   400.
 - Deleting an account deletes the exercises that it coordinates, shortly after the reply. Its boats
   in other exercises stay.
-- README.md has to warn, where it says how to run the service, that anyone who can reach it can join.
+- README.md has to warn, where it says how to run the service, that anyone who can reach it can
+  join.
 
 ### Boats and rounds
 - A boat may be added in any round, and starts at the station with a full tank. It's never removed.
@@ -61,21 +62,22 @@
 - A trial's refusal of a pattern starts with the boat's number and name. An order's doesn't.
 
 ### Pictures
-- Figures are rounded to one decimal place, which always shows. A gauge's litres aboard and litres to
-  get home are each the nearest tenth, with halves rounded up.
+- Figures are rounded to one decimal place, which always shows. A gauge's litres aboard and litres
+  to get home are each the nearest tenth, with halves rounded up.
 - Boats that are in one place are drawn side by side, running toward the middle of the chart. Round
   0's picture has no boats.
-- Of the rounds' pictures, only the latest outlines the boats' areas, and only while the search is on.
+- Of the rounds' pictures, only the latest outlines the boats' areas, and only while the search is
+  on.
 - A title or a boat's name that doesn't fit is cut, and ends in "…". A boat's number always shows.
-  The viewer chooses the font, so what fits is judged for a wide one. A letter outside ASCII counts as
-  very wide, so a name with many of those is cut early.
+  The viewer chooses the font, so what fits is judged for a wide one. A letter outside ASCII counts
+  as very wide, so a name with many of those is cut early.
 
 ### Requests
-- An outlook or a trial refuses in this order: someone outside the crew (404), a bad `minute` or body
-  (400), `over`, `wrong_round`, the first boat that's unknown or listed again, and the first refused
-  pattern.
-- A rerun refuses in this order: a bad body (400), someone outside the crew (404), `not_coordinator`,
-  `still_searching`, and the limit of 100.
+- An outlook or a trial refuses in this order: someone outside the crew (404), a bad `minute` or
+  body (400), `over`, `wrong_round`, the first boat that's unknown or listed again, and the first
+  refused pattern.
+- A rerun refuses in this order: a bad body (400), someone outside the crew (404),
+  `not_coordinator`, `still_searching`, and the limit of 100.
 - A write that's repeated within a day under its `idempotency-key` gets its first reply. If that was
   a boat or a round, and the sender has left the crew or the exercise is deleted, it gets 404. A
   rerun's repeat gets its first reply even once either exercise is deleted.
@@ -84,7 +86,7 @@
 - A member may have eight requests open at once, and gets 429 beyond that.
 
 ### What an earlier version saved
-- Its rounds and charts stand as they were saved. So a round may have a `swept_percent` that allowed a
-  little for its own report, or a report from after its find, which the round, the picture and the
-  debrief all still show. The saved chart is also an outlook's at minute 0, and a rerun's round 0.
-  A rerun's later rounds are played by today's rules.
+- Its rounds and charts stand as they were saved. So a round may have a `swept_percent` that allowed
+  a little for its own report, or a report from after its find, which the round, the picture and the
+  debrief all still show. The saved chart is also an outlook's at minute 0, and a rerun's round 0. A
+  rerun's later rounds are played by today's rules.

@@ -171,16 +171,16 @@ These are proved of what the service works out and saves:
   out a possible dinghy, adds to its weight, or changes one that was out of sight.
 - **Plans.** Outlooks and trials save nothing, and a round records just the chance that its last
   outlook promised. A one-boat trial's answer is the outlook once that area and order are given.
-- **Reruns.** Starting a rerun changes nothing else. With the same boats, skippers, areas and orders,
-  it brings the same rounds as its original.
-- **Roles.** Only the crew can open an exercise, and only a boat's skipper sends it anywhere. Only the
-  coordinator changes anything else, except that a skipper may give up their own boat.
+- **Reruns.** Starting a rerun changes nothing else. With the same boats, skippers, areas and
+  orders, it brings the same rounds as its original.
+- **Roles.** Only the crew can open an exercise, and only a boat's skipper sends it anywhere. Only
+  the coordinator changes anything else, except that a skipper may give up their own boat.
 
 The proofs have limits:
 
 - **Another exercise with the same seed can still give the dinghy away.** A rerun and its original
-  share one, so either's debrief shows it while the other is still searching. And anyone who knows or
-  guesses a chosen seed can play it elsewhere.
+  share one, so either's debrief shows it while the other is still searching. And anyone who knows
+  or guesses a chosen seed can play it elsewhere.
 - They cover requests that don't panic, and trust the library's sign-in and store. They take the
   code's word for what's inside an area, in sight or short enough for a round.
 - Secrecy doesn't cover how long a reply takes, or the account routes. Of a new exercise, it's only
@@ -194,16 +194,16 @@ The rest is only tested, including:
 
 - That a request is read correctly and becomes the right order, and that its reply shows the right
   figures.
-- The drift and tide, the patterns' shapes and timing, how often lookouts find the dinghy, and that a
-  seed gives the same exercise from one version to the next.
+- The drift and tide, the patterns' shapes and timing, how often lookouts find the dinghy, and that
+  a seed gives the same exercise from one version to the next.
 - That the odds are true. That takes in how reports and each minute of a sweep are weighed, that an
   empty sweep lowers the odds at all, the squares of charts and outlooks, and each boat's figures.
 - That a trial is refused just as the real requests would be, and that the debrief is right about
   which reports were true.
 - The pictures: that no gauge shows too little fuel to get home, that markers are on the chart and
   those in one place don't hide each other, and that names fit, going by an estimate of their width.
-- That a boat goes to whichever member is named, and that lists, repeated writes and deleted accounts
-  keep crews apart.
+- That a boat goes to whichever member is named, and that lists, repeated writes and deleted
+  accounts keep crews apart.
 - That later requests to a rerun or its original leave the other alone.
 - Races, crashes and disk faults while a round closes or an exercise is run again.
 
